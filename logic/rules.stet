@@ -1,0 +1,66 @@
+// What a user writes: statements, rules, and which rules beat which.
+
+// Something that may hold, such as "flies", or its denial, "not flies".
+pub data Statement { subject: Text, is_denied: Bool }
+
+// Each "not " at the front denies the rest. Nothing else about the spelling is changed.
+pub fn Statement.new(text: Str) -> Statement {
+  var subject = text, is_denied = false
+  while subject.strip_prefix("not ") is some(rest) {
+    subject = rest
+    is_denied = not is_denied
+  }
+
+  Statement { subject, is_denied }
+}
+
+pub fn Statement.opposite(self) -> Statement {
+  Statement { subject: @subject, is_denied: not @is_denied }
+}
+
+pub Statement is Shown {
+  fn text(self) -> Text {
+    if @is_denied { "not {@subject}" } else { @subject }
+  }
+}
+
+pub type Kind = strict | usual | objection
+
+// An objection's `conclusion` is the side that it takes, which is the opposite of what it blocks.
+pub data Rule { name: Text, kind: Kind, premises: List<Statement>, conclusion: Statement }
+
+// If the premises are certain, so is the conclusion. If one of them is only presumed, this counts
+// as a usual rule.
+pub fn Rule.strict(name: Str, premises: [Str], conclusion: Str) -> Rule {
+  Rule { name, kind: :strict, premises: statements(premises), conclusion: Statement(conclusion) }
+}
+
+// If the premises hold, the conclusion does too, unless something overrides or blocks it.
+pub fn Rule.usual(name: Str, premises: [Str], conclusion: Str) -> Rule {
+  Rule { name, kind: :usual, premises: statements(premises), conclusion: Statement(conclusion) }
+}
+
+// If the premises hold, `blocked` can't be presumed, unless a rule for it beats this objection.
+pub fn Rule.objection(name: Str, premises: [Str], blocked: Str) -> Rule {
+  conclusion = Statement(blocked).opposite()
+  Rule { name, kind: :objection, premises: statements(premises), conclusion }
+}
+
+pub fn statements(texts: [Str]) -> List<Statement> { texts.map(text => Statement(text)) }
+
+pub Rule is Shown {
+  fn text(self) -> Text {
+    premises = @premises.map(premise => "{premise}").join(" and ")
+    condition = if @premises.is_empty() { "" } else { "if {premises}, " }
+    effect = match @kind {
+      :strict => "always {@conclusion}"
+      :usual => "usually {@conclusion}"
+      :objection => "doubt {@conclusion.opposite()}"
+    }
+
+    "{@name} ({condition}{effect})"
+  }
+}
+
+// Says that one rule beats another when the two clash. Both are given by name.
+pub data Priority { winner: Text, loser: Text }
