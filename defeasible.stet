@@ -1,10 +1,67 @@
 // Draws conclusions from strict rules, usual rules and objections, by defeasible logic.
+//
+// Build a Rulebook once, and call `conclude` with the facts of each case. A statement is given as
+// text, such as "flies", and "not flies" is its opposite.
 
 pub module
 
-import ./logic/rules
+import ./logic/marks { Marks, is_certain }
+import ./logic/rules { statements }
+import ./logic/strict
+import ./logic/theory { Theory }
 
 pub type Statement = rules.Statement
 pub type Kind = rules.Kind
 pub type Rule = rules.Rule
 pub type Priority = rules.Priority
+pub type Invalid = theory.Invalid
+
+pub type Status = certain | unsupported
+
+// The facts and strict rules make each of these statements certain, and its opposite too.
+pub data Conflict { statements: List<Statement> }
+
+Conflict is Shown {
+  fn text(self) -> Text {
+    pairs = @statements.map(statement => "\"{statement}\" and \"{statement.opposite()}\"")
+    "the facts and strict rules give both {pairs.join(", and both ")}"
+  }
+}
+
+// Rules and priorities that have been checked. It's cheap to copy.
+pub type Rulebook { theory: Frozen<Theory> }
+
+pub fn Rulebook.new(rules: [Rule], priorities: [Priority] = []) -> Rulebook fails Invalid {
+  Rulebook { theory: Frozen.of(Theory(rules, priorities)) }
+}
+
+// Draws every conclusion that follows from these facts.
+pub fn Rulebook.conclude(self, facts: [Str]) -> Conclusions fails Conflict {
+  conclusions = @conclude_despite_conflicts(facts)
+  conflicts = conclusions.conflicts()
+  if not conflicts.is_empty() { fail Conflict { statements: conflicts } }
+  conclusions
+}
+
+// Like `conclude`, but both sides of a conflict are certain, and rules that need either one apply.
+// Use it to find out where a conflict came from.
+pub fn Rulebook.conclude_despite_conflicts(self, facts: [Str]) -> Conclusions {
+  Conclusions { marks: strict.certainties(@theory.value, Set.of(statements(facts))) }
+}
+
+// What follows in one case.
+pub type Conclusions { marks: Marks }
+
+// A statement that no fact or rule mentions is unsupported.
+pub fn Conclusions.status(self, statement: Str) -> Status {
+  if is_certain(@marks, Statement(statement)) { :certain } else { :unsupported }
+}
+
+// Returns the side without "not" of each pair of opposites that are both certain.
+pub fn Conclusions.conflicts(self) -> List<Statement> {
+  @marks.keys().filter(statement => {
+    not statement.is_denied
+      and is_certain(@marks, statement)
+      and is_certain(@marks, statement.opposite())
+  })
+}
