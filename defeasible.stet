@@ -6,7 +6,9 @@
 pub module
 
 import ./logic/marks { Marks, is_certain }
+import ./logic/presume
 import ./logic/rules { statements }
+import ./logic/status { status_of }
 import ./logic/strict
 import ./logic/theory { Theory }
 
@@ -15,8 +17,7 @@ pub type Kind = rules.Kind
 pub type Rule = rules.Rule
 pub type Priority = rules.Priority
 pub type Invalid = theory.Invalid
-
-pub type Status = certain | unsupported
+pub type Status = status.Status
 
 // The facts and strict rules make each of these statements certain, and its opposite too.
 pub data Conflict { statements: List<Statement> }
@@ -46,15 +47,17 @@ pub fn Rulebook.conclude(self, facts: [Str]) -> Conclusions fails Conflict {
 // Like `conclude`, but both sides of a conflict are certain, and rules that need either one apply.
 // Use it to find out where a conflict came from.
 pub fn Rulebook.conclude_despite_conflicts(self, facts: [Str]) -> Conclusions {
-  Conclusions { marks: strict.certainties(@theory.value, Set.of(statements(facts))) }
+  var found = strict.certainties(@theory.value, Set.of(statements(facts)))
+  presume.add_presumptions(@theory.value, edit found)
+  Conclusions { theory: @theory, marks: found }
 }
 
 // What follows in one case.
-pub type Conclusions { marks: Marks }
+pub type Conclusions { theory: Frozen<Theory>, marks: Marks }
 
 // A statement that no fact or rule mentions is unsupported.
 pub fn Conclusions.status(self, statement: Str) -> Status {
-  if is_certain(@marks, Statement(statement)) { :certain } else { :unsupported }
+  status_of(@theory.value, @marks, Statement(statement))
 }
 
 // Returns the side without "not" of each pair of opposites that are both certain.

@@ -1,14 +1,30 @@
-// What is known about each statement.
+// What is known about each statement, and what that means for a rule.
 
-import ./rules { Statement }
+import ./rules { Rule, Statement }
 
-// The number is the step at which the statement was concluded. An argument may only rest on earlier
+// A number is the step at which the statement was concluded. An argument may only rest on earlier
 // steps, which is what keeps it from going in a circle.
-pub type Mark = certain(Size)
+pub type Mark = certain(Size) | presumed(Size) | undecided
 
 // A statement that has no mark is ruled out.
 pub type Marks = Map<Statement, Mark>
 
 pub fn is_certain(marks: Marks, statement: Statement) -> Bool {
   marks.get(statement) is some(:certain(_))
+}
+
+pub fn is_concluded(marks: Marks, statement: Statement) -> Bool {
+  marks.get(statement) is some(:certain(_) | :presumed(_))
+}
+
+pub fn is_undecided(marks: Marks, statement: Statement) -> Bool {
+  marks.get(statement) is some(:undecided)
+}
+
+pub fn applies(marks: Marks, rule: Rule) -> Bool {
+  rule.premises.all(premise => is_concluded(marks, premise))
+}
+
+pub fn may_apply(marks: Marks, rule: Rule) -> Bool {
+  rule.premises.all(premise => marks.has(premise))
 }

@@ -1,0 +1,21 @@
+import defeasible { Conclusions, Priority, Rule, Rulebook, Status }
+
+pub fn beats(winner: Str, loser: Str) -> Priority { Priority { winner, loser } }
+
+// The status of a statement, and that of its opposite.
+pub fn sides(conclusions: Conclusions, statement: Str) -> (Status, Status) {
+  (conclusions.status(statement), conclusions.status("not {statement}"))
+}
+
+pub fn birds() -> Rulebook {
+  Rulebook(
+    [
+      Rule.strict("penguins are birds", ["penguin"], "bird"),
+      Rule.usual("birds fly", ["bird"], "flies"),
+      Rule.usual("penguins walk", ["penguin"], "not flies"),
+      Rule.usual("jet packs work", ["jet pack"], "flies"),
+      Rule.objection("injury", ["injured"], "flies"),
+    ],
+    [beats("penguins walk", "birds fly"), beats("jet packs work", "penguins walk")],
+  )
+}
