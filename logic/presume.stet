@@ -6,7 +6,7 @@
 // credits a statement that only a circle supports. This is the alternating fixpoint of the
 // well-founded semantics. What is still undecided at the end hangs on its own outcome.
 
-import ./marks { Marks, applies, is_certain, may_apply }
+import ./marks { Marks, applies, is_certain, is_undecided, may_apply }
 import ./rules { Rule, Statement }
 import ./theory { Theory }
 
@@ -41,14 +41,17 @@ fn prevails(theory: Theory, marks: Marks, statement: Statement, outlook: Outlook
 }
 
 pub fn add_presumptions(theory: Theory, edit marks: Marks) {
-  var next_step: Size = marks.size, undecided = List<Statement>()
+  var next_step: Size = marks.size
   for rule in theory.rules {
-    if marks.has(rule.conclusion) { continue }
-    marks[rule.conclusion] = :undecided
-    undecided.push(rule.conclusion)
+    if not marks.has(rule.conclusion) { marks[rule.conclusion] = :undecided }
   }
 
-  settle(theory, edit marks, edit next_step, undecided)
+  // To settle everything at once would give the same answers, but a chain of exceptions would then
+  // cost a pass over the whole theory for each of its links.
+  for group in theory.groups {
+    undecided = group.filter(statement => is_undecided(marks, statement))
+    settle(theory, edit marks, edit next_step, undecided)
+  }
 }
 
 // Decides as many of these statements as can be decided.

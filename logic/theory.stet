@@ -30,6 +30,8 @@ pub type Theory {
   pub readonly rules: List<Rule>,
   // For each rule, the rules that clash with it and are declared to beat it.
   pub readonly beaten_by: List<List<Size>>,
+  // The rules' conclusions, in groups that depend only on themselves and on earlier groups.
+  pub readonly groups: List<List<Statement>>,
   by_conclusion: Map<Statement, List<Size>>,
   by_premise: Map<Statement, List<Size>>,
 }
@@ -50,7 +52,8 @@ pub fn Theory.new(rules: [Rule], priorities: [Priority]) -> Theory fails Invalid
     for premise in rule.premises { by_premise.get_or_insert(premise, []).push(id) }
   }
 
-  Theory { rules, beaten_by, by_conclusion, by_premise }
+  groups = dependency_groups(rules, by_conclusion.keys())
+  Theory { rules, beaten_by, groups, by_conclusion, by_premise }
 }
 
 // The rules that take a statement's side, including the objections to its opposite.
@@ -85,4 +88,20 @@ fn refuse_circles(rules: [Rule], pairs: [(Size, Size)]) fails Invalid {
   if graph.dependency_order(ids, pairs) is :cycle(circle) {
     fail :circular_priorities(circle.map(id => rules[id].name))
   }
+}
+
+// A statement depends on the premises of the rules for it and of those against it, so it's always
+// in the same group as its opposite.
+fn dependency_groups(rules: [Rule], conclusions: [Statement]) -> List<List<Statement>> {
+  sides = conclusions.group_by(statement => copy statement.subject)
+  var edges = List<(Int, Int)>()
+  for rule in rules {
+    from = sides.position(rule.conclusion.subject) else panic("every conclusion was listed")
+    for premise in rule.premises {
+      if sides.position(premise.subject) is some(to) { edges.push((from, to)) }
+    }
+  }
+
+  components = graph.strongly_connected_components(List.filled_by(sides.size, at => at), edges)
+  components.map(members => members.flat_map(at => sides.value_at(at)))
 }

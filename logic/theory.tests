@@ -47,3 +47,16 @@ test "a refusal says what to mend" {
   expect "{Invalid.circular_priorities(["a", "b"])}"
     == `the priorities go in a circle: "a" beats "b" beats "a"`
 }
+
+test "a group has both sides of each subject in a circle, and follows what it depends on" {
+  rules = [
+    Rule.usual("a", ["not q"], "last"),
+    Rule.usual("b", ["p"], "q"),
+    Rule.objection("c", ["not q", "first"], "p"),
+    Rule.usual("d", [], "p"),
+    Rule.strict("e", ["fact"], "first"),
+  ]
+
+  groups = Theory(rules, []).groups.map(group => group.map(each => "{each}").sorted())
+  expect groups == [["first"], ["not p", "p", "q"], ["last"]]
+}
