@@ -5,6 +5,7 @@
 
 pub module
 
+import ./logic/explain
 import ./logic/marks { Marks, is_certain }
 import ./logic/presume
 import ./logic/rules { statements }
@@ -18,6 +19,9 @@ pub type Rule = rules.Rule
 pub type Priority = rules.Priority
 pub type Invalid = theory.Invalid
 pub type Status = status.Status
+pub type Explanation = explain.Explanation
+pub type Argument = explain.Argument
+pub type Outcome = explain.Outcome
 
 // The facts and strict rules make each of these statements certain, and its opposite too.
 pub data Conflict { statements: List<Statement> }
@@ -47,17 +51,23 @@ pub fn Rulebook.conclude(self, facts: [Str]) -> Conclusions fails Conflict {
 // Like `conclude`, but both sides of a conflict are certain, and rules that need either one apply.
 // Use it to find out where a conflict came from.
 pub fn Rulebook.conclude_despite_conflicts(self, facts: [Str]) -> Conclusions {
-  var found = strict.certainties(@theory.value, Set.of(statements(facts)))
+  given = Set.of(statements(facts))
+  var found = strict.certainties(@theory.value, given)
   presume.add_presumptions(@theory.value, edit found)
-  Conclusions { theory: @theory, marks: found }
+  Conclusions { theory: @theory, facts: given, marks: found }
 }
 
 // What follows in one case.
-pub type Conclusions { theory: Frozen<Theory>, marks: Marks }
+pub type Conclusions { theory: Frozen<Theory>, facts: Set<Statement>, marks: Marks }
 
 // A statement that no fact or rule mentions is unsupported.
 pub fn Conclusions.status(self, statement: Str) -> Status {
   status_of(@theory.value, @marks, Statement(statement))
+}
+
+// Gives the argument for a statement, and what became of every argument against it.
+pub fn Conclusions.explain(self, statement: Str) -> Explanation {
+  explain.explain(@theory.value, @facts, @marks, Statement(statement))
 }
 
 // Returns the side without "not" of each pair of opposites that are both certain.

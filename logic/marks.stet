@@ -28,3 +28,16 @@ pub fn applies(marks: Marks, rule: Rule) -> Bool {
 pub fn may_apply(marks: Marks, rule: Rule) -> Bool {
   rule.premises.all(premise => marks.has(premise))
 }
+
+// Returns none for a statement that isn't concluded.
+pub fn step_of(marks: Marks, statement: Statement) -> Size? {
+  match try marks.get(statement) {
+    :certain(step) | :presumed(step) => step
+    :undecided => none
+  }
+}
+
+// Whether all of a rule's premises were concluded before this step.
+pub fn applies_before(marks: Marks, rule: Rule, step: Size) -> Bool {
+  rule.premises.all(premise => step_of(marks, premise) is some(earlier) and earlier < step)
+}

@@ -1,0 +1,119 @@
+// Says why a statement has its status.
+
+import ./marks { Marks, applies, applies_before, is_certain, is_concluded, step_of }
+import ./rules { Rule, Statement }
+import ./status { Status, status_of }
+import ./theory { Theory }
+
+pub data Explanation {
+  statement: Statement,
+  status: Status,
+  // For a certain or presumed statement, the one argument that establishes it. For any other, every
+  // rule that argues for it. An objection is never listed here.
+  arguments_for: List<Argument>,
+  // The opposite statement if that's a fact, and then every rule and objection against this one.
+  arguments_against: List<Argument>,
+}
+
+pub type Argument = fact | rule(Rule, Outcome)
+
+// What became of a rule.
+pub type Outcome =
+  // It applies, and nothing answers it.
+  | stands
+  // It doesn't apply, because this premise isn't concluded.
+  | lacks(Statement)
+  // What it argues against is certain.
+  | overridden
+  // This rule applies, argues the opposite, and is declared to beat it.
+  | beaten_by(Rule)
+  // Only an objection beats it, so it establishes nothing, but still counts against the other side.
+  | blocked_by(Rule)
+  // Nothing answers it, but this premise is caught in a dispute that hangs on its own outcome.
+  | hangs_on(Statement)
+
+pub fn explain(
+  theory: Theory,
+  facts: Set<Statement>,
+  marks: Marks,
+  statement: Statement,
+) -> Explanation {
+  opposite = statement.opposite()
+  var against = theory.rules_for(opposite).map(id => argument(theory, marks, id))
+  if facts.has(opposite) { against.insert(0, :fact) }
+
+  Explanation {
+    statement,
+    status: status_of(theory, marks, statement),
+    arguments_for: arguments_for(theory, facts, marks, statement),
+    arguments_against: against,
+  }
+}
+
+fn arguments_for(
+  theory: Theory,
+  facts: Set<Statement>,
+  marks: Marks,
+  statement: Statement,
+) -> List<Argument> {
+  if facts.has(statement) { return [:fact] }
+  ids = theory.rules_for(statement).filter(id => theory.rules[id].kind != :objection)
+  step = step_of(marks, statement) else return ids.map(id => argument(theory, marks, id))
+
+  for id in ids {
+    rule = theory.rules[id]
+    if is_certain(marks, statement) and not is_conclusive(marks, rule) { continue }
+    if applies_before(marks, rule, step) and outcome(theory, marks, id) is :stands {
+      return [:rule(rule, :stands)]
+    }
+  }
+
+  // Whatever beat the highest of the rules that led to it would be beaten by a higher one still.
+  panic("a concluded statement has an unbeaten argument")
+}
+
+fn argument(theory: Theory, marks: Marks, id: Size) -> Argument {
+  :rule(theory.rules[id], outcome(theory, marks, id))
+}
+
+fn outcome(theory: Theory, marks: Marks, id: Size) -> Outcome {
+  rule = theory.rules[id]
+  if rule.premises.first_where(premise => not marks.has(premise)) is some(ruled_out) {
+    return :lacks(ruled_out)
+  }
+
+  if is_conclusive(marks, rule) { return :stands }
+  if is_certain(marks, rule.conclusion.opposite()) { return :overridden }
+  if not is_certain(marks, rule.conclusion) and defeat(theory, marks, id) is some(lost) {
+    return lost
+  }
+
+  match rule.premises.first_where(premise => not is_concluded(marks, premise)) {
+    some(undecided) => :hangs_on(undecided)
+    none => :stands
+  }
+}
+
+// Whether a rule makes its conclusion certain, so that nothing can answer it.
+fn is_conclusive(marks: Marks, rule: Rule) -> Bool {
+  rule.kind == :strict and rule.premises.all(premise => is_certain(marks, premise))
+}
+
+// Looks for a rule that beats this one, and failing that, for an objection.
+fn defeat(theory: Theory, marks: Marks, id: Size) -> Outcome? {
+  // If the other side is concluded, its defense mustn't rest on that conclusion.
+  step = step_of(marks, theory.rules[id].conclusion.opposite())
+  var blocked: Outcome? = none
+  for winner_id in theory.beaten_by[id] {
+    winner = theory.rules[winner_id]
+    if not applies(marks, winner) { continue }
+    if winner.kind != :objection {
+      if step is some(limit) and not applies_before(marks, winner, limit) { continue }
+      return :beaten_by(winner)
+    }
+
+    if blocked is none and theory.rules[id].kind != :objection { blocked = :blocked_by(winner) }
+  }
+
+  blocked
+}
