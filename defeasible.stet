@@ -5,6 +5,8 @@
 
 pub module
 
+import graph
+
 import ./logic/explain
 import ./logic/marks { Marks, is_certain }
 import ./logic/presume
@@ -65,9 +67,33 @@ pub fn Conclusions.status(self, statement: Str) -> Status {
   status_of(@theory.value, @marks, Statement(statement))
 }
 
+// Gives the status of each statement that a fact or a rule mentions, and of its opposite, in the
+// order that they're first mentioned.
+pub fn Conclusions.statuses(self) -> Map<Statement, Status> {
+  mentioned = @facts.keys() + @theory.rules.flat_map(rule => rule.premises + [rule.conclusion])
+  var all = Map<Statement, Status>()
+  for statement in mentioned {
+    if all.has(statement) { continue }
+    plain = Statement { subject: statement.subject, is_denied: false }
+    for side in [plain, plain.opposite()] { all[side] = status_of(@theory.value, @marks, side) }
+  }
+
+  all
+}
+
 // Gives the argument for a statement, and what became of every argument against it.
 pub fn Conclusions.explain(self, statement: Str) -> Explanation {
-  explain.explain(@theory.value, @facts, @marks, Statement(statement))
+  @explanation(Statement(statement))
+}
+
+// Explains a statement, then those that its explanation relies on, and so on, each of them once.
+pub fn Conclusions.explain_fully(self, statement: Str) -> List<Explanation> {
+  needed = graph.reachable([Statement(statement)], each => @explanation(each).relies_on())
+  needed.map(each => @explanation(each))
+}
+
+fn Conclusions.explanation(self, statement: Statement) -> Explanation {
+  explain.explain(@theory.value, @facts, @marks, statement)
 }
 
 // Returns the side without "not" of each pair of opposites that are both certain.

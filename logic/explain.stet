@@ -117,3 +117,42 @@ fn defeat(theory: Theory, marks: Marks, id: Size) -> Outcome? {
 
   blocked
 }
+
+// The statements whose own explanations this one relies on.
+pub fn Explanation.relies_on(self) -> List<Statement> {
+  (@arguments_for + @arguments_against).flat_map(argument => {
+    :rule(rule, result) = argument else return List<Statement>()
+    match result {
+      :stands => rule.premises
+      :lacks(premise) | :hangs_on(premise) => [premise]
+      :overridden => [rule.conclusion.opposite()]
+      :beaten_by(winner) | :blocked_by(winner) => winner.premises
+    }
+  })
+}
+
+pub Explanation is Shown {
+  fn text(self) -> Text {
+    var text = "\"{@statement}\" is {@status.name}"
+    if @arguments_for.is_empty() { text.add("\n  for: nothing") }
+    for argument in @arguments_for { text.add("\n  for: {argument}") }
+    for argument in @arguments_against { text.add("\n  against: {argument}") }
+    text
+  }
+}
+
+pub Argument is Shown {
+  fn text(self) -> Text {
+    :rule(rule, result) = self else return "a given fact"
+    ending = match result {
+      :stands => "stands"
+      :lacks(premise) => "doesn't apply without \"{premise}\""
+      :overridden => "is overridden, since \"{rule.conclusion.opposite()}\" is certain"
+      :beaten_by(winner) => "is beaten by {winner}"
+      :blocked_by(winner) => "is beaten only by the objection {winner}"
+      :hangs_on(premise) => "hangs on the dispute over \"{premise}\""
+    }
+
+    "{rule}, which {ending}"
+  }
+}

@@ -62,10 +62,14 @@ fn run(shape: Shape, size: Int) {
   conclusions = rulebook.conclude(["s0"])
   concluded = Clock.monotonic()
 
-  status = conclusions.status("s{size}")
+  explanations = conclusions.explain_fully("s{size}")
+  explained = Clock.monotonic()
+
+  status = explanations[0].status
   if status != made.expected { fail WrongAnswer { shape, status } }
-  times = "built in {(built - start).ms()} ms, concluded in {(concluded - built).ms()} ms"
-  Console.print("{shape.name}: {made.rules.size} rules, {times}")
+  Console.print("{shape.name}: {made.rules.size} rules built in {(built - start).ms()} ms")
+  Console.print("  concluded in {(concluded - built).ms()} ms")
+  Console.print("  {explanations.size} explained in {(explained - concluded).ms()} ms")
 }
 
 fn main() {

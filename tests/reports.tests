@@ -1,0 +1,80 @@
+import defeasible { Conclusions, Rule, Rulebook }
+
+import ./helpers { beats, birds }
+
+fn report(conclusions: Conclusions, statement: Str) -> Text {
+  conclusions.explain_fully(statement).map(explanation => "{explanation}").join("\n")
+}
+
+test "a full explanation goes back to the facts" {
+  expect report(birds().conclude(["penguin", "jet pack"]), "flies") == """
+    "flies" is presumed
+      for: jet packs work (if jet pack, usually flies), which stands
+      against: penguins walk (if penguin, usually not flies), which is beaten by jet packs work (if jet pack, usually flies)
+      against: injury (if injured, doubt flies), which doesn't apply without "injured"
+    "jet pack" is certain
+      for: a given fact
+    "injured" is unsupported
+      for: nothing
+    """
+}
+
+test "a statement that's overridden leads to the certainty that overrides it" {
+  rulebook = Rulebook([Rule.usual("a", [], "p"), Rule.strict("b", ["x"], "not p")])
+  expect report(rulebook.conclude(["x"]), "p") == """
+    "p" is unsupported
+      for: a (usually p), which is overridden, since "not p" is certain
+      against: b (if x, always not p), which stands
+    "not p" is certain
+      for: b (if x, always not p), which stands
+      against: a (usually p), which is overridden, since "not p" is certain
+    "x" is certain
+      for: a given fact
+    """
+}
+
+test "an objection that beats a rule is named, with what it rests on" {
+  rulebook =
+    Rulebook([Rule.usual("a", [], "p"), Rule.objection("o", ["x"], "p")], [beats("o", "a")])
+  expect report(rulebook.conclude(["x"]), "not p") == """
+    "not p" is unsupported
+      for: nothing
+      against: a (usually p), which is beaten only by the objection o (if x, doubt p)
+    "x" is certain
+      for: a given fact
+    """
+}
+
+test "the explanation of a circle ends" {
+  rulebook = Rulebook([Rule.usual("a", [], "p"), Rule.objection("b", ["p"], "p")])
+  expect report(rulebook.conclude([]), "p") == """
+    "p" is disputed
+      for: a (usually p), which stands
+      against: b (if p, doubt p), which hangs on the dispute over "p"
+    """
+}
+
+test "a conflict's explanation shows both sides" {
+  rulebook = Rulebook([Rule.strict("a", ["whale"], "not fish")])
+  expect report(rulebook.conclude_despite_conflicts(["whale", "fish"]), "fish") == """
+    "fish" is certain
+      for: a given fact
+      against: a (if whale, always not fish), which stands
+    "whale" is certain
+      for: a given fact
+    """
+}
+
+test "both sides of everything that's mentioned have a status" {
+  conclusions = Rulebook([Rule.usual("a", ["not q", "p"], "not r")]).conclude(["x", "p", "not q"])
+  expect conclusions.statuses().map((statement, status) => "{statement}: {status.name}") == [
+    "x: certain",
+    "not x: unsupported",
+    "p: certain",
+    "not p: unsupported",
+    "q: unsupported",
+    "not q: certain",
+    "r: unsupported",
+    "not r: presumed",
+  ]
+}
