@@ -2,6 +2,7 @@
 
 import graph
 
+import ./index { Index, index_conclusions, index_premises, indexes_conclusions, indexes_premises }
 import ./rules { Priority, Rule, Statement }
 
 pub type Invalid =
@@ -32,49 +33,109 @@ pub type Theory {
   pub readonly beaten_by: List<List<Size>>,
   // The rules' conclusions, in groups that depend only on themselves and on earlier groups.
   pub readonly groups: List<List<Statement>>,
-  by_conclusion: Map<Statement, List<Size>>,
-  by_premise: Map<Statement, List<Size>>,
+  by_conclusion: Index,
+  by_premise: Index,
+  pub readonly ranks: ProofOnly<List<Int>>,
 }
+  claim indexes_conclusions(@by_conclusion, @rules, @rules.size)
+  claim indexes_premises(@by_premise, @rules, @rules.size)
+  // A rule is only beaten by one that clashes with it and ranks higher, so never in a circle.
+  claim @beaten_by.size == @rules.size and @ranks.size == @rules.size
+  claim every loser in 0..@rules.size {
+    0 <= @ranks[loser] < @rules.size and every winner in @beaten_by[loser] {
+      winner < @rules.size
+        and clash(@rules[winner], @rules[loser])
+        and @ranks[winner] > @ranks[loser]
+    }
+  }
 
 pub fn Theory.new(rules: [Rule], priorities: [Priority]) -> Theory fails Invalid {
+  claim if succeeds { result.rules == rules }
+
+  // One rule beats another exactly when they clash and a priority says so.
+  claim if succeeds {
+    every winner in 0..rules.size {
+      every loser in 0..rules.size {
+        result.beats(winner, loser)
+          == (clash(rules[winner], rules[loser])
+            and is_declared(priorities, rules[winner], rules[loser]))
+      }
+    }
+  }
+
   pairs = resolve_names(rules, priorities)
-  refuse_circles(rules, pairs)
-
-  var beaten_by = List.filled(rules.size, List<Size>())
-  for (winner, loser) in pairs {
-    is_clash = rules[winner].conclusion == rules[loser].conclusion.opposite()
-    if is_clash { beaten_by[loser].push(winner) }
+  ranks = rank(rules, pairs)
+  by_conclusion = index_conclusions(rules)
+  Theory {
+    rules,
+    beaten_by: clashing_winners(rules, pairs),
+    groups: dependency_groups(rules, by_conclusion.keys()),
+    by_conclusion,
+    by_premise: index_premises(rules),
+    ranks,
   }
-
-  var by_conclusion = Map<Statement, List<Size>>(), by_premise = Map<Statement, List<Size>>()
-  for id, rule in rules {
-    by_conclusion.get_or_insert(rule.conclusion, []).push(id)
-    for premise in rule.premises { by_premise.get_or_insert(premise, []).push(id) }
-  }
-
-  groups = dependency_groups(rules, by_conclusion.keys())
-  Theory { rules, beaten_by, groups, by_conclusion, by_premise }
 }
 
 // The rules that take a statement's side, including the objections to its opposite.
 pub fn Theory.rules_for(self, statement: Statement) -> [Size] {
+  claim every id in result { id < @rules.size and @rules[id].conclusion == statement }
+  claim every id in 0..@rules.size {
+    if @rules[id].conclusion == statement { result.has(id) }
+  }
+
   @by_conclusion.get(statement) else []
 }
 
 // The rules that have a statement as a premise.
 pub fn Theory.rules_needing(self, statement: Statement) -> [Size] {
+  claim every id in result { id < @rules.size }
+  claim every id in 0..@rules.size {
+    if @rules[id].premises.has(statement) { result.has(id) }
+  }
+
   @by_premise.get(statement) else []
 }
 
+pub spec fn Theory.beats(self, winner: Int, loser: Int) -> Bool {
+  0 <= loser < @beaten_by.size and any id in @beaten_by[loser] { id == winner }
+}
+
+pub spec fn is_declared(priorities: [Priority], winner: Rule, loser: Rule) -> Bool {
+  any priority in priorities {
+    priority.winner == winner.name and priority.loser == loser.name
+  }
+}
+
+pub fn clash(a: Rule, b: Rule) -> Bool { a.conclusion == b.conclusion.opposite() }
+
 // Returns the ids of each priority's winner and loser.
 fn resolve_names(rules: [Rule], priorities: [Priority]) -> List<(Size, Size)> fails Invalid {
+  claim if succeeds {
+    every a in 0..rules.size {
+      every b in 0..rules.size {
+        if rules[a].name == rules[b].name { a == b }
+      }
+    }
+  }
+
+  claim if succeeds {
+    result.size == priorities.size
+      and every at in 0..result.size { resolves(rules, priorities[at], result[at]) }
+  }
+
   var ids = Map<Text, Size>()
   for id, rule in rules {
+    invariant every earlier in 0..id { ids.get(rules[earlier].name) == earlier }
+    invariant every name, earlier in ids { earlier < id and rules[earlier].name == name }
+
     if ids.put(rule.name, id) is not none { fail :duplicate_name(rule.name) }
   }
 
   var pairs = List<(Size, Size)>()
-  for priority in priorities {
+  for at, priority in priorities {
+    invariant pairs.size == at
+      and every done in 0..at { resolves(rules, priorities[done], pairs[done]) }
+
     winner = ids.get(priority.winner) else fail :unknown_rule(priority.winner)
     loser = ids.get(priority.loser) else fail :unknown_rule(priority.loser)
     pairs.push((winner, loser))
@@ -83,11 +144,74 @@ fn resolve_names(rules: [Rule], priorities: [Priority]) -> List<(Size, Size)> fa
   pairs
 }
 
-fn refuse_circles(rules: [Rule], pairs: [(Size, Size)]) fails Invalid {
-  ids = List<Size>.filled_by(rules.size, id => id)
-  if graph.dependency_order(ids, pairs) is :cycle(circle) {
-    fail :circular_priorities(circle.map(id => rules[id].name))
+spec fn resolves(rules: [Rule], priority: Priority, pair: (Size, Size)) -> Bool {
+  pair.0 < rules.size
+    and pair.1 < rules.size
+    and rules[pair.0].name == priority.winner
+    and rules[pair.1].name == priority.loser
+}
+
+// Refuses a circle of priorities. The ranks are the proof that there isn't one.
+fn rank(rules: [Rule], pairs: [(Size, Size)]) -> ProofOnly<List<Int>> fails Invalid {
+  proved require every pair in pairs { pair.0 < rules.size and pair.1 < rules.size }
+  claim if succeeds {
+    result.size == rules.size
+      and (every place in result { 0 <= place < rules.size })
+      and every pair in pairs { result[pair.0] > result[pair.1] }
   }
+
+  edges: List<(Int, Int)> = pairs.map(((winner, loser)) => (Int(winner), Int(loser)))
+  beats = graph.Graph.from_edges(rules.size, edges) else panic("over 2^30 rules or priorities")
+  order = beats.reverse_toposort() catch circle {
+    fail :circular_priorities(circle.nodes.map(id => rules[id].name))
+  }
+
+  proof_only(range_list(0, rules.size).map(id => place_of(order, id)))
+}
+
+spec fn place_of(order: [u32], id: Int) -> Int {
+  claim 0 <= result <= order.size
+  claim result == order.size or order[result] == id
+  claim every at in 0..result { order[at] != id }
+
+  order.find_where(each => each == id) else order.size
+}
+
+fn clashing_winners(rules: [Rule], pairs: [(Size, Size)]) -> List<List<Size>> {
+  claim lists_winners(result, rules, pairs, pairs.size)
+
+  var beaten_by = List.filled(rules.size, List<Size>())
+  for at, (winner, loser) in pairs {
+    invariant lists_winners(beaten_by, rules, pairs, at)
+
+    if clash(rules[winner], rules[loser]) { beaten_by[loser].push(winner) }
+  }
+
+  beaten_by
+}
+
+spec fn lists_winners(
+  lists: [List<Size>],
+  rules: [Rule],
+  pairs: [(Size, Size)],
+  count: Int,
+) -> Bool {
+  lists.size == rules.size
+    and (every loser in 0..rules.size {
+      every winner in lists[loser] {
+        winner < rules.size
+          and clash(rules[winner], rules[loser])
+          and any pair in pairs { pair.0 == winner and pair.1 == loser }
+      }
+    })
+    and every at, pair in pairs {
+      if at < count
+          and pair.0 < rules.size
+          and pair.1 < rules.size
+          and clash(rules[pair.0], rules[pair.1]) {
+        lists[pair.1].has(pair.0)
+      }
+    }
 }
 
 // A statement depends on the premises of the rules for it and of those against it, so it's always

@@ -1,0 +1,67 @@
+// Finds rules by the statements in them.
+
+import ./rules { Rule, Statement }
+
+// For each statement, some positions in a list of rules.
+pub type Index = Map<Statement, List<Size>>
+
+pub fn index_conclusions(rules: [Rule]) -> Index {
+  claim indexes_conclusions(result, rules, rules.size)
+
+  var index = Index()
+  for id, rule in rules {
+    invariant indexes_conclusions(index, rules, id)
+
+    index.get_or_insert(rule.conclusion, []).push(id)
+  }
+
+  index
+}
+
+pub fn index_premises(rules: [Rule]) -> Index {
+  claim indexes_premises(result, rules, rules.size)
+
+  var index = Index()
+  for id, rule in rules {
+    invariant indexes_premises(index, rules, id)
+
+    for at, premise in rule.premises {
+      invariant indexes_premises(index, rules, id)
+      invariant every done in 0..at { lists(index, rule.premises[done], id) }
+
+      index.get_or_insert(premise, []).push(id)
+    }
+  }
+
+  index
+}
+
+// Each of the first `count` rules is under its conclusion, and no rule is anywhere else.
+pub spec fn indexes_conclusions(index: Index, rules: [Rule], count: Int) -> Bool {
+  (every id, rule in rules {
+    if id < count { lists(index, rule.conclusion, id) }
+  })
+    and every statement: Statement {
+      if index.get(statement) is some(ids) {
+        every id in ids { id < rules.size and rules[id].conclusion == statement }
+      }
+    }
+}
+
+// Each of the first `count` rules is under all of its premises.
+pub spec fn indexes_premises(index: Index, rules: [Rule], count: Int) -> Bool {
+  (every id, rule in rules {
+    if id < count {
+      every premise in rule.premises { lists(index, premise, id) }
+    }
+  })
+    and every statement: Statement {
+      if index.get(statement) is some(ids) {
+        every id in ids { id < rules.size }
+      }
+    }
+}
+
+spec fn lists(index: Index, statement: Statement, id: Int) -> Bool {
+  index.get(statement) is some(ids) and any each in ids { each == id }
+}
