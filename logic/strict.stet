@@ -1,26 +1,88 @@
 // Finds what the facts and strict rules alone lead to.
 
-import ./marks { Marks }
-import ./rules { Statement }
+import ./marks { Marks, is_certain }
+import ./rules { Rule, Statement }
 import ./theory { Theory }
 
+// Every fact is certain, and so is the conclusion of each strict rule whose premises are.
+pub spec fn has_all_certainties(theory: Theory, facts: Set<Statement>, marks: Marks) -> Bool {
+  (every fact in facts { is_certain(marks, fact) }) and every rule in theory.rules {
+    if rule.kind == :strict and every premise in rule.premises { is_certain(marks, premise) } {
+      is_certain(marks, rule.conclusion)
+    }
+  }
+}
+
+// Whatever is certain is a fact, or follows by a strict rule from earlier certainties.
+pub spec fn certainties_are_founded(theory: Theory, facts: Set<Statement>, marks: Marks) -> Bool {
+  every statement: Statement {
+    if marks.get(statement) is some(:certain(step)) {
+      facts.has(statement) or any rule in theory.rules { forces(marks, rule, statement, step) }
+    }
+  }
+}
+
+pub spec fn forces(marks: Marks, rule: Rule, statement: Statement, step: Int) -> Bool {
+  rule.kind == :strict and rule.conclusion == statement and every premise in rule.premises {
+    marks.get(premise) is some(:certain(earlier)) and earlier < step
+  }
+}
+
+pub spec fn has_only_certainties(marks: Marks) -> Bool {
+  every statement: Statement {
+    if marks.get(statement) is some(mark) { mark is :certain(step) and step < marks.size }
+  }
+}
+
 pub fn certainties(theory: Theory, facts: Set<Statement>) -> Marks {
+  claim has_all_certainties(theory, facts, result)
+  claim certainties_are_founded(theory, facts, result)
+  claim has_only_certainties(result)
+
   var marks = Marks()
-  for fact in facts { marks[fact] = :certain(marks.size) }
+  for fact in facts {
+    invariant has_only_certainties(marks)
+    invariant every each: Statement { marks.has(each) == (facts.has(each) and not _rest.has(each)) }
+
+    marks[fact] = :certain(marks.size)
+  }
 
   // For each rule, how many of its premises, from the front, are known to be certain. This keeps a
   // rule with many premises from being read again for each of them.
   var met = List<Size>.filled(theory.rules.size, 0)
   var due = Deque.of(List<Size>.filled_by(theory.rules.size, id => id))
   while due.pop_front() is some(id) {
+    invariant has_only_certainties(marks) and certainties_are_founded(theory, facts, marks)
+    invariant every fact in facts { marks.has(fact) }
+    invariant met.size == theory.rules.size and every at, each in theory.rules {
+      met[at] <= each.premises.size and every done in 0..met[at] { marks.has(each.premises[done]) }
+    }
+
+    invariant every at, each in theory.rules {
+      if can_fire(marks, each) { due.items().has(at) }
+    }
+
     rule = theory.rules[id]
     if rule.kind != :strict or marks.has(rule.conclusion) { continue }
     while met[id] < rule.premises.size and marks.has(rule.premises[met[id]]) { met[id] += 1 }
     if met[id] < rule.premises.size { continue }
 
+    prove forces(marks, rule, rule.conclusion, marks.size)
     marks[rule.conclusion] = :certain(marks.size)
-    for next in theory.rules_needing(rule.conclusion) { due.push_back(next) }
+    spec already_due = due.items()
+    affected = theory.rules_needing(rule.conclusion)
+    for at, next in affected {
+      invariant due.items() == already_due + affected[..at]
+
+      due.push_back(next)
+    }
   }
 
   marks
+}
+
+spec fn can_fire(marks: Marks, rule: Rule) -> Bool {
+  rule.kind == :strict
+    and not marks.has(rule.conclusion)
+    and every premise in rule.premises { marks.has(premise) }
 }
