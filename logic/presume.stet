@@ -8,6 +8,11 @@
 
 import ./marks { Marks, applies, is_certain, is_undecided, may_apply }
 import ./rules { Rule, Statement }
+import ./standards {
+  is_lost, is_won, narrows, presumptions_are_won, ruled_out_are_lost, stays_lost,
+  stays_lost_unless_needed, stays_won, steps_are_below,
+}
+import ./strict { has_only_certainties }
 import ./theory { Theory }
 
 type Outlook = hopeful | cautious
@@ -31,6 +36,13 @@ fn threatens(marks: Marks, rule: Rule, outlook: Outlook) -> Bool {
 // A statement prevails if its opposite isn't certain, some rule supports it, and each rule against
 // it is beaten by one that supports it.
 fn prevails(theory: Theory, marks: Marks, statement: Statement, outlook: Outlook) -> Bool {
+  claim if outlook == :hopeful and not result { is_lost(theory, marks, statement) }
+  claim every step: Size {
+    if outlook == :cautious and result and steps_are_below(marks, step) {
+      is_won(theory, marks, statement, step)
+    }
+  }
+
   opposite = statement.opposite()
   not is_certain(marks, opposite)
     and theory.rules_for(statement).any(id => helps(marks, theory.rules[id], outlook))
@@ -41,34 +53,95 @@ fn prevails(theory: Theory, marks: Marks, statement: Statement, outlook: Outlook
 }
 
 pub fn add_presumptions(theory: Theory, edit marks: Marks) {
+  proved require has_only_certainties(marks)
+  claim presumptions_are_won(theory, marks) and ruled_out_are_lost(theory, marks)
+  claim keeps_certainties(old marks, marks)
+
   var next_step: Size = marks.size
-  for rule in theory.rules {
+  for id, rule in theory.rules {
+    invariant every each: Statement {
+      marks.get(each) == (old marks).get(each)
+        or (not (old marks).has(each) and is_undecided(marks, each))
+    }
+
+    invariant every done in 0..id { marks.has(theory.rules[done].conclusion) }
+
     if not marks.has(rule.conclusion) { marks[rule.conclusion] = :undecided }
   }
 
   // To settle everything at once would give the same answers, but a chain of exceptions would then
   // cost a pass over the whole theory for each of its links.
   for group in theory.groups {
-    undecided = group.filter(statement => is_undecided(marks, statement))
+    invariant is_sound(theory, marks, next_step) and keeps_certainties(old marks, marks)
+
+    undecided = Set.of(group.filter(statement => is_undecided(marks, statement)))
     settle(theory, edit marks, edit next_step, undecided)
   }
 }
 
-// Decides as many of these statements as can be decided.
-fn settle(
-  theory: Theory,
-  edit marks: Marks,
-  edit next_step: Size,
-  take undecided: List<Statement>,
-) {
-  loop {
-    for statement in undecided { marks.swap_remove(statement) }
-    ruled_out = promote(theory, edit marks, edit next_step, undecided, :hopeful)
-    undecided.retain(statement => not ruled_out.has(statement))
+pub spec fn keeps_certainties(before: Marks, after: Marks) -> Bool {
+  every statement: Statement {
+    if is_certain(before, statement) or is_certain(after, statement) {
+      after.get(statement) == before.get(statement)
+    }
+  }
+}
 
+spec fn is_sound(theory: Theory, marks: Marks, next_step: Int) -> Bool {
+  presumptions_are_won(theory, marks)
+    and ruled_out_are_lost(theory, marks)
+    and steps_are_below(marks, next_step)
+}
+
+// Decides as many of these statements as can be decided.
+fn settle(theory: Theory, edit marks: Marks, edit next_step: Size, take undecided: Set<Statement>) {
+  proved require is_sound(theory, marks, next_step)
+  proved require every each in undecided { is_undecided(marks, each) }
+  claim is_sound(theory, marks, next_step) and narrows(old marks, marks)
+
+  loop {
+    invariant is_sound(theory, marks, next_step) and narrows(old marks, marks)
+    invariant every each in undecided { is_undecided(marks, each) }
+    decreases undecided.size
+
+    spec start = marks
+    for statement in undecided {
+      invariant every each: Statement {
+        marks.get(each)
+          == if undecided.has(each) and not _rest.has(each) { none } else { start.get(each) }
+      }
+
+      marks.swap_remove(statement)
+    }
+
+    ruled_out = promote(theory, edit marks, edit next_step, undecided, :hopeful)
+    prove narrows(start, marks)
+    proof stays_sound(theory, start, marks)
+    undecided.remove_all(ruled_out)
+
+    spec middle = marks
     left = promote(theory, edit marks, edit next_step, undecided, :cautious)
-    if left.is_empty() or left.size == undecided.size { return }
-    undecided = left.into_list()
+    prove narrows(middle, marks)
+    proof stays_sound(theory, middle, marks)
+    if left.is_empty() or left.size >= undecided.size { return }
+    undecided = left
+  }
+}
+
+proof fn stays_sound(theory: Theory, before: Marks, after: Marks) {
+  require narrows(before, after),
+    presumptions_are_won(theory, before),
+    ruled_out_are_lost(theory, before)
+  claim every each: Statement {
+    if before.get(each) is some(:presumed(step)) { is_won(theory, after, each, step) }
+  } by {
+    if before.get(each) is some(:presumed(step)) { stays_won(theory, before, after, each, step) }
+  }
+
+  claim every each: Statement {
+    if not before.has(each) { is_lost(theory, after, each) }
+  } by {
+    stays_lost(theory, before, after, each)
   }
 }
 
@@ -77,29 +150,137 @@ fn promote(
   theory: Theory,
   edit marks: Marks,
   edit next_step: Size,
-  candidates: [Statement],
+  candidates: Set<Statement>,
   outlook: Outlook,
 ) -> Set<Statement> {
-  var due = Deque.of(candidates), waiting = Set<Statement>()
+  proved require steps_are_below(marks, next_step)
+  proved require every each in candidates {
+    if outlook == :hopeful { not marks.has(each) } else { is_undecided(marks, each) }
+  }
+
+  claim steps_are_below(marks, next_step)
+  claim every each: Statement {
+    if result.has(each) { candidates.has(each) }
+  }
+
+  claim every each: Statement {
+    if candidates.has(each) and not result.has(each) {
+      is_promoted(theory, marks, each, outlook)
+    } else {
+      marks.get(each) == (old marks).get(each)
+    }
+  }
+
+  claim if outlook == :hopeful {
+    every each in result { is_lost(theory, marks, each) }
+  }
+
+  var due = Deque.of(candidates.keys()), waiting = Set<Statement>()
   while due.pop_front() is some(statement) {
+    invariant steps_are_below(marks, next_step)
+    invariant has_no_repeats(due.items(), waiting)
+    invariant every each: Statement {
+      if is_pending(due, waiting, each) { candidates.has(each) }
+    }
+
+    invariant every each: Statement {
+      if candidates.has(each) and not is_pending(due, waiting, each) {
+        is_promoted(theory, marks, each, outlook)
+      } else {
+        marks.get(each) == (old marks).get(each)
+      }
+    }
+
+    invariant if outlook == :hopeful {
+      every each in waiting { is_lost(theory, marks, each) }
+    }
+
     if not prevails(theory, marks, statement, outlook) {
       waiting.add(statement)
       continue
     }
 
+    spec before = marks
     match outlook {
       :hopeful => marks[statement] = :undecided
       :cautious => {
+        prove is_won(theory, marks, statement, next_step)
         marks[statement] = :presumed(next_step)
+        prove narrows(before, marks)
+        prove every each: Statement {
+          if candidates.has(each) and not is_pending(due, waiting, each) {
+            is_promoted(theory, marks, each, outlook)
+          }
+        } by {
+          if marks.get(each) is some(:presumed(step)) {
+            stays_won(theory, before, marks, each, step)
+          }
+        }
+
         next_step += 1
       }
     }
 
-    for id in theory.rules_needing(statement) {
-      conclusion = theory.rules[id].conclusion
-      if waiting.swap_remove(conclusion) { due.push_back(conclusion) }
+    wake(theory, statement, edit due, edit waiting)
+    prove if outlook == :hopeful {
+      every each in waiting { is_lost(theory, marks, each) }
+    } by {
+      prove every each in waiting { is_lost(theory, marks, each) } by {
+        stays_lost_unless_needed(theory, before, marks, statement, each)
+      }
     }
   }
 
   waiting
+}
+
+// Makes each waiting statement due again if one of its rules needs the one that was just marked.
+fn wake(
+  theory: Theory,
+  marked: Statement,
+  edit due: Deque<Statement>,
+  edit waiting: Set<Statement>,
+) {
+  proved require has_no_repeats(due.items(), waiting)
+  claim has_no_repeats(due.items(), waiting)
+  claim every each: Statement {
+    is_pending(due, waiting, each) == is_pending(old due, old waiting, each)
+  }
+
+  claim every each in waiting { (old waiting).has(each) }
+  claim every rule in theory.rules {
+    if rule.premises.has(marked) { not waiting.has(rule.conclusion) }
+  }
+
+  affected = theory.rules_needing(marked)
+  for at, id in affected {
+    invariant has_no_repeats(due.items(), waiting)
+    invariant every each: Statement {
+      is_pending(due, waiting, each) == is_pending(old due, old waiting, each)
+    }
+
+    invariant every each in waiting { (old waiting).has(each) }
+    invariant every done in 0..at { not waiting.has(theory.rules[affected[done]].conclusion) }
+
+    conclusion = theory.rules[id].conclusion
+    if waiting.swap_remove(conclusion) { due.push_back(conclusion) }
+  }
+}
+
+spec fn is_promoted(theory: Theory, marks: Marks, statement: Statement, outlook: Outlook) -> Bool {
+  match outlook {
+    :hopeful => is_undecided(marks, statement)
+    :cautious =>
+      marks.get(statement) is some(:presumed(step)) and is_won(theory, marks, statement, step)
+  }
+}
+
+spec fn is_pending(due: Deque<Statement>, waiting: Set<Statement>, statement: Statement) -> Bool {
+  due.items().has(statement) or waiting.has(statement)
+}
+
+spec fn has_no_repeats(due: [Statement], waiting: Set<Statement>) -> Bool {
+  every at, each in due {
+    not waiting.has(each) and every earlier in 0..at { due[earlier] != each }
+  }
 }

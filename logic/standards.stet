@@ -1,0 +1,138 @@
+// The conditions that presumptions are proved to meet. They speak of all the rules, and not of the
+// indexes that the code searches.
+
+import ./marks { Marks, is_certain, is_concluded, step_of }
+import ./rules { Rule, Statement }
+import ./theory { Theory }
+
+// Every presumed statement has won its case, from what was concluded before it.
+pub spec fn presumptions_are_won(theory: Theory, marks: Marks) -> Bool {
+  every statement: Statement {
+    if marks.get(statement) is some(:presumed(step)) { is_won(theory, marks, statement, step) }
+  }
+}
+
+// The opposite isn't certain, there's an argument, and each rule against either has a premise that
+// is ruled out or is beaten by an argument.
+pub spec fn is_won(theory: Theory, marks: Marks, statement: Statement, step: Int) -> Bool {
+  not is_certain(marks, statement.opposite())
+    and (any rule in theory.rules { rule.conclusion == statement and argues(marks, rule, step) })
+    and every id, rule in theory.rules {
+      if rule.conclusion == statement.opposite() and is_possible(marks, rule) {
+        any winner in theory.beaten_by[id] { argues(marks, theory.rules[winner], step) }
+      }
+    }
+}
+
+// It isn't an objection, and its premises were concluded before this step.
+pub spec fn argues(marks: Marks, rule: Rule, step: Int) -> Bool {
+  rule.kind != :objection and every premise in rule.premises {
+    step_of(marks, premise) is some(earlier) and earlier < step
+  }
+}
+
+// A statement is only ruled out if it has lost its case.
+pub spec fn ruled_out_are_lost(theory: Theory, marks: Marks) -> Bool {
+  every statement: Statement { marks.has(statement) or is_lost(theory, marks, statement) }
+}
+
+// The opposite is certain, or no argument is possible, or a rule against it applies and no possible
+// argument beats that rule.
+pub spec fn is_lost(theory: Theory, marks: Marks, statement: Statement) -> Bool {
+  is_certain(marks, statement.opposite())
+    or (every rule in theory.rules {
+      not (rule.conclusion == statement and may_argue(marks, rule))
+    })
+    or any id, rule in theory.rules {
+      rule.conclusion == statement.opposite()
+        and is_met(marks, rule)
+        and every winner in theory.beaten_by[id] { not may_argue(marks, theory.rules[winner]) }
+    }
+}
+
+pub spec fn may_argue(marks: Marks, rule: Rule) -> Bool {
+  rule.kind != :objection and is_possible(marks, rule)
+}
+
+pub spec fn is_possible(marks: Marks, rule: Rule) -> Bool {
+  every premise in rule.premises { marks.has(premise) }
+}
+
+pub spec fn is_met(marks: Marks, rule: Rule) -> Bool {
+  every premise in rule.premises { is_concluded(marks, premise) }
+}
+
+pub spec fn steps_are_below(marks: Marks, limit: Int) -> Bool {
+  every statement: Statement {
+    if step_of(marks, statement) is some(step) { step < limit }
+  }
+}
+
+// Nothing has changed, except that some undecided statements have been presumed or ruled out.
+pub spec fn narrows(before: Marks, after: Marks) -> Bool {
+  every statement: Statement {
+    if before.get(statement) is some(:undecided) {
+      not is_certain(after, statement)
+    } else {
+      after.get(statement) == before.get(statement)
+    }
+  }
+}
+
+pub proof fn stays_won(
+  theory: Theory,
+  before: Marks,
+  after: Marks,
+  statement: Statement,
+  step: Int,
+) {
+  require narrows(before, after), is_won(theory, before, statement, step)
+  claim is_won(theory, after, statement, step)
+
+  prove every rule in theory.rules {
+    if argues(before, rule, step) { argues(after, rule, step) }
+  }
+
+  prove every rule in theory.rules {
+    if is_possible(after, rule) { is_possible(before, rule) }
+  }
+}
+
+pub proof fn stays_lost(theory: Theory, before: Marks, after: Marks, statement: Statement) {
+  require narrows(before, after), is_lost(theory, before, statement)
+  claim is_lost(theory, after, statement)
+
+  prove every rule in theory.rules {
+    if is_met(before, rule) { is_met(after, rule) }
+  }
+
+  prove every rule in theory.rules {
+    if is_possible(after, rule) { is_possible(before, rule) }
+  }
+}
+
+// A lost case can only be reopened by marking a premise of one of the statement's own rules.
+pub proof fn stays_lost_unless_needed(
+  theory: Theory,
+  before: Marks,
+  after: Marks,
+  marked: Statement,
+  statement: Statement,
+) {
+  require not before.has(marked), after.get(marked) is some(:undecided)
+  require every other: Statement { other == marked or after.get(other) == before.get(other) }
+  require every rule in theory.rules {
+    not (rule.conclusion == statement and rule.premises.has(marked))
+  }
+
+  require is_lost(theory, before, statement)
+  claim is_lost(theory, after, statement)
+
+  prove every rule in theory.rules {
+    if is_met(before, rule) { is_met(after, rule) }
+  }
+
+  prove every rule in theory.rules {
+    if rule.conclusion == statement and is_possible(after, rule) { is_possible(before, rule) }
+  }
+}
