@@ -8,7 +8,9 @@ pub module
 import graph
 
 import ./logic/explain
-import ./logic/marks { Marks, is_certain }
+import ./logic/laws
+import ./logic/marks { Marks, is_certain, is_concluded }
+import ./logic/standards
 import ./logic/presume
 import ./logic/rules { statements }
 import ./logic/status { status_of }
@@ -39,11 +41,25 @@ Conflict is Shown {
 pub type Rulebook { theory: Frozen<Theory> }
 
 pub fn Rulebook.new(rules: [Rule], priorities: [Priority] = []) -> Rulebook fails Invalid {
+  claim if succeeds { result.theory.value.follows(rules, priorities) }
+
   Rulebook { theory: Frozen.of(Theory(rules, priorities)) }
 }
 
 // Draws every conclusion that follows from these facts.
 pub fn Rulebook.conclude(self, facts: [Str]) -> Conclusions fails Conflict {
+  claim if succeeds { result.is_about(self, facts) }
+
+  // A statement and its opposite are never both concluded.
+  claim if succeeds {
+    every statement: Statement {
+      not (is_concluded(result.marks, statement)
+        and is_concluded(result.marks, statement.opposite()))
+    }
+  }
+
+  claim fails == not @conclude_despite_conflicts(facts).conflicts().is_empty()
+
   conclusions = @conclude_despite_conflicts(facts)
   conflicts = conclusions.conflicts()
   if not conflicts.is_empty() { fail Conflict { statements: conflicts } }
@@ -53,6 +69,8 @@ pub fn Rulebook.conclude(self, facts: [Str]) -> Conclusions fails Conflict {
 // Like `conclude`, but both sides of a conflict are certain, and rules that need either one apply.
 // Use it to find out where a conflict came from.
 pub fn Rulebook.conclude_despite_conflicts(self, facts: [Str]) -> Conclusions {
+  claim result.is_about(self, facts)
+
   given = Set.of(statements(facts))
   var found = strict.certainties(@theory.value, given)
   presume.add_presumptions(@theory.value, edit found)
@@ -61,9 +79,23 @@ pub fn Rulebook.conclude_despite_conflicts(self, facts: [Str]) -> Conclusions {
 
 // What follows in one case.
 pub type Conclusions { theory: Frozen<Theory>, facts: Set<Statement>, marks: Marks }
+  // A statement is certain exactly when the facts and strict rules lead to it.
+  claim strict.has_all_certainties(@theory.value, @facts, @marks)
+  claim strict.certainties_are_founded(@theory.value, @facts, @marks)
+  // A presumed statement has an argument, and an answer to every argument against it.
+  claim standards.presumptions_are_won(@theory.value, @marks)
+  claim standards.ruled_out_are_lost(@theory.value, @marks)
+
+spec fn Conclusions.is_about(self, rulebook: Rulebook, facts: [Str]) -> Bool {
+  identical(@theory, rulebook.theory)
+    and every statement: Statement { @facts.has(statement) == statements(facts).has(statement) }
+}
 
 // A statement that no fact or rule mentions is unsupported.
 pub fn Conclusions.status(self, statement: Str) -> Status {
+  claim (result == :certain) == is_certain(@marks, Statement(statement))
+  claim (result is :certain | :presumed) == is_concluded(@marks, Statement(statement))
+
   status_of(@theory.value, @marks, Statement(statement))
 }
 
@@ -98,9 +130,32 @@ fn Conclusions.explanation(self, statement: Statement) -> Explanation {
 
 // Returns the side without "not" of each pair of opposites that are both certain.
 pub fn Conclusions.conflicts(self) -> List<Statement> {
+  claim every statement in result {
+    is_certain(@marks, statement) and is_certain(@marks, statement.opposite())
+  }
+
+  // Whenever a statement and its opposite are both concluded, that's reported.
+  claim every statement: Statement {
+    if is_concluded(@marks, statement) and is_concluded(@marks, statement.opposite()) {
+      result.has(statement) or result.has(statement.opposite())
+    }
+  } by {
+    laws.never_both(@theory.value, @marks, statement)
+  }
+
   @marks.keys().filter(statement => {
     not statement.is_denied
       and is_certain(@marks, statement)
       and is_certain(@marks, statement.opposite())
   })
+}
+
+// Objections and circular support establish nothing.
+pub proof fn groundless_is_never_concluded(conclusions: Conclusions, circle: [Statement]) {
+  require laws.is_groundless(conclusions.theory.value, conclusions.facts, circle)
+  claim every statement in circle { not is_concluded(conclusions.marks, statement) } by {
+    laws.never_groundless(
+      conclusions.theory.value, conclusions.facts, conclusions.marks, circle, statement,
+    )
+  }
 }

@@ -15,6 +15,8 @@ pub fn Statement.new(text: Str) -> Statement {
 }
 
 pub fn Statement.opposite(self) -> Statement {
+  claim result.subject == @subject and result.is_denied != @is_denied
+
   Statement { subject: @subject, is_denied: not @is_denied }
 }
 

@@ -50,18 +50,7 @@ pub type Theory {
   }
 
 pub fn Theory.new(rules: [Rule], priorities: [Priority]) -> Theory fails Invalid {
-  claim if succeeds { result.rules == rules }
-
-  // One rule beats another exactly when they clash and a priority says so.
-  claim if succeeds {
-    every winner in 0..rules.size {
-      every loser in 0..rules.size {
-        result.beats(winner, loser)
-          == (clash(rules[winner], rules[loser])
-            and is_declared(priorities, rules[winner], rules[loser]))
-      }
-    }
-  }
+  claim if succeeds { result.follows(rules, priorities) }
 
   pairs = resolve_names(rules, priorities)
   ranks = rank(rules, pairs)
@@ -96,17 +85,27 @@ pub fn Theory.rules_needing(self, statement: Statement) -> [Size] {
   @by_premise.get(statement) else []
 }
 
-pub spec fn Theory.beats(self, winner: Int, loser: Int) -> Bool {
+// It has these rules, and one beats another exactly when they clash and a priority says so.
+pub spec fn Theory.follows(self, rules: [Rule], priorities: [Priority]) -> Bool {
+  @rules == rules and every winner, high in rules {
+    every loser, low in rules {
+      @beats(winner, loser)
+        == (high.conclusion == low.conclusion.opposite() and is_declared(priorities, high, low))
+    }
+  }
+}
+
+spec fn Theory.beats(self, winner: Int, loser: Int) -> Bool {
   0 <= loser < @beaten_by.size and any id in @beaten_by[loser] { id == winner }
 }
 
-pub spec fn is_declared(priorities: [Priority], winner: Rule, loser: Rule) -> Bool {
+spec fn is_declared(priorities: [Priority], winner: Rule, loser: Rule) -> Bool {
   any priority in priorities {
     priority.winner == winner.name and priority.loser == loser.name
   }
 }
 
-pub fn clash(a: Rule, b: Rule) -> Bool { a.conclusion == b.conclusion.opposite() }
+fn clash(a: Rule, b: Rule) -> Bool { a.conclusion == b.conclusion.opposite() }
 
 // Returns the ids of each priority's winner and loser.
 fn resolve_names(rules: [Rule], priorities: [Priority]) -> List<(Size, Size)> fails Invalid {
