@@ -115,6 +115,13 @@ pub fn Conclusions.statuses(self) -> Map<Statement, Status> {
 
 // Gives the argument for a statement, and what became of every argument against it.
 pub fn Conclusions.explain(self, statement: Str) -> Explanation {
+  claim explain.answers_every_rule(
+    @theory.value,
+    @marks,
+    Statement(statement),
+    result.arguments_against,
+  )
+
   @explanation(Statement(statement))
 }
 

@@ -2,7 +2,9 @@
 
 import ./marks { Marks, applies, applies_before, is_certain, is_concluded, step_of }
 import ./rules { Rule, Statement }
+import ./standards { argues, is_won, presumptions_are_won }
 import ./status { Status, status_of }
+import ./strict { strict_rules_hold }
 import ./theory { Theory }
 
 pub data Explanation {
@@ -38,6 +40,9 @@ pub fn explain(
   marks: Marks,
   statement: Statement,
 ) -> Explanation {
+  proved require presumptions_are_won(theory, marks) and strict_rules_hold(theory, marks)
+  claim answers_every_rule(theory, marks, statement, result.arguments_against)
+
   opposite = statement.opposite()
   var against = theory.rules_for(opposite).map(id => argument(theory, marks, id))
   if facts.has(opposite) { against.insert(0, :fact) }
@@ -50,12 +55,44 @@ pub fn explain(
   }
 }
 
+// Each rule against the statement is listed, and if the statement is presumed, with a true answer.
+pub spec fn answers_every_rule(
+  theory: Theory,
+  marks: Marks,
+  statement: Statement,
+  against: [Argument],
+) -> Bool {
+  every id, rule in theory.rules {
+    if rule.conclusion == statement.opposite() {
+      any argument in against {
+        argument is :rule(listed, answer)
+          and listed == rule
+          and if marks.get(statement) is some(:presumed(step)) {
+            is_answer(theory, marks, id, step, answer)
+          }
+      }
+    }
+  }
+}
+
+// It names a premise that's ruled out, or a winner whose premises were concluded before this step.
+spec fn is_answer(theory: Theory, marks: Marks, id: Int, step: Int, answer: Outcome) -> Bool {
+  0 <= id < theory.rules.size and match answer {
+    :lacks(premise) => theory.rules[id].premises.has(premise) and not marks.has(premise)
+    :beaten_by(winner) => argues(marks, winner, step)
+      and any each in theory.beaten_by[id] { theory.rules[each] == winner }
+    :stands | :overridden | :blocked_by(_) | :hangs_on(_) => false
+  }
+}
+
 fn arguments_for(
   theory: Theory,
   facts: Set<Statement>,
   marks: Marks,
   statement: Statement,
 ) -> List<Argument> {
+  proved require strict_rules_hold(theory, marks)
+
   if facts.has(statement) { return [:fact] }
   ids = theory.rules_for(statement).filter(id => theory.rules[id].kind != :objection)
   step = step_of(marks, statement) else return ids.map(id => argument(theory, marks, id))
@@ -73,10 +110,18 @@ fn arguments_for(
 }
 
 fn argument(theory: Theory, marks: Marks, id: Size) -> Argument {
+  proved require id < theory.rules.size and strict_rules_hold(theory, marks)
+
   :rule(theory.rules[id], outcome(theory, marks, id))
 }
 
 fn outcome(theory: Theory, marks: Marks, id: Size) -> Outcome {
+  proved require id < theory.rules.size and strict_rules_hold(theory, marks)
+  spec opposed = theory.rules[id].conclusion.opposite()
+  claim if marks.get(opposed) is some(:presumed(step)) and is_won(theory, marks, opposed, step) {
+    is_answer(theory, marks, id, step, result)
+  }
+
   rule = theory.rules[id]
   if rule.premises.first_where(premise => not marks.has(premise)) is some(ruled_out) {
     return :lacks(ruled_out)
@@ -101,10 +146,22 @@ fn is_conclusive(marks: Marks, rule: Rule) -> Bool {
 
 // Looks for a rule that beats this one, and failing that, for an objection.
 fn defeat(theory: Theory, marks: Marks, id: Size) -> Outcome? {
+  proved require id < theory.rules.size
+  claim if step_of(marks, theory.rules[id].conclusion.opposite()) is some(limit)
+      and any each in theory.beaten_by[id] { argues(marks, theory.rules[each], limit) } {
+    result is some(answer) and is_answer(theory, marks, id, limit, answer)
+  }
+
   // If the other side is concluded, its defense mustn't rest on that conclusion.
   step = step_of(marks, theory.rules[id].conclusion.opposite())
   var blocked: Outcome? = none
-  for winner_id in theory.beaten_by[id] {
+  for at, winner_id in theory.beaten_by[id] {
+    invariant if step is some(limit) {
+      every done in 0..at {
+        not argues(marks, theory.rules[theory.beaten_by[id][done]], limit)
+      }
+    }
+
     winner = theory.rules[winner_id]
     if not applies(marks, winner) { continue }
     if winner.kind != :objection {

@@ -4,9 +4,13 @@ import ./marks { Marks, is_certain }
 import ./rules { Rule, Statement }
 import ./theory { Theory }
 
-// Every fact is certain, and so is the conclusion of each strict rule whose premises are.
 pub spec fn has_all_certainties(theory: Theory, facts: Set<Statement>, marks: Marks) -> Bool {
-  (every fact in facts { is_certain(marks, fact) }) and every rule in theory.rules {
+  strict_rules_hold(theory, marks) and every fact in facts { is_certain(marks, fact) }
+}
+
+// If a strict rule's premises are certain, so is its conclusion.
+pub spec fn strict_rules_hold(theory: Theory, marks: Marks) -> Bool {
+  every rule in theory.rules {
     if rule.kind == :strict and every premise in rule.premises { is_certain(marks, premise) } {
       is_certain(marks, rule.conclusion)
     }
