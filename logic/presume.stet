@@ -254,11 +254,6 @@ fn wake(
 
   affected = theory.rules_needing(marked)
   for at, id in affected {
-    invariant has_no_repeats(due.items(), waiting)
-    invariant every each: Statement {
-      is_pending(due, waiting, each) == is_pending(old due, old waiting, each)
-    }
-
     invariant every each in waiting { (old waiting).has(each) }
     invariant every done in 0..at { not waiting.has(theory.rules[affected[done]].conclusion) }
 

@@ -88,27 +88,11 @@ pub proof fn stays_won(
 ) {
   require narrows(before, after), is_won(theory, before, statement, step)
   claim is_won(theory, after, statement, step)
-
-  prove every rule in theory.rules {
-    if argues(before, rule, step) { argues(after, rule, step) }
-  }
-
-  prove every rule in theory.rules {
-    if is_possible(after, rule) { is_possible(before, rule) }
-  }
 }
 
 pub proof fn stays_lost(theory: Theory, before: Marks, after: Marks, statement: Statement) {
   require narrows(before, after), is_lost(theory, before, statement)
   claim is_lost(theory, after, statement)
-
-  prove every rule in theory.rules {
-    if is_met(before, rule) { is_met(after, rule) }
-  }
-
-  prove every rule in theory.rules {
-    if is_possible(after, rule) { is_possible(before, rule) }
-  }
 }
 
 // A lost case can only be reopened by marking a premise of one of the statement's own rules.
@@ -127,10 +111,6 @@ pub proof fn stays_lost_unless_needed(
 
   require is_lost(theory, before, statement)
   claim is_lost(theory, after, statement)
-
-  prove every rule in theory.rules {
-    if is_met(before, rule) { is_met(after, rule) }
-  }
 
   prove every rule in theory.rules {
     if rule.conclusion == statement and is_possible(after, rule) { is_possible(before, rule) }

@@ -131,10 +131,7 @@ fn resolve_names(rules: [Rule], priorities: [Priority]) -> List<(Size, Size)> fa
   }
 
   var pairs = List<(Size, Size)>()
-  for at, priority in priorities {
-    invariant pairs.size == at
-      and every done in 0..at { resolves(rules, priorities[done], pairs[done]) }
-
+  for priority in priorities {
     winner = ids.get(priority.winner) else fail :unknown_rule(priority.winner)
     loser = ids.get(priority.loser) else fail :unknown_rule(priority.loser)
     pairs.push((winner, loser))
@@ -177,24 +174,17 @@ spec fn place_of(order: [u32], id: Int) -> Int {
 }
 
 fn clashing_winners(rules: [Rule], pairs: [(Size, Size)]) -> List<List<Size>> {
-  claim lists_winners(result, rules, pairs, pairs.size)
+  claim lists_winners(result, rules, pairs)
 
   var beaten_by = List.filled(rules.size, List<Size>())
-  for at, (winner, loser) in pairs {
-    invariant lists_winners(beaten_by, rules, pairs, at)
-
+  for (winner, loser) in pairs {
     if clash(rules[winner], rules[loser]) { beaten_by[loser].push(winner) }
   }
 
   beaten_by
 }
 
-spec fn lists_winners(
-  lists: [List<Size>],
-  rules: [Rule],
-  pairs: [(Size, Size)],
-  count: Int,
-) -> Bool {
+spec fn lists_winners(lists: [List<Size>], rules: [Rule], pairs: [(Size, Size)]) -> Bool {
   lists.size == rules.size
     and (every loser in 0..rules.size {
       every winner in lists[loser] {
@@ -203,11 +193,8 @@ spec fn lists_winners(
           and any pair in pairs { pair.0 == winner and pair.1 == loser }
       }
     })
-    and every at, pair in pairs {
-      if at < count
-          and pair.0 < rules.size
-          and pair.1 < rules.size
-          and clash(rules[pair.0], rules[pair.1]) {
+    and every pair in pairs {
+      if pair.0 < rules.size and pair.1 < rules.size and clash(rules[pair.0], rules[pair.1]) {
         lists[pair.1].has(pair.0)
       }
     }

@@ -14,7 +14,7 @@ pub data Case {
 
 pub fn Case.conclude(self) -> Conclusions {
   facts = @facts.map(fact => "{fact}")
-  Rulebook(@rules, @priorities).conclude_despite_conflicts(facts.map(fact => fact[..]))
+  Rulebook(@rules, @priorities).conclude_despite_conflicts(facts)
 }
 
 pub fn Case.beats(self, winner: Rule, loser: Rule) -> Bool {
