@@ -24,3 +24,12 @@ Defeasible logic has several variants, and SPEC.md doesn't name one. These are t
 5. A statement is presumed exactly when it has an argument and every argument against it is
    answered. A clash that I didn't settle is left open, whatever order I wrote the rules in.
 6. Each conclusion comes with a true argument for it, and a true answer to every argument against it.
+
+## Other rules
+- A priority between rules that don't clash is accepted and has no effect, but it still counts
+  toward a circle of priorities.
+- An objection that's declared to beat a rule defeats that rule, but doesn't answer it for the other
+  side. That takes a rule that isn't an objection.
+- "not not p" is "p". Case and spaces matter, so "Not p" is a statement of its own.
+- A fact that no rule mentions is accepted, and is certain.
+- If several arguments could establish a statement, its explanation shows just one of them.

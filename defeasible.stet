@@ -10,9 +10,9 @@ import graph
 import ./logic/explain
 import ./logic/laws
 import ./logic/marks { Marks, is_certain, is_concluded }
-import ./logic/standards
 import ./logic/presume
 import ./logic/rules { statements }
+import ./logic/standards
 import ./logic/status { status_of }
 import ./logic/strict
 import ./logic/theory { Theory }
@@ -84,6 +84,7 @@ pub type Conclusions { theory: Frozen<Theory>, facts: Set<Statement>, marks: Mar
   claim strict.certainties_are_founded(@theory.value, @facts, @marks)
   // A presumed statement has an argument, and an answer to every argument against it.
   claim standards.presumptions_are_won(@theory.value, @marks)
+  // A rule is only dismissed for a premise that has lost its own case.
   claim standards.ruled_out_are_lost(@theory.value, @marks)
 
 spec fn Conclusions.is_about(self, rulebook: Rulebook, facts: [Str]) -> Bool {
