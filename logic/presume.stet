@@ -43,13 +43,45 @@ fn prevails(theory: Theory, marks: Marks, statement: Statement, outlook: Outlook
     }
   }
 
-  opposite = statement.opposite()
-  not is_certain(marks, opposite)
+  not is_certain(marks, statement.opposite())
     and theory.rules_for(statement).any(id => helps(marks, theory.rules[id], outlook))
-    and theory.rules_for(opposite).all(against => {
-      not threatens(marks, theory.rules[against], outlook)
-        or theory.beaten_by[against].any(id => helps(marks, theory.rules[id], outlook))
-    })
+    and is_defended(theory, marks, statement, outlook)
+}
+
+fn is_defended(theory: Theory, marks: Marks, statement: Statement, outlook: Outlook) -> Bool {
+  claim result == every id, rule in theory.rules {
+    if rule.conclusion == statement.opposite() and threatens(marks, rule, outlook) {
+      any winner in theory.beaten_by[id] { helps(marks, theory.rules[winner], outlook) }
+    }
+  }
+
+  against = theory.rules_for(statement.opposite())
+  threats = against.filter(id => threatens(marks, theory.rules[id], outlook))
+  prove every id, rule in theory.rules {
+    threats.has(id) == (rule.conclusion == statement.opposite() and threatens(marks, rule, outlook))
+  }
+
+  if threats.is_empty() { return true }
+  if threats.any(threat => theory.beaten_by[threat].is_empty()) { return false }
+
+  defenders = team(theory, marks, statement, outlook)
+  prove every threat in threats {
+    every id in theory.beaten_by[threat] {
+      defenders.has(id) == helps(marks, theory.rules[id], outlook)
+    }
+  }
+
+  threats.all(threat => theory.beaten_by[threat].any(id => defenders.has(id)))
+}
+
+// The rules that count on a statement's side. One of them may beat many others, and with this its
+// premises aren't read again for each.
+fn team(theory: Theory, marks: Marks, statement: Statement, outlook: Outlook) -> Set<Size> {
+  claim every id, rule in theory.rules {
+    result.has(id) == (rule.conclusion == statement and helps(marks, rule, outlook))
+  }
+
+  Set.of(theory.rules_for(statement).filter(id => helps(marks, theory.rules[id], outlook)))
 }
 
 pub fn add_presumptions(theory: Theory, edit marks: Marks) {

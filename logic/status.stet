@@ -19,12 +19,22 @@ pub fn status_of(theory: Theory, marks: Marks, statement: Statement) -> Status {
   if is_concluded(marks, statement) { return :presumed }
   if is_certain(marks, statement.opposite()) { return :unsupported }
 
-  is_contender = theory.rules_for(statement).any(id => is_unbeaten_argument(theory, marks, id))
+  own = theory.rules_for(statement)
+  if own.is_empty() { return :unsupported }
+
+  rivals = applying(theory, marks, statement.opposite())
+  is_contender = own.any(id => is_unbeaten_argument(theory, marks, id, rivals))
   if is_contender { :disputed } else { :unsupported }
 }
 
-fn is_unbeaten_argument(theory: Theory, marks: Marks, id: Size) -> Bool {
+// The rules on a statement's side that apply. One of them may beat many others, and with this its
+// premises aren't read again for each.
+pub fn applying(theory: Theory, marks: Marks, statement: Statement) -> Set<Size> {
+  Set.of(theory.rules_for(statement).filter(id => applies(marks, theory.rules[id])))
+}
+
+fn is_unbeaten_argument(theory: Theory, marks: Marks, id: Size, rivals: Set<Size>) -> Bool {
   theory.rules[id].kind != :objection
     and may_apply(marks, theory.rules[id])
-    and not theory.beaten_by[id].any(winner => applies(marks, theory.rules[winner]))
+    and not theory.beaten_by[id].any(winner => rivals.has(winner))
 }

@@ -1,12 +1,20 @@
 // Checks and times large rulebooks of awkward shapes. Work that grew with the square of their size
-// would take many minutes.
+// would take many minutes, so each shape is stopped at a limit that's far above what it needs.
+
+import tasks
 
 import defeasible { Priority, Rule, Rulebook, Status }
 
-type Shape = strict_chain | exceptions | circles | hub | ranking | ring
+type Shape = strict_chain | exceptions | circles | hub | ranking | champion | ring
 
-// A rulebook, and the status that it should give to "s{size}", for an even size.
-data Trial { rules: List<Rule> = [], priorities: List<Priority> = [], expected: Status = :presumed }
+// A case, and the status that it should give to "s{size}", for an even size. The opposite should
+// always be unsupported.
+data Trial {
+  rules: List<Rule> = [],
+  priorities: List<Priority> = [],
+  facts: List<Text> = ["s0"],
+  expected: Status = :presumed,
+}
 
 data WrongAnswer { shape: Shape, status: Status }
 
@@ -40,12 +48,19 @@ fn trial(shape: Shape, size: Int) -> Trial {
           made.priorities.push(Priority { winner: "a{n}", loser: "a{n - 1}" })
         }
       }
+      // One rule has many premises, and beats as many rules.
+      :champion => {
+        made.facts.push("f{n}")
+        made.rules.push(Rule.usual("a{n}", [], "not s{size}"))
+        made.priorities.push(Priority { winner: "top", loser: "a{n}" })
+      }
     }
   }
 
   match shape {
     :strict_chain => made.expected = :certain
     :hub => made.rules.push(Rule.usual("top", [], "hub"))
+    :champion => made.rules.push(Rule.usual("top", made.facts.map(fact => fact[..]), "s{size}"))
     // This ties all the exceptions into one circle, which is the slow case.
     :ring => made.rules.push(Rule.usual("back", ["s{size}"], "s0"))
     :exceptions | :circles | :ranking => {}
@@ -59,21 +74,29 @@ fn run(shape: Shape, size: Int) {
   start = Clock.monotonic()
   rulebook = Rulebook(made.rules, made.priorities)
   built = Clock.monotonic()
-  conclusions = rulebook.conclude(["s0"])
+  conclusions = rulebook.conclude(made.facts.map(fact => fact[..]))
+  expect_status(shape, conclusions.status("s{size}"), made.expected)
+  expect_status(shape, conclusions.status("not s{size}"), :unsupported)
   concluded = Clock.monotonic()
+  Console.print("{shape.name}: {made.rules.size} rules built in {(built - start).ms()} ms")
+  Console.print("  concluded in {(concluded - built).ms()} ms")
+
+  // Its explanation quotes the whole winner for each rule that it beats, which is a square's worth.
+  if shape == :champion { return }
 
   explanations = conclusions.explain_fully("s{size}")
   explained = Clock.monotonic()
-
-  status = explanations[0].status
-  if status != made.expected { fail WrongAnswer { shape, status } }
-  Console.print("{shape.name}: {made.rules.size} rules built in {(built - start).ms()} ms")
-  Console.print("  concluded in {(concluded - built).ms()} ms")
+  expect_status(shape, explanations[0].status, made.expected)
   Console.print("  {explanations.size} explained in {(explained - concluded).ms()} ms")
 }
 
+fn expect_status(shape: Shape, status: Status, expected: Status) {
+  if status != expected { fail WrongAnswer { shape, status } }
+}
+
 fn main() {
+  limits = tasks.Limits { cpu: :total(60s), memory: 4 << 30 }
   for shape in Shape.all {
-    run(shape, if shape == :ring { 2000 } else { 200_000 })
+    tasks.isolated(limits: limits, () => run(shape, if shape == :ring { 2000 } else { 200_000 }))
   }
 }
