@@ -3,7 +3,7 @@
 import ./marks { Marks, applies, applies_before, is_certain, is_concluded, step_of }
 import ./rules { Rule, Statement }
 import ./standards { argues, is_won, presumptions_are_won }
-import ./status { Status, status_of }
+import ./status { Status, applying, status_of }
 import ./strict { strict_rules_hold }
 import ./theory { Theory }
 
@@ -44,7 +44,8 @@ pub fn explain(
   claim answers_every_rule(theory, marks, statement, result.arguments_against)
 
   opposite = statement.opposite()
-  var against = theory.rules_for(opposite).map(id => argument(theory, marks, id))
+  defenders = able_to_answer(theory, marks, statement)
+  var against = theory.rules_for(opposite).map(id => argument(theory, marks, id, defenders))
   if facts.has(opposite) { against.insert(0, :fact) }
 
   Explanation {
@@ -95,29 +96,59 @@ fn arguments_for(
 
   if facts.has(statement) { return [:fact] }
   ids = theory.rules_for(statement).filter(id => theory.rules[id].kind != :objection)
-  step = step_of(marks, statement) else return ids.map(id => argument(theory, marks, id))
+  rivals = able_to_answer(theory, marks, statement.opposite())
+  step = step_of(marks, statement) else return ids.map(id => argument(theory, marks, id, rivals))
 
   for id in ids {
     rule = theory.rules[id]
-    if is_certain(marks, statement) and not is_conclusive(marks, rule) { continue }
-    if applies_before(marks, rule, step) and outcome(theory, marks, id) is :stands {
-      return [:rule(rule, :stands)]
+    is_enough = if is_certain(marks, statement) {
+      is_conclusive(marks, rule)
+    } else {
+      not theory.beaten_by[id].any(winner => rivals.has(winner))
     }
+
+    if is_enough and applies_before(marks, rule, step) { return [:rule(rule, :stands)] }
   }
 
   // Whatever beat the highest of the rules that led to it would be beaten by a higher one still.
   panic("a concluded statement has an unbeaten argument")
 }
 
-fn argument(theory: Theory, marks: Marks, id: Size) -> Argument {
-  proved require id < theory.rules.size and strict_rules_hold(theory, marks)
+// The rules on a statement's side that can be named as beating one against it. If the statement is
+// concluded, its defense mustn't rest on that conclusion.
+fn able_to_answer(theory: Theory, marks: Marks, statement: Statement) -> Set<Size> {
+  claim are_able_to_answer(theory, marks, statement, result)
 
-  :rule(theory.rules[id], outcome(theory, marks, id))
+  step = step_of(marks, statement) else return applying(theory, marks, statement)
+  Set.of(theory.rules_for(statement).filter(id => applies_before(marks, theory.rules[id], step)))
 }
 
-fn outcome(theory: Theory, marks: Marks, id: Size) -> Outcome {
+spec fn are_able_to_answer(
+  theory: Theory,
+  marks: Marks,
+  statement: Statement,
+  ids: Set<Size>,
+) -> Bool {
+  every id, rule in theory.rules {
+    ids.has(id)
+      == (rule.conclusion == statement and match step_of(marks, statement) {
+        some(step) => applies_before(marks, rule, step)
+        none => applies(marks, rule)
+      })
+  }
+}
+
+fn argument(theory: Theory, marks: Marks, id: Size, rivals: Set<Size>) -> Argument {
+  proved require id < theory.rules.size and strict_rules_hold(theory, marks)
+  proved require are_able_to_answer(theory, marks, theory.rules[id].conclusion.opposite(), rivals)
+
+  :rule(theory.rules[id], outcome(theory, marks, id, rivals))
+}
+
+fn outcome(theory: Theory, marks: Marks, id: Size, rivals: Set<Size>) -> Outcome {
   proved require id < theory.rules.size and strict_rules_hold(theory, marks)
   spec opposed = theory.rules[id].conclusion.opposite()
+  proved require are_able_to_answer(theory, marks, opposed, rivals)
   claim if marks.get(opposed) is some(:presumed(step)) and is_won(theory, marks, opposed, step) {
     is_answer(theory, marks, id, step, result)
   }
@@ -129,7 +160,7 @@ fn outcome(theory: Theory, marks: Marks, id: Size) -> Outcome {
 
   if is_conclusive(marks, rule) { return :stands }
   if is_certain(marks, rule.conclusion.opposite()) { return :overridden }
-  if not is_certain(marks, rule.conclusion) and defeat(theory, marks, id) is some(lost) {
+  if not is_certain(marks, rule.conclusion) and defeat(theory, id, rivals) is some(lost) {
     return lost
   }
 
@@ -144,35 +175,15 @@ fn is_conclusive(marks: Marks, rule: Rule) -> Bool {
   rule.kind == :strict and rule.premises.all(premise => is_certain(marks, premise))
 }
 
-// Looks for a rule that beats this one, and failing that, for an objection.
-fn defeat(theory: Theory, marks: Marks, id: Size) -> Outcome? {
-  proved require id < theory.rules.size
-  claim if step_of(marks, theory.rules[id].conclusion.opposite()) is some(limit)
-      and any each in theory.beaten_by[id] { argues(marks, theory.rules[each], limit) } {
-    result is some(answer) and is_answer(theory, marks, id, limit, answer)
+// Looks among the rivals for a rule that beats this one, and failing that, for an objection.
+fn defeat(theory: Theory, id: Size, rivals: Set<Size>) -> Outcome? {
+  winners = theory.beaten_by[id].filter(each => rivals.has(each))
+  if winners.first_where(each => theory.rules[each].kind != :objection) is some(winner) {
+    return :beaten_by(theory.rules[winner])
   }
 
-  // If the other side is concluded, its defense mustn't rest on that conclusion.
-  step = step_of(marks, theory.rules[id].conclusion.opposite())
-  var blocked: Outcome? = none
-  for at, winner_id in theory.beaten_by[id] {
-    invariant if step is some(limit) {
-      every done in 0..at {
-        not argues(marks, theory.rules[theory.beaten_by[id][done]], limit)
-      }
-    }
-
-    winner = theory.rules[winner_id]
-    if not applies(marks, winner) { continue }
-    if winner.kind != :objection {
-      if step is some(limit) and not applies_before(marks, winner, limit) { continue }
-      return :beaten_by(winner)
-    }
-
-    if blocked is none and theory.rules[id].kind != :objection { blocked = :blocked_by(winner) }
-  }
-
-  blocked
+  if theory.rules[id].kind == :objection { return none }
+  :blocked_by(theory.rules[try winners.first()])
 }
 
 // The statements whose own explanations this one relies on.

@@ -30,6 +30,10 @@ pub fn status_of(theory: Theory, marks: Marks, statement: Statement) -> Status {
 // The rules on a statement's side that apply. One of them may beat many others, and with this its
 // premises aren't read again for each.
 pub fn applying(theory: Theory, marks: Marks, statement: Statement) -> Set<Size> {
+  claim every id, rule in theory.rules {
+    result.has(id) == (rule.conclusion == statement and applies(marks, rule))
+  }
+
   Set.of(theory.rules_for(statement).filter(id => applies(marks, theory.rules[id])))
 }
 

@@ -5,7 +5,16 @@ import tasks
 
 import defeasible { Priority, Rule, Rulebook, Status }
 
-type Shape = strict_chain | exceptions | circles | hub | ranking | champion | ring
+type Shape =
+  | strict_chain
+  | exceptions
+  | circles
+  | hub
+  | ranking
+  | champion
+  | absent_champion
+  | beaten_champion
+  | ring
 
 // A case, and the status that it should give to "s{size}", for an even size. The opposite should
 // always be unsupported.
@@ -54,19 +63,35 @@ fn trial(shape: Shape, size: Int) -> Trial {
         made.rules.push(Rule.usual("a{n}", [], "not s{size}"))
         made.priorities.push(Priority { winner: "top", loser: "a{n}" })
       }
+      // The same, but it takes the other side, and lacks its last premise or is beaten itself.
+      :absent_champion | :beaten_champion => {
+        made.facts.push("f{n}")
+        made.rules.push(Rule.usual("a{n}", [], "s{size}"))
+        made.priorities.push(Priority { winner: "top", loser: "a{n}" })
+      }
     }
   }
 
   match shape {
     :strict_chain => made.expected = :certain
     :hub => made.rules.push(Rule.usual("top", [], "hub"))
-    :champion => made.rules.push(Rule.usual("top", made.facts.map(fact => fact[..]), "s{size}"))
+    :champion => made.rules.push(champion(made.facts, "s{size}"))
+    :absent_champion => made.rules.push(champion(made.facts + ["missing"], "not s{size}"))
+    :beaten_champion => {
+      made.rules.push(champion(made.facts, "not s{size}"))
+      made.rules.push(Rule.usual("higher", [], "s{size}"))
+      made.priorities.push(Priority { winner: "higher", loser: "top" })
+    }
     // This ties all the exceptions into one circle, which is the slow case.
     :ring => made.rules.push(Rule.usual("back", ["s{size}"], "s0"))
     :exceptions | :circles | :ranking => {}
   }
 
   made
+}
+
+fn champion(premises: [Text], conclusion: Str) -> Rule {
+  Rule.usual("top", premises.map(premise => premise[..]), conclusion)
 }
 
 fn run(shape: Shape, size: Int) {
@@ -81,12 +106,17 @@ fn run(shape: Shape, size: Int) {
   Console.print("{shape.name}: {made.rules.size} rules built in {(built - start).ms()} ms")
   Console.print("  concluded in {(concluded - built).ms()} ms")
 
-  // Its explanation quotes the whole winner for each rule that it beats, which is a square's worth.
+  // An explanation quotes a winner in full for each rule that it beats. Where a champion wins, that
+  // is a square's worth in itself.
   if shape == :champion { return }
 
   explanations = conclusions.explain_fully("s{size}")
-  explained = Clock.monotonic()
   expect_status(shape, explanations[0].status, made.expected)
+  if shape != :beaten_champion {
+    expect_status(shape, conclusions.explain("not s{size}").status, :unsupported)
+  }
+
+  explained = Clock.monotonic()
   Console.print("  {explanations.size} explained in {(explained - concluded).ms()} ms")
 }
 
