@@ -59,6 +59,9 @@ pub fn Rulebook.conclude(self, facts: [Str]) -> Conclusions fails Conflict {
   }
 
   claim fails == not @conclude_despite_conflicts(facts).conflicts().is_empty()
+  claim if fails Conflict(conflict) {
+    conflict.statements == @conclude_despite_conflicts(facts).conflicts()
+  }
 
   conclusions = @conclude_despite_conflicts(facts)
   conflicts = conclusions.conflicts()
@@ -138,9 +141,14 @@ fn Conclusions.explanation(self, statement: Statement) -> Explanation {
 
 // Returns the side without "not" of each pair of opposites that are both certain.
 pub fn Conclusions.conflicts(self) -> List<Statement> {
-  claim every statement in result {
-    is_certain(@marks, statement) and is_certain(@marks, statement.opposite())
+  claim every statement: Statement {
+    result.has(statement)
+      == (not statement.is_denied
+        and is_certain(@marks, statement)
+        and is_certain(@marks, statement.opposite()))
   }
+
+  claim every at, statement in result { not result[..at].has(statement) }
 
   // Whenever a statement and its opposite are both concluded, that's reported.
   claim every statement: Statement {
