@@ -42,6 +42,8 @@ pub type Rulebook { theory: Frozen<Theory> }
 
 pub fn Rulebook.new(rules: [Rule], priorities: [Priority] = []) -> Rulebook fails Invalid {
   claim if succeeds { result.theory.value.follows(rules, priorities) }
+  claim if succeeds { theory.are_well_named(rules, priorities) }
+  claim if fails problem { theory.is_true_of_names(problem, rules, priorities) }
 
   Rulebook { theory: Frozen.of(Theory(rules, priorities)) }
 }

@@ -50,7 +50,11 @@ pub type Theory {
   }
 
 pub fn Theory.new(rules: [Rule], priorities: [Priority]) -> Theory fails Invalid {
-  claim if succeeds { result.follows(rules, priorities) }
+  claim if succeeds {
+    result.follows(rules, priorities) and are_well_named(rules, priorities)
+  }
+
+  claim if fails problem { is_true_of_names(problem, rules, priorities) }
 
   pairs = resolve_names(rules, priorities)
   ranks = rank(rules, pairs)
@@ -105,6 +109,33 @@ spec fn is_declared(priorities: [Priority], winner: Rule, loser: Rule) -> Bool {
   }
 }
 
+// No two rules share a name, and each priority names two rules.
+pub spec fn are_well_named(rules: [Rule], priorities: [Priority]) -> Bool {
+  (every name: Text { not is_shared(rules, name) }) and every priority in priorities {
+    has_name(rules, priority.winner) and has_name(rules, priority.loser)
+  }
+}
+
+// A refusal blames a name that really is at fault. Which circles are reported is only tested.
+pub spec fn is_true_of_names(problem: Invalid, rules: [Rule], priorities: [Priority]) -> Bool {
+  match problem {
+    :duplicate_name(name) => is_shared(rules, name)
+    :unknown_rule(name) => not has_name(rules, name)
+      and any priority in priorities { priority.winner == name or priority.loser == name }
+    :circular_priorities(_) => true
+  }
+}
+
+spec fn has_name(rules: [Rule], name: Text) -> Bool {
+  any rule in rules { rule.name == name }
+}
+
+spec fn is_shared(rules: [Rule], name: Text) -> Bool {
+  any at, rule in rules {
+    rule.name == name and any earlier in 0..at { rules[earlier].name == name }
+  }
+}
+
 fn clash(a: Rule, b: Rule) -> Bool { a.conclusion == b.conclusion.opposite() }
 
 // Returns the ids of each priority's winner and loser.
@@ -121,6 +152,8 @@ fn resolve_names(rules: [Rule], priorities: [Priority]) -> List<(Size, Size)> fa
     result.size == priorities.size
       and every at in 0..result.size { resolves(rules, priorities[at], result[at]) }
   }
+
+  claim if fails problem { is_true_of_names(problem, rules, priorities) }
 
   var ids = Map<Text, Size>()
   for id, rule in rules {
