@@ -103,7 +103,7 @@ pub fn add_presumptions(theory: Theory, edit marks: Marks) {
 
   // To settle everything at once would give the same answers, but a chain of exceptions would then
   // cost a pass over the whole theory for each of its links.
-  for group in theory.groups {
+  for group in theory.groups.members {
     invariant is_sound(theory, marks, next_step) and keeps_certainties(old marks, marks)
 
     undecided = Set.of(group.filter(statement => is_undecided(marks, statement)))

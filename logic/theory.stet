@@ -2,6 +2,7 @@
 
 import graph
 
+import ./groups { Groups }
 import ./index { Index, index_conclusions, index_premises, indexes_conclusions, indexes_premises }
 import ./rules { Priority, Rule, Statement }
 
@@ -32,13 +33,14 @@ pub type Theory {
   // For each rule, the rules that clash with it and are declared to beat it.
   pub readonly beaten_by: List<List<Size>>,
   // The rules' conclusions, in groups that depend only on themselves and on earlier groups.
-  pub readonly groups: List<List<Statement>>,
+  pub readonly groups: Groups,
   by_conclusion: Index,
   by_premise: Index,
   pub readonly ranks: ProofOnly<List<Int>>,
 }
   claim indexes_conclusions(@by_conclusion, @rules, @rules.size)
   claim indexes_premises(@by_premise, @rules, @rules.size)
+  claim @groups.are_in_order(@rules)
   // A rule is only beaten by one that clashes with it and ranks higher, so never in a circle.
   claim @beaten_by.size == @rules.size and @ranks.size == @rules.size
   claim every loser in 0..@rules.size {
@@ -62,7 +64,7 @@ pub fn Theory.new(rules: [Rule], priorities: [Priority]) -> Theory fails Invalid
   Theory {
     rules,
     beaten_by: clashing_winners(rules, pairs),
-    groups: dependency_groups(rules, by_conclusion.keys()),
+    groups: Groups(rules, by_conclusion.keys()),
     by_conclusion,
     by_premise: index_premises(rules),
     ranks,
@@ -231,20 +233,4 @@ spec fn lists_winners(lists: [List<Size>], rules: [Rule], pairs: [(Size, Size)])
         lists[pair.1].has(pair.0)
       }
     }
-}
-
-// A statement depends on the premises of the rules for it and of those against it, so it's always
-// in the same group as its opposite.
-fn dependency_groups(rules: [Rule], conclusions: [Statement]) -> List<List<Statement>> {
-  sides = conclusions.group_by(statement => copy statement.subject)
-  var edges = List<(Int, Int)>()
-  for rule in rules {
-    from = sides.position(rule.conclusion.subject) else panic("every conclusion was listed")
-    for premise in rule.premises {
-      if sides.position(premise.subject) is some(to) { edges.push((from, to)) }
-    }
-  }
-
-  components = graph.strongly_connected_components(List.filled_by(sides.size, at => at), edges)
-  components.map(members => members.flat_map(at => sides.value_at(at)))
 }

@@ -57,6 +57,6 @@ test "a group has both sides of each subject in a circle, and follows what it de
     Rule.strict("e", ["fact"], "first"),
   ]
 
-  groups = Theory(rules, []).groups.map(group => group.map(each => "{each}").sorted())
+  groups = Theory(rules, []).groups.members.map(group => group.map(each => "{each}").sorted())
   expect groups == [["first"], ["not p", "p", "q"], ["last"]]
 }
