@@ -91,6 +91,8 @@ pub type Conclusions { theory: Frozen<Theory>, facts: Set<Statement>, marks: Mar
   claim standards.presumptions_are_won(@theory.value, @marks)
   // A rule is only dismissed for a premise that has lost its own case.
   claim standards.ruled_out_are_lost(@theory.value, @marks)
+  // Nothing is left undecided that could be decided.
+  claim standards.undecided_are_open(@theory.value, @marks)
 
 spec fn Conclusions.is_about(self, rulebook: Rulebook, facts: [Str]) -> Bool {
   identical(@theory, rulebook.theory)
@@ -101,6 +103,12 @@ spec fn Conclusions.is_about(self, rulebook: Rulebook, facts: [Str]) -> Bool {
 pub fn Conclusions.status(self, statement: Str) -> Status {
   claim (result == :certain) == is_certain(@marks, Statement(statement))
   claim (result is :certain | :presumed) == is_concluded(@marks, Statement(statement))
+
+  // It's presumed exactly when it has an argument, and every argument against it is answered.
+  claim (result == :presumed)
+      == (result != :certain and standards.wins(@theory.value, @marks, Statement(statement))) by {
+    laws.presumed_exactly_when_it_wins(@theory.value, @marks, Statement(statement))
+  }
 
   status_of(@theory.value, @marks, Statement(statement))
 }

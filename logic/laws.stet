@@ -2,9 +2,18 @@
 
 import ./marks { Marks, is_certain, is_concluded, step_of }
 import ./rules { Statement }
-import ./standards { is_met, is_won, presumptions_are_won }
+import ./standards {
+  is_met, is_won, presumptions_are_won, ruled_out_are_lost, undecided_are_open, wins,
+}
 import ./strict { certainties_are_founded }
 import ./theory { Theory }
+
+pub proof fn presumed_exactly_when_it_wins(theory: Theory, marks: Marks, statement: Statement) {
+  require presumptions_are_won(theory, marks), ruled_out_are_lost(theory, marks)
+  require undecided_are_open(theory, marks)
+  claim is_presumed(marks, statement)
+    == (not is_certain(marks, statement) and wins(theory, marks, statement))
+}
 
 // A statement and its opposite are only both concluded if both are certain.
 pub proof fn never_both(theory: Theory, marks: Marks, statement: Statement) {

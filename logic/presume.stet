@@ -9,8 +9,9 @@
 import ./marks { Marks, applies, is_certain, is_undecided, may_apply }
 import ./rules { Rule, Statement }
 import ./standards {
-  is_lost, is_won, narrows, presumptions_are_won, ruled_out_are_lost, stays_lost,
-  stays_lost_unless_needed, stays_won, steps_are_below,
+  is_open, stays_open, undecided_are_open, wins, wins_only_if_needed, is_lost, is_won, narrows,
+  presumptions_are_won, ruled_out_are_lost, stays_lost, stays_lost_unless_needed, stays_won,
+  steps_are_below,
 }
 import ./strict { has_only_certainties }
 import ./theory { Theory }
@@ -36,7 +37,7 @@ fn threatens(marks: Marks, rule: Rule, outlook: Outlook) -> Bool {
 // A statement prevails if its opposite isn't certain, some rule supports it, and each rule against
 // it is beaten by one that supports it.
 fn prevails(theory: Theory, marks: Marks, statement: Statement, outlook: Outlook) -> Bool {
-  claim if outlook == :hopeful and not result { is_lost(theory, marks, statement) }
+  claim result or falls_short(theory, marks, statement, outlook)
   claim every step: Size {
     if outlook == :cautious and result and steps_are_below(marks, step) {
       is_won(theory, marks, statement, step)
@@ -87,13 +88,14 @@ fn team(theory: Theory, marks: Marks, statement: Statement, outlook: Outlook) ->
 pub fn add_presumptions(theory: Theory, edit marks: Marks) {
   proved require has_only_certainties(marks)
   claim presumptions_are_won(theory, marks) and ruled_out_are_lost(theory, marks)
+  claim undecided_are_open(theory, marks)
   claim keeps_certainties(old marks, marks)
 
   var next_step: Size = marks.size
   for id, rule in theory.rules {
     invariant every each: Statement {
       marks.get(each) == (old marks).get(each)
-        or (not (old marks).has(each) and is_undecided(marks, each))
+        or (not (old marks).has(each) and is_undecided(marks, each) and is_grouped(theory, each))
     }
 
     invariant every done in 0..id { marks.has(theory.rules[done].conclusion) }
@@ -103,12 +105,37 @@ pub fn add_presumptions(theory: Theory, edit marks: Marks) {
 
   // To settle everything at once would give the same answers, but a chain of exceptions would then
   // cost a pass over the whole theory for each of its links.
-  for group in theory.groups.members {
+  for at, group in theory.groups.members {
     invariant is_sound(theory, marks, next_step) and keeps_certainties(old marks, marks)
+    invariant every each: Statement {
+      if is_undecided(marks, each) { is_grouped(theory, each) }
+    }
 
+    invariant every each: Statement {
+      if is_undecided(marks, each) and theory.groups.level(each) < at {
+        is_open(theory, marks, each)
+      }
+    }
+
+    spec before = marks
     undecided = Set.of(group.filter(statement => is_undecided(marks, statement)))
+    prove every each: Statement {
+      undecided.has(each) == (is_undecided(marks, each) and theory.groups.level(each) == at)
+    }
+
     settle(theory, edit marks, edit next_step, undecided)
+    prove every each: Statement {
+      if is_undecided(marks, each) and theory.groups.level(each) < at {
+        is_open(theory, marks, each)
+      }
+    } by {
+      stays_open(theory, before, marks, each)
+    }
   }
+}
+
+spec fn is_grouped(theory: Theory, statement: Statement) -> Bool {
+  theory.groups.members.get(theory.groups.level(statement)) is some(group) and group.has(statement)
 }
 
 pub spec fn keeps_certainties(before: Marks, after: Marks) -> Bool {
@@ -130,10 +157,24 @@ fn settle(theory: Theory, edit marks: Marks, edit next_step: Size, take undecide
   proved require is_sound(theory, marks, next_step)
   proved require every each in undecided { is_undecided(marks, each) }
   claim is_sound(theory, marks, next_step) and narrows(old marks, marks)
+  claim every each: Statement {
+    if not (old undecided).has(each) { marks.get(each) == (old marks).get(each) }
+  }
+
+  claim every each: Statement {
+    if (old undecided).has(each) and is_undecided(marks, each) { is_open(theory, marks, each) }
+  }
 
   loop {
     invariant is_sound(theory, marks, next_step) and narrows(old marks, marks)
-    invariant every each in undecided { is_undecided(marks, each) }
+    invariant every each: Statement {
+      undecided.has(each) == ((old undecided).has(each) and is_undecided(marks, each))
+    }
+
+    invariant every each: Statement {
+      if not (old undecided).has(each) { marks.get(each) == (old marks).get(each) }
+    }
+
     decreases undecided.size
 
     spec start = marks
@@ -203,9 +244,7 @@ fn promote(
     }
   }
 
-  claim if outlook == :hopeful {
-    every each in result { is_lost(theory, marks, each) }
-  }
+  claim every each in result { falls_short(theory, marks, each, outlook) }
 
   var due = Deque.of(candidates.keys()), waiting = Set<Statement>()
   while due.pop_front() is some(statement) {
@@ -223,9 +262,7 @@ fn promote(
       }
     }
 
-    invariant if outlook == :hopeful {
-      every each in waiting { is_lost(theory, marks, each) }
-    }
+    invariant every each in waiting { falls_short(theory, marks, each, outlook) }
 
     if not prevails(theory, marks, statement, outlook) {
       waiting.add(statement)
@@ -254,11 +291,11 @@ fn promote(
     }
 
     wake(theory, statement, edit due, edit waiting)
-    prove if outlook == :hopeful {
-      every each in waiting { is_lost(theory, marks, each) }
-    } by {
-      prove every each in waiting { is_lost(theory, marks, each) } by {
+    prove every each in waiting { falls_short(theory, marks, each, outlook) } by {
+      if outlook == :hopeful {
         stays_lost_unless_needed(theory, before, marks, statement, each)
+      } else {
+        wins_only_if_needed(theory, before, marks, statement, each)
       }
     }
   }
@@ -299,6 +336,13 @@ spec fn is_promoted(theory: Theory, marks: Marks, statement: Statement, outlook:
     :hopeful => is_undecided(marks, statement)
     :cautious =>
       marks.get(statement) is some(:presumed(step)) and is_won(theory, marks, statement, step)
+  }
+}
+
+spec fn falls_short(theory: Theory, marks: Marks, statement: Statement, outlook: Outlook) -> Bool {
+  match outlook {
+    :hopeful => is_lost(theory, marks, statement)
+    :cautious => not wins(theory, marks, statement)
   }
 }
 

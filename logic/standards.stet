@@ -1,7 +1,7 @@
 // The conditions that presumptions are proved to meet. They speak of all the rules, and not of the
 // indexes that the code searches.
 
-import ./marks { Marks, is_certain, is_concluded, step_of }
+import ./marks { Marks, is_certain, is_concluded, is_undecided, step_of }
 import ./rules { Rule, Statement }
 import ./theory { Theory }
 
@@ -48,6 +48,33 @@ pub spec fn is_lost(theory: Theory, marks: Marks, statement: Statement) -> Bool 
         and is_met(marks, rule)
         and every winner in theory.beaten_by[id] { not may_argue(marks, theory.rules[winner]) }
     }
+}
+
+// A statement is only left undecided if it can't be decided.
+pub spec fn undecided_are_open(theory: Theory, marks: Marks) -> Bool {
+  every statement: Statement {
+    if is_undecided(marks, statement) { is_open(theory, marks, statement) }
+  }
+}
+
+pub spec fn is_open(theory: Theory, marks: Marks, statement: Statement) -> Bool {
+  not wins(theory, marks, statement)
+}
+
+// The opposite isn't certain, there's an argument, and every argument against is answered. This is
+// `is_won` with no regard to which was concluded first.
+pub spec fn wins(theory: Theory, marks: Marks, statement: Statement) -> Bool {
+  not is_certain(marks, statement.opposite())
+    and (any rule in theory.rules { rule.conclusion == statement and is_argument(marks, rule) })
+    and every id, rule in theory.rules {
+      if rule.conclusion == statement.opposite() and is_possible(marks, rule) {
+        any winner in theory.beaten_by[id] { is_argument(marks, theory.rules[winner]) }
+      }
+    }
+}
+
+pub spec fn is_argument(marks: Marks, rule: Rule) -> Bool {
+  rule.kind != :objection and is_met(marks, rule)
 }
 
 pub spec fn may_argue(marks: Marks, rule: Rule) -> Bool {
@@ -114,5 +141,54 @@ pub proof fn stays_lost_unless_needed(
 
   prove every rule in theory.rules {
     if rule.conclusion == statement and is_possible(after, rule) { is_possible(before, rule) }
+  }
+}
+
+// Presuming one statement can only win the case of another if one of that one's rules needs it.
+pub proof fn wins_only_if_needed(
+  theory: Theory,
+  before: Marks,
+  after: Marks,
+  marked: Statement,
+  statement: Statement,
+) {
+  require is_undecided(before, marked), after.get(marked) is some(:presumed(_))
+  require every other: Statement { other == marked or after.get(other) == before.get(other) }
+  require every rule in theory.rules {
+    not (rule.conclusion == statement and rule.premises.has(marked))
+  }
+
+  require not wins(theory, before, statement)
+  claim not wins(theory, after, statement)
+
+  prove every rule in theory.rules { is_possible(after, rule) == is_possible(before, rule) }
+  prove every rule in theory.rules {
+    if rule.conclusion == statement { is_argument(after, rule) == is_argument(before, rule) }
+  }
+}
+
+// What becomes of later groups doesn't affect a statement.
+pub proof fn stays_open(theory: Theory, before: Marks, after: Marks, statement: Statement) {
+  require every other: Statement {
+    if theory.groups.level(other) <= theory.groups.level(statement) {
+      after.get(other) == before.get(other)
+    }
+  }
+
+  require is_open(theory, before, statement)
+  claim is_open(theory, after, statement)
+
+  prove theory.groups.level(statement.opposite()) == theory.groups.level(statement)
+  prove every rule in theory.rules {
+    if rule.conclusion.subject == statement.subject {
+      every premise in rule.premises { after.get(premise) == before.get(premise) }
+    }
+  }
+
+  prove every rule in theory.rules {
+    if rule.conclusion.subject == statement.subject {
+      is_possible(after, rule) == is_possible(before, rule)
+        and is_met(after, rule) == is_met(before, rule)
+    }
   }
 }
