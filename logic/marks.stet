@@ -2,9 +2,9 @@
 
 import ./rules { Rule, Statement }
 
-// A number is the step at which the statement was concluded. An argument may only rest on earlier
-// steps, which is what keeps it from going in a circle.
-pub type Mark = certain(Size) | presumed(Size) | undecided
+// A number is the step at which the statement was concluded, or was last found to be possible. An
+// argument may only rest on earlier steps, which is what keeps it from going in a circle.
+pub type Mark = certain(Size) | presumed(Size) | undecided(Size)
 
 // A statement that has no mark is ruled out.
 pub type Marks = Map<Statement, Mark>
@@ -18,7 +18,7 @@ pub fn is_concluded(marks: Marks, statement: Statement) -> Bool {
 }
 
 pub fn is_undecided(marks: Marks, statement: Statement) -> Bool {
-  marks.get(statement) is some(:undecided)
+  marks.get(statement) is some(:undecided(_))
 }
 
 pub fn applies(marks: Marks, rule: Rule) -> Bool {
@@ -33,7 +33,7 @@ pub fn may_apply(marks: Marks, rule: Rule) -> Bool {
 pub fn step_of(marks: Marks, statement: Statement) -> Size? {
   match try marks.get(statement) {
     :certain(step) | :presumed(step) => step
-    :undecided => none
+    :undecided(_) => none
   }
 }
 

@@ -9,9 +9,9 @@
 import ./marks { Marks, applies, is_certain, is_undecided, may_apply }
 import ./rules { Rule, Statement }
 import ./standards {
-  is_open, stays_open, undecided_are_open, wins, wins_only_if_needed, is_lost, is_won, narrows,
-  presumptions_are_won, ruled_out_are_lost, stays_lost, stays_lost_unless_needed, stays_won,
-  steps_are_below,
+  has_hope, keeps_hope, is_open, stays_open, undecided_are_open, wins, wins_only_if_needed, is_lost,
+  is_won, narrows, presumptions_are_won, ruled_out_are_lost, stays_lost, stays_lost_unless_needed,
+  stays_won, steps_are_below,
 }
 import ./strict { has_only_certainties }
 import ./theory { Theory }
@@ -41,6 +41,12 @@ fn prevails(theory: Theory, marks: Marks, statement: Statement, outlook: Outlook
   claim every step: Size {
     if outlook == :cautious and result and steps_are_below(marks, step) {
       is_won(theory, marks, statement, step)
+    }
+  }
+
+  claim every step: Size {
+    if outlook == :hopeful and result and steps_are_below(marks, step) {
+      has_hope(theory, marks, statement, step)
     }
   }
 
@@ -91,20 +97,23 @@ pub fn add_presumptions(theory: Theory, edit marks: Marks) {
   claim undecided_are_open(theory, marks)
   claim keeps_certainties(old marks, marks)
 
-  var next_step: Size = marks.size
+  first_step = marks.size
   for id, rule in theory.rules {
     invariant every each: Statement {
       marks.get(each) == (old marks).get(each)
-        or (not (old marks).has(each) and is_undecided(marks, each) and is_grouped(theory, each))
+        or (not (old marks).has(each)
+          and marks.get(each) == :undecided(first_step)
+          and is_grouped(theory, each))
     }
 
     invariant every done in 0..id { marks.has(theory.rules[done].conclusion) }
 
-    if not marks.has(rule.conclusion) { marks[rule.conclusion] = :undecided }
+    if not marks.has(rule.conclusion) { marks[rule.conclusion] = :undecided(first_step) }
   }
 
   // To settle everything at once would give the same answers, but a chain of exceptions would then
   // cost a pass over the whole theory for each of its links.
+  var next_step: Size = first_step + 1
   for at, group in theory.groups.members {
     invariant is_sound(theory, marks, next_step) and keeps_certainties(old marks, marks)
     invariant every each: Statement {
@@ -245,6 +254,7 @@ fn promote(
   }
 
   claim every each in result { falls_short(theory, marks, each, outlook) }
+  claim if result.size >= candidates.size { identical(marks, old marks) }
 
   var due = Deque.of(candidates.keys()), waiting = Set<Statement>()
   while due.pop_front() is some(statement) {
@@ -263,6 +273,8 @@ fn promote(
     }
 
     invariant every each in waiting { falls_short(theory, marks, each, outlook) }
+    invariant due.size + waiting.size <= candidates.size
+    invariant if due.size + waiting.size == candidates.size { identical(marks, old marks) }
 
     if not prevails(theory, marks, statement, outlook) {
       waiting.add(statement)
@@ -271,7 +283,19 @@ fn promote(
 
     spec before = marks
     match outlook {
-      :hopeful => marks[statement] = :undecided
+      :hopeful => {
+        prove has_hope(theory, marks, statement, next_step)
+        marks[statement] = :undecided(next_step)
+        prove every each: Statement {
+          if candidates.has(each) and not is_pending(due, waiting, each) {
+            is_promoted(theory, marks, each, outlook)
+          }
+        } by {
+          if marks.get(each) is some(:undecided(step)) {
+            keeps_hope(theory, before, marks, each, step)
+          }
+        }
+      }
       :cautious => {
         prove is_won(theory, marks, statement, next_step)
         marks[statement] = :presumed(next_step)
@@ -285,11 +309,10 @@ fn promote(
             stays_won(theory, before, marks, each, step)
           }
         }
-
-        next_step += 1
       }
     }
 
+    next_step += 1
     wake(theory, statement, edit due, edit waiting)
     prove every each in waiting { falls_short(theory, marks, each, outlook) } by {
       if outlook == :hopeful {
@@ -312,6 +335,7 @@ fn wake(
 ) {
   proved require has_no_repeats(due.items(), waiting)
   claim has_no_repeats(due.items(), waiting)
+  claim due.size + waiting.size == (old due).size + (old waiting).size
   claim every each: Statement {
     is_pending(due, waiting, each) == is_pending(old due, old waiting, each)
   }
@@ -333,7 +357,8 @@ fn wake(
 
 spec fn is_promoted(theory: Theory, marks: Marks, statement: Statement, outlook: Outlook) -> Bool {
   match outlook {
-    :hopeful => is_undecided(marks, statement)
+    :hopeful =>
+      marks.get(statement) is some(:undecided(step)) and has_hope(theory, marks, statement, step)
     :cautious =>
       marks.get(statement) is some(:presumed(step)) and is_won(theory, marks, statement, step)
   }

@@ -57,8 +57,34 @@ pub spec fn undecided_are_open(theory: Theory, marks: Marks) -> Bool {
   }
 }
 
+// It doesn't win, but it would if every doubt went its way.
 pub spec fn is_open(theory: Theory, marks: Marks, statement: Statement) -> Bool {
   not wins(theory, marks, statement)
+    and marks.get(statement) is some(:undecided(step))
+    and has_hope(theory, marks, statement, step)
+}
+
+// The opposite isn't certain, an argument is possible, and one beats each rule against that
+// applies.
+pub spec fn has_hope(theory: Theory, marks: Marks, statement: Statement, step: Int) -> Bool {
+  not is_certain(marks, statement.opposite())
+    and (any rule in theory.rules {
+      rule.conclusion == statement and gives_hope(marks, rule, step)
+    })
+    and every id, rule in theory.rules {
+      if rule.conclusion == statement.opposite() and is_met(marks, rule) {
+        any winner in theory.beaten_by[id] { gives_hope(marks, theory.rules[winner], step) }
+      }
+    }
+}
+
+// It isn't an objection, and each premise is concluded or was found possible before this step. So
+// a circle gives no hope either.
+pub spec fn gives_hope(marks: Marks, rule: Rule, step: Int) -> Bool {
+  rule.kind != :objection and every premise in rule.premises {
+    is_concluded(marks, premise)
+      or (marks.get(premise) is some(:undecided(earlier)) and earlier < step)
+  }
 }
 
 // The opposite isn't certain, there's an argument, and every argument against is answered. This is
@@ -91,14 +117,16 @@ pub spec fn is_met(marks: Marks, rule: Rule) -> Bool {
 
 pub spec fn steps_are_below(marks: Marks, limit: Int) -> Bool {
   every statement: Statement {
-    if step_of(marks, statement) is some(step) { step < limit }
+    if marks.get(statement) is some(:certain(step) | :presumed(step) | :undecided(step)) {
+      step < limit
+    }
   }
 }
 
 // Nothing has changed, except that some undecided statements have been presumed or ruled out.
 pub spec fn narrows(before: Marks, after: Marks) -> Bool {
   every statement: Statement {
-    if before.get(statement) is some(:undecided) {
+    if before.get(statement) is some(:undecided(_)) {
       not is_certain(after, statement)
     } else {
       after.get(statement) == before.get(statement)
@@ -130,7 +158,7 @@ pub proof fn stays_lost_unless_needed(
   marked: Statement,
   statement: Statement,
 ) {
-  require not before.has(marked), after.get(marked) is some(:undecided)
+  require not before.has(marked), after.get(marked) is some(:undecided(_))
   require every other: Statement { other == marked or after.get(other) == before.get(other) }
   require every rule in theory.rules {
     not (rule.conclusion == statement and rule.premises.has(marked))
@@ -141,6 +169,27 @@ pub proof fn stays_lost_unless_needed(
 
   prove every rule in theory.rules {
     if rule.conclusion == statement and is_possible(after, rule) { is_possible(before, rule) }
+  }
+}
+
+// Finding that more is possible takes away no hope.
+pub proof fn keeps_hope(
+  theory: Theory,
+  before: Marks,
+  after: Marks,
+  statement: Statement,
+  step: Int,
+) {
+  require every other: Statement {
+    after.get(other) == before.get(other) or (not before.has(other) and is_undecided(after, other))
+  }
+
+  require has_hope(theory, before, statement, step)
+  claim has_hope(theory, after, statement, step)
+
+  prove every rule in theory.rules { is_met(after, rule) == is_met(before, rule) }
+  prove every rule in theory.rules {
+    if gives_hope(before, rule, step) { gives_hope(after, rule, step) }
   }
 }
 
@@ -190,5 +239,15 @@ pub proof fn stays_open(theory: Theory, before: Marks, after: Marks, statement: 
       is_possible(after, rule) == is_possible(before, rule)
         and is_met(after, rule) == is_met(before, rule)
     }
+  }
+
+  if before.get(statement) is some(:undecided(step)) {
+    prove every rule in theory.rules {
+      if rule.conclusion == statement {
+        gives_hope(after, rule, step) == gives_hope(before, rule, step)
+      }
+    }
+
+    prove has_hope(theory, after, statement, step)
   }
 }
