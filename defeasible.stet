@@ -7,6 +7,7 @@ pub module
 
 import graph
 
+import ./logic/caution
 import ./logic/explain
 import ./logic/laws
 import ./logic/marks { Marks, is_certain, is_concluded }
@@ -93,6 +94,8 @@ pub type Conclusions { theory: Frozen<Theory>, facts: Set<Statement>, marks: Mar
   claim standards.ruled_out_are_lost(@theory.value, @marks)
   // Nothing is left undecided that could be decided.
   claim standards.undecided_are_open(@theory.value, @marks)
+  // A dispute that could go either way is left open.
+  claim caution.conclusions_are_forced(@theory.value, @marks)
 
 spec fn Conclusions.is_about(self, rulebook: Rulebook, facts: [Str]) -> Bool {
   identical(@theory, rulebook.theory)

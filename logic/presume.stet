@@ -6,6 +6,7 @@
 // credits a statement that only a circle supports. This is the alternating fixpoint of the
 // well-founded semantics. What is still undecided at the end hangs on its own outcome.
 
+import ./caution { conclusions_are_forced, concludes_no_more, rules_out_no_more, stays_forced }
 import ./marks { Marks, applies, is_certain, is_undecided, may_apply }
 import ./rules { Rule, Statement }
 import ./standards {
@@ -94,7 +95,7 @@ fn team(theory: Theory, marks: Marks, statement: Statement, outlook: Outlook) ->
 pub fn add_presumptions(theory: Theory, edit marks: Marks) {
   proved require has_only_certainties(marks)
   claim presumptions_are_won(theory, marks) and ruled_out_are_lost(theory, marks)
-  claim undecided_are_open(theory, marks)
+  claim undecided_are_open(theory, marks) and conclusions_are_forced(theory, marks)
   claim keeps_certainties(old marks, marks)
 
   first_step = marks.size
@@ -158,6 +159,7 @@ pub spec fn keeps_certainties(before: Marks, after: Marks) -> Bool {
 spec fn is_sound(theory: Theory, marks: Marks, next_step: Int) -> Bool {
   presumptions_are_won(theory, marks)
     and ruled_out_are_lost(theory, marks)
+    and conclusions_are_forced(theory, marks)
     and steps_are_below(marks, next_step)
 }
 
@@ -199,12 +201,16 @@ fn settle(theory: Theory, edit marks: Marks, edit next_step: Size, take undecide
     ruled_out = promote(theory, edit marks, edit next_step, undecided, :hopeful)
     prove narrows(start, marks)
     proof stays_sound(theory, start, marks)
+    prove concludes_no_more(marks, start)
+    proof stays_forced(theory, start, marks)
     undecided.remove_all(ruled_out)
 
     spec middle = marks
     left = promote(theory, edit marks, edit next_step, undecided, :cautious)
     prove narrows(middle, marks)
     proof stays_sound(theory, middle, marks)
+    prove rules_out_no_more(marks, middle)
+    proof stays_forced(theory, middle, marks)
     if left.is_empty() or left.size >= undecided.size { return }
     undecided = left
   }

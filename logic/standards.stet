@@ -5,6 +5,12 @@ import ./marks { Marks, is_certain, is_concluded, is_undecided, step_of }
 import ./rules { Rule, Statement }
 import ./theory { Theory }
 
+pub spec fn meets_standards(theory: Theory, marks: Marks) -> Bool {
+  presumptions_are_won(theory, marks)
+    and ruled_out_are_lost(theory, marks)
+    and undecided_are_open(theory, marks)
+}
+
 // Every presumed statement has won its case, from what was concluded before it.
 pub spec fn presumptions_are_won(theory: Theory, marks: Marks) -> Bool {
   every statement: Statement {
