@@ -14,7 +14,7 @@ import ./logic/marks { Marks, is_certain, is_concluded }
 import ./logic/presume
 import ./logic/rules { statements }
 import ./logic/standards
-import ./logic/status { status_of }
+import ./logic/status { rightful_status, status_of }
 import ./logic/strict
 import ./logic/theory { Theory }
 
@@ -102,16 +102,15 @@ spec fn Conclusions.is_about(self, rulebook: Rulebook, facts: [Str]) -> Bool {
     and every statement: Statement { @facts.has(statement) == statements(facts).has(statement) }
 }
 
+spec fn Conclusions.rightful_status(self, statement: Statement) -> Status {
+  rightful_status(@theory.value, @marks, statement)
+}
+
 // A statement that no fact or rule mentions is unsupported.
 pub fn Conclusions.status(self, statement: Str) -> Status {
   claim (result == :certain) == is_certain(@marks, Statement(statement))
   claim (result is :certain | :presumed) == is_concluded(@marks, Statement(statement))
-
-  // It's presumed exactly when it has an argument, and every argument against it is answered.
-  claim (result == :presumed)
-      == (result != :certain and standards.wins(@theory.value, @marks, Statement(statement))) by {
-    laws.presumed_exactly_when_it_wins(@theory.value, @marks, Statement(statement))
-  }
+  claim result == @rightful_status(Statement(statement))
 
   status_of(@theory.value, @marks, Statement(statement))
 }
@@ -119,9 +118,13 @@ pub fn Conclusions.status(self, statement: Str) -> Status {
 // Gives the status of each statement that a fact or a rule mentions, and of its opposite, in the
 // order that they're first mentioned.
 pub fn Conclusions.statuses(self) -> Map<Statement, Status> {
+  claim every statement, given in result { given == @rightful_status(statement) }
+
   mentioned = @facts.keys() + @theory.rules.flat_map(rule => rule.premises + [rule.conclusion])
   var all = Map<Statement, Status>()
   for statement in mentioned {
+    invariant every each, given in all { given == @rightful_status(each) }
+
     if all.has(statement) { continue }
     plain = Statement { subject: statement.subject, is_denied: false }
     for side in [plain, plain.opposite()] { all[side] = status_of(@theory.value, @marks, side) }
@@ -187,4 +190,26 @@ pub proof fn groundless_is_never_concluded(conclusions: Conclusions, circle: [St
       conclusions.theory.value, conclusions.facts, conclusions.marks, circle, statement,
     )
   }
+}
+
+// If two arguments clash, and nothing that applies is declared to beat either, then only a
+// certainty settles it.
+pub proof fn unsettled_clash_is_disputed(conclusions: Conclusions, one: Size, other: Size) {
+  spec book = conclusions.theory.value
+  spec found = conclusions.marks
+
+  require one < book.rules.size, other < book.rules.size
+
+  spec statement = book.rules[one].conclusion
+
+  require book.rules[other].conclusion == statement.opposite()
+  require standards.is_argument(found, book.rules[one]), standards.is_unbeaten(book, found, one)
+  require standards.is_argument(found, book.rules[other]), standards.is_unbeaten(book, found, other)
+  require not is_certain(found, statement), not is_certain(found, statement.opposite())
+
+  claim conclusions.rightful_status(statement) == :disputed
+  claim conclusions.rightful_status(statement.opposite()) == :disputed
+
+  laws.loser_has_no_unbeaten_argument(book, found, statement)
+  laws.loser_has_no_unbeaten_argument(book, found, statement.opposite())
 }

@@ -2,7 +2,7 @@
 
 import ./marks { Marks, applies, applies_before, is_certain, is_concluded, step_of }
 import ./rules { Rule, Statement }
-import ./standards { argues, is_won, presumptions_are_won }
+import ./standards { argues, is_won, meets_standards }
 import ./status { Status, applying, status_of }
 import ./strict { strict_rules_hold }
 import ./theory { Theory }
@@ -40,7 +40,7 @@ pub fn explain(
   marks: Marks,
   statement: Statement,
 ) -> Explanation {
-  proved require presumptions_are_won(theory, marks) and strict_rules_hold(theory, marks)
+  proved require meets_standards(theory, marks) and strict_rules_hold(theory, marks)
   claim answers_every_rule(theory, marks, statement, result.arguments_against)
 
   opposite = statement.opposite()

@@ -3,7 +3,8 @@
 import ./marks { Marks, is_certain, is_concluded, step_of }
 import ./rules { Statement }
 import ./standards {
-  is_met, is_won, presumptions_are_won, ruled_out_are_lost, undecided_are_open, wins,
+  has_hope, has_unbeaten_argument, is_unbeaten, may_argue, is_met, is_won, presumptions_are_won,
+  ruled_out_are_lost, undecided_are_open, wins,
 }
 import ./strict { certainties_are_founded }
 import ./theory { Theory }
@@ -13,6 +14,31 @@ pub proof fn presumed_exactly_when_it_wins(theory: Theory, marks: Marks, stateme
   require undecided_are_open(theory, marks)
   claim is_presumed(marks, statement)
     == (not is_certain(marks, statement) and wins(theory, marks, statement))
+}
+
+pub proof fn loser_has_no_unbeaten_argument(theory: Theory, marks: Marks, statement: Statement) {
+  require presumptions_are_won(theory, marks)
+  claim if is_presumed(marks, statement.opposite()) {
+    not has_unbeaten_argument(theory, marks, statement)
+  }
+
+  if marks.get(statement.opposite()) is some(:presumed(step)) {
+    prove is_won(theory, marks, statement.opposite(), step)
+  }
+}
+
+// Whatever beat the highest of a statement's possible arguments would be beaten by a higher one.
+pub proof fn highest_hope_is_unbeaten(theory: Theory, marks: Marks, step: Int, id: Int) {
+  require 0 <= id < theory.rules.size, may_argue(marks, theory.rules[id])
+  require has_hope(theory, marks, theory.rules[id].conclusion, step)
+  decreases theory.rules.size - theory.ranks[id]
+  claim has_unbeaten_argument(theory, marks, theory.rules[id].conclusion)
+
+  if theory.beaten_by[id].first_where(each => is_met(marks, theory.rules[each])) is some(rival)
+      and theory.beaten_by[rival].first_where(each => may_argue(marks, theory.rules[each]))
+        is some(higher) {
+    highest_hope_is_unbeaten(theory, marks, step, higher)
+  }
 }
 
 // A statement and its opposite are only both concluded if both are certain.

@@ -105,6 +105,18 @@ pub spec fn wins(theory: Theory, marks: Marks, statement: Statement) -> Bool {
     }
 }
 
+// An argument is possible, and nothing that applies beats it, not even an objection.
+pub spec fn has_unbeaten_argument(theory: Theory, marks: Marks, statement: Statement) -> Bool {
+  any id, rule in theory.rules {
+    rule.conclusion == statement and may_argue(marks, rule) and is_unbeaten(theory, marks, id)
+  }
+}
+
+pub spec fn is_unbeaten(theory: Theory, marks: Marks, id: Int) -> Bool {
+  0 <= id < theory.rules.size
+    and every winner in theory.beaten_by[id] { not is_met(marks, theory.rules[winner]) }
+}
+
 pub spec fn is_argument(marks: Marks, rule: Rule) -> Bool {
   rule.kind != :objection and is_met(marks, rule)
 }

@@ -1,7 +1,9 @@
 // Tells the four statuses apart.
 
-import ./marks { Marks, applies, is_certain, is_concluded, may_apply }
+import ./laws
+import ./marks { Marks, applies, is_certain, is_concluded, is_undecided, may_apply }
 import ./rules { Statement }
+import ./standards { has_hope, has_unbeaten_argument, is_met, may_argue, meets_standards, wins }
 import ./theory { Theory }
 
 pub type Status =
@@ -14,7 +16,24 @@ pub type Status =
   // No argument for it applies, or each one that does has lost.
   | unsupported
 
+pub spec fn rightful_status(theory: Theory, marks: Marks, statement: Statement) -> Status {
+  if is_certain(marks, statement) { return :certain }
+  if wins(theory, marks, statement) { return :presumed }
+  if has_unbeaten_argument(theory, marks, statement)
+      and not is_concluded(marks, statement.opposite()) {
+    return :disputed
+  }
+
+  :unsupported
+}
+
 pub fn status_of(theory: Theory, marks: Marks, statement: Statement) -> Status {
+  proved require meets_standards(theory, marks)
+  claim result == rightful_status(theory, marks, statement) by {
+    laws.presumed_exactly_when_it_wins(theory, marks, statement)
+    laws.loser_has_no_unbeaten_argument(theory, marks, statement)
+  }
+
   if is_certain(marks, statement) { return :certain }
   if is_concluded(marks, statement) { return :presumed }
   if is_certain(marks, statement.opposite()) { return :unsupported }
@@ -23,6 +42,12 @@ pub fn status_of(theory: Theory, marks: Marks, statement: Statement) -> Status {
   if own.is_empty() { return :unsupported }
 
   rivals = applying(theory, marks, statement.opposite())
+  prove every id in own {
+    every winner in theory.beaten_by[id] {
+      rivals.has(winner) == is_met(marks, theory.rules[winner])
+    }
+  }
+
   is_contender = own.any(id => is_unbeaten_argument(theory, marks, id, rivals))
   if is_contender { :disputed } else { :unsupported }
 }
@@ -41,4 +66,23 @@ fn is_unbeaten_argument(theory: Theory, marks: Marks, id: Size, rivals: Set<Size
   theory.rules[id].kind != :objection
     and may_apply(marks, theory.rules[id])
     and not theory.beaten_by[id].any(winner => rivals.has(winner))
+}
+
+// A statement that's caught in a dispute over its own outcome is never passed off as unsupported.
+pub proof fn undecided_is_disputed(theory: Theory, marks: Marks, statement: Statement) {
+  require meets_standards(theory, marks), is_undecided(marks, statement)
+  claim rightful_status(theory, marks, statement) == :disputed
+
+  if marks.get(statement) is some(:undecided(step)) {
+    prove has_hope(theory, marks, statement, step)
+    prove every id, rule in theory.rules {
+      if rule.conclusion == statement and may_argue(marks, rule) {
+        has_unbeaten_argument(theory, marks, statement)
+      }
+    } by {
+      laws.highest_hope_is_unbeaten(theory, marks, step, id)
+    }
+  }
+
+  laws.loser_has_no_unbeaten_argument(theory, marks, statement)
 }
