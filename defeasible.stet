@@ -11,6 +11,7 @@ import ./logic/caution
 import ./logic/explain
 import ./logic/laws
 import ./logic/marks { Marks, is_certain, is_concluded }
+import ./logic/order
 import ./logic/presume
 import ./logic/rules { statements }
 import ./logic/standards
@@ -212,4 +213,32 @@ pub proof fn unsettled_clash_is_disputed(conclusions: Conclusions, one: Size, ot
 
   laws.loser_has_no_unbeaten_argument(book, found, statement)
   laws.loser_has_no_unbeaten_argument(book, found, statement.opposite())
+}
+
+// It doesn't matter in which order the rules, their premises, the priorities and the facts are
+// given.
+pub proof fn order_does_not_matter(
+  a: Conclusions,
+  a_priorities: [Priority],
+  b: Conclusions,
+  b_priorities: [Priority],
+  statement: Statement,
+) {
+  spec (first, second) = (a.theory.value, b.theory.value)
+
+  require first.follows(first.rules, a_priorities), second.follows(second.rules, b_priorities)
+  require order.are_among(first.rules, second.rules), order.are_among(second.rules, first.rules)
+  require every priority: Priority { a_priorities.has(priority) == b_priorities.has(priority) }
+  require every fact: Statement { a.facts.has(fact) == b.facts.has(fact) }
+
+  claim a.rightful_status(statement) == b.rightful_status(statement)
+
+  order.same_priorities_keep_winners(first, a_priorities, second, b_priorities)
+  order.same_priorities_keep_winners(second, b_priorities, first, a_priorities)
+  prove every each: Statement { is_certain(a.marks, each) == is_certain(b.marks, each) } by {
+    order.certainty_carries_over(first, second, a.facts, a.marks, b.marks, each)
+    order.certainty_carries_over(second, first, b.facts, b.marks, a.marks, each)
+  }
+
+  order.statuses_agree(first, second, a.marks, b.marks, statement)
 }
