@@ -18,6 +18,7 @@ import ./logic/standards
 import ./logic/status { rightful_status, status_of }
 import ./logic/strict
 import ./logic/theory { Theory }
+import ./logic/truth
 
 pub type Statement = rules.Statement
 pub type Kind = rules.Kind
@@ -136,12 +137,7 @@ pub fn Conclusions.statuses(self) -> Map<Statement, Status> {
 
 // Gives the argument for a statement, and what became of every argument against it.
 pub fn Conclusions.explain(self, statement: Str) -> Explanation {
-  claim explain.answers_every_rule(
-    @theory.value,
-    @marks,
-    Statement(statement),
-    result.arguments_against,
-  )
+  claim result.statement == Statement(statement) and @is_true(result)
 
   @explanation(Statement(statement))
 }
@@ -153,7 +149,16 @@ pub fn Conclusions.explain_fully(self, statement: Str) -> List<Explanation> {
 }
 
 fn Conclusions.explanation(self, statement: Statement) -> Explanation {
+  claim result.statement == statement and @is_true(result)
+
   explain.explain(@theory.value, @facts, @marks, statement)
+}
+
+spec fn Conclusions.is_true(self, explanation: Explanation) -> Bool {
+  Explanation { statement, arguments_against, .. } = explanation
+  explanation.status == @rightful_status(statement)
+    and truth.is_true_against(@theory.value, @facts, @marks, statement, arguments_against)
+    and truth.are_all_answered(@marks, statement, arguments_against)
 }
 
 // Returns the side without "not" of each pair of opposites that are both certain.

@@ -2,10 +2,14 @@
 
 import ./marks { Marks, applies, applies_before, is_certain, is_concluded, step_of }
 import ./rules { Rule, Statement }
-import ./standards { argues, is_won, meets_standards }
-import ./status { Status, applying, status_of }
-import ./strict { strict_rules_hold }
+import ./standards { meets_standards }
+import ./status { Status, applying, rightful_status, status_of }
+import ./strict { has_all_certainties, strict_rules_hold }
 import ./theory { Theory }
+import ./truth {
+  are_all_answered, is_answered, is_proof, is_report_on, is_true_against, is_true_outcome,
+  reports_on,
+}
 
 pub data Explanation {
   statement: Statement,
@@ -40,12 +44,13 @@ pub fn explain(
   marks: Marks,
   statement: Statement,
 ) -> Explanation {
-  proved require meets_standards(theory, marks) and strict_rules_hold(theory, marks)
-  claim answers_every_rule(theory, marks, statement, result.arguments_against)
+  proved require meets_standards(theory, marks) and has_all_certainties(theory, facts, marks)
+  claim result.statement == statement and result.status == rightful_status(theory, marks, statement)
+  claim is_true_against(theory, facts, marks, statement, result.arguments_against)
+  claim are_all_answered(marks, statement, result.arguments_against)
 
   opposite = statement.opposite()
-  defenders = able_to_answer(theory, marks, statement)
-  var against = theory.rules_for(opposite).map(id => argument(theory, marks, id, defenders))
+  var against = report(theory, marks, opposite, theory.rules_for(opposite))
   if facts.has(opposite) { against.insert(0, :fact) }
 
   Explanation {
@@ -56,49 +61,19 @@ pub fn explain(
   }
 }
 
-// Each rule against the statement is listed, and if the statement is presumed, with a true answer.
-pub spec fn answers_every_rule(
-  theory: Theory,
-  marks: Marks,
-  statement: Statement,
-  against: [Argument],
-) -> Bool {
-  every id, rule in theory.rules {
-    if rule.conclusion == statement.opposite() {
-      any argument in against {
-        argument is :rule(listed, answer)
-          and listed == rule
-          and if marks.get(statement) is some(:presumed(step)) {
-            is_answer(theory, marks, id, step, answer)
-          }
-      }
-    }
-  }
-}
-
-// It names a premise that's ruled out, or a winner whose premises were concluded before this step.
-spec fn is_answer(theory: Theory, marks: Marks, id: Int, step: Int, answer: Outcome) -> Bool {
-  0 <= id < theory.rules.size and match answer {
-    :lacks(premise) => theory.rules[id].premises.has(premise) and not marks.has(premise)
-    :beaten_by(winner) => argues(marks, winner, step)
-      and any each in theory.beaten_by[id] { theory.rules[each] == winner }
-    :stands | :overridden | :blocked_by(_) | :hangs_on(_) => false
-  }
-}
-
 fn arguments_for(
   theory: Theory,
   facts: Set<Statement>,
   marks: Marks,
   statement: Statement,
 ) -> List<Argument> {
-  proved require strict_rules_hold(theory, marks)
+  proved require meets_standards(theory, marks) and has_all_certainties(theory, facts, marks)
 
   if facts.has(statement) { return [:fact] }
   ids = theory.rules_for(statement).filter(id => theory.rules[id].kind != :objection)
-  rivals = able_to_answer(theory, marks, statement.opposite())
-  step = step_of(marks, statement) else return ids.map(id => argument(theory, marks, id, rivals))
+  step = step_of(marks, statement) else return report(theory, marks, statement, ids)
 
+  rivals = able_to_answer(theory, marks, statement.opposite())
   for id in ids {
     rule = theory.rules[id]
     is_enough = if is_certain(marks, statement) {
@@ -138,19 +113,46 @@ spec fn are_able_to_answer(
   }
 }
 
+// Says what became of each of these rules, which all take one side.
+fn report(theory: Theory, marks: Marks, side: Statement, ids: [Size]) -> List<Argument> {
+  proved require meets_standards(theory, marks) and strict_rules_hold(theory, marks)
+  proved require every id in ids {
+    id < theory.rules.size and theory.rules[id].conclusion == side
+  }
+
+  claim reports_on(theory, marks, ids, result)
+  claim are_all_answered(marks, side.opposite(), result)
+
+  if ids.is_empty() { return [] }
+  rivals = able_to_answer(theory, marks, side.opposite())
+  ids.map(id => argument(theory, marks, id, rivals))
+}
+
 fn argument(theory: Theory, marks: Marks, id: Size, rivals: Set<Size>) -> Argument {
-  proved require id < theory.rules.size and strict_rules_hold(theory, marks)
-  proved require are_able_to_answer(theory, marks, theory.rules[id].conclusion.opposite(), rivals)
+  proved require id < theory.rules.size
+    and meets_standards(theory, marks)
+    and strict_rules_hold(theory, marks)
+  spec opposed = theory.rules[id].conclusion.opposite()
+  proved require are_able_to_answer(theory, marks, opposed, rivals)
+  claim is_report_on(theory, marks, id, result)
+  claim if step_of(marks, opposed) is some(step)
+      and not is_concluded(marks, theory.rules[id].conclusion) {
+    is_answered(marks, result, step)
+  }
 
   :rule(theory.rules[id], outcome(theory, marks, id, rivals))
 }
 
 fn outcome(theory: Theory, marks: Marks, id: Size, rivals: Set<Size>) -> Outcome {
-  proved require id < theory.rules.size and strict_rules_hold(theory, marks)
+  proved require id < theory.rules.size
+    and meets_standards(theory, marks)
+    and strict_rules_hold(theory, marks)
   spec opposed = theory.rules[id].conclusion.opposite()
   proved require are_able_to_answer(theory, marks, opposed, rivals)
-  claim if marks.get(opposed) is some(:presumed(step)) and is_won(theory, marks, opposed, step) {
-    is_answer(theory, marks, id, step, result)
+  claim is_true_outcome(theory, marks, id, result)
+  claim if step_of(marks, opposed) is some(step)
+      and not is_concluded(marks, theory.rules[id].conclusion) {
+    is_answered(marks, :rule(theory.rules[id], result), step)
   }
 
   rule = theory.rules[id]

@@ -36,14 +36,16 @@ pub fn index_premises(rules: [Rule]) -> Index {
   index
 }
 
-// Each of the first `count` rules is under its conclusion, and no rule is anywhere else.
+// Each of the first `count` rules is under its conclusion, once and in order, and nothing else is.
 pub spec fn indexes_conclusions(index: Index, rules: [Rule], count: Int) -> Bool {
   (every id, rule in rules {
     if id < count { lists(index, rule.conclusion, id) }
   })
     and every statement: Statement {
       if index.get(statement) is some(ids) {
-        every id in ids { id < rules.size and rules[id].conclusion == statement }
+        is_increasing(ids) and every id in ids {
+          id < count and id < rules.size and rules[id].conclusion == statement
+        }
       }
     }
 }
@@ -64,4 +66,10 @@ pub spec fn indexes_premises(index: Index, rules: [Rule], count: Int) -> Bool {
 
 spec fn lists(index: Index, statement: Statement, id: Int) -> Bool {
   index.get(statement) is some(ids) and any each in ids { each == id }
+}
+
+pub spec fn is_increasing(ids: [Size]) -> Bool {
+  every at, id in ids {
+    every earlier in 0..at { ids[earlier] < id }
+  }
 }

@@ -3,7 +3,9 @@
 import graph
 
 import ./groups { Groups }
-import ./index { Index, index_conclusions, index_premises, indexes_conclusions, indexes_premises }
+import ./index {
+  Index, index_conclusions, index_premises, indexes_conclusions, indexes_premises, is_increasing,
+}
 import ./rules { Priority, Rule, Statement }
 
 pub type Invalid =
@@ -77,6 +79,8 @@ pub fn Theory.rules_for(self, statement: Statement) -> [Size] {
   claim every id in 0..@rules.size {
     if @rules[id].conclusion == statement { result.has(id) }
   }
+
+  claim is_increasing(result)
 
   @by_conclusion.get(statement) else []
 }
