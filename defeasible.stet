@@ -144,6 +144,8 @@ pub fn Conclusions.explain(self, statement: Str) -> Explanation {
 
 // Explains a statement, then those that its explanation relies on, and so on, each of them once.
 pub fn Conclusions.explain_fully(self, statement: Str) -> List<Explanation> {
+  claim every explanation in result { @is_true(explanation) }
+
   needed = graph.reachable([Statement(statement)], each => @explanation(each).relies_on())
   needed.map(each => @explanation(each))
 }
@@ -155,8 +157,9 @@ fn Conclusions.explanation(self, statement: Statement) -> Explanation {
 }
 
 spec fn Conclusions.is_true(self, explanation: Explanation) -> Bool {
-  Explanation { statement, arguments_against, .. } = explanation
+  Explanation { statement, arguments_for, arguments_against, .. } = explanation
   explanation.status == @rightful_status(statement)
+    and truth.is_true_for(@theory.value, @facts, @marks, statement, arguments_for)
     and truth.is_true_against(@theory.value, @facts, @marks, statement, arguments_against)
     and truth.are_all_answered(@marks, statement, arguments_against)
 }

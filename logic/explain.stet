@@ -2,13 +2,13 @@
 
 import ./marks { Marks, applies, applies_before, is_certain, is_concluded, step_of }
 import ./rules { Rule, Statement }
-import ./standards { meets_standards }
+import ./standards { is_met, meets_standards }
 import ./status { Status, applying, rightful_status, status_of }
-import ./strict { has_all_certainties, strict_rules_hold }
+import ./strict { certainties_are_founded, has_all_certainties, strict_rules_hold }
 import ./theory { Theory }
 import ./truth {
-  are_all_answered, is_answered, is_proof, is_report_on, is_true_against, is_true_outcome,
-  reports_on,
+  is_established, establishes, has_an_argument, is_true_for, are_all_answered, is_answered,
+  is_proof, is_report_on, is_true_against, is_true_outcome, reports_on,
 }
 
 pub data Explanation {
@@ -45,7 +45,9 @@ pub fn explain(
   statement: Statement,
 ) -> Explanation {
   proved require meets_standards(theory, marks) and has_all_certainties(theory, facts, marks)
+  proved require certainties_are_founded(theory, facts, marks)
   claim result.statement == statement and result.status == rightful_status(theory, marks, statement)
+  claim is_true_for(theory, facts, marks, statement, result.arguments_for)
   claim is_true_against(theory, facts, marks, statement, result.arguments_against)
   claim are_all_answered(marks, statement, result.arguments_against)
 
@@ -68,25 +70,48 @@ fn arguments_for(
   statement: Statement,
 ) -> List<Argument> {
   proved require meets_standards(theory, marks) and has_all_certainties(theory, facts, marks)
+  proved require certainties_are_founded(theory, facts, marks)
+  claim is_true_for(theory, facts, marks, statement, result)
+  claim never panics
 
   if facts.has(statement) { return [:fact] }
-  ids = theory.rules_for(statement).filter(id => theory.rules[id].kind != :objection)
-  step = step_of(marks, statement) else return report(theory, marks, statement, ids)
+  if is_concluded(marks, statement) {
+    proof has_an_argument(theory, facts, marks, statement)
+    id = establishing_rule(theory, marks, statement) else never
+    return [:rule(theory.rules[id], :stands)]
+  }
 
-  rivals = able_to_answer(theory, marks, statement.opposite())
-  for id in ids {
+  ids = theory.rules_for(statement).filter(id => theory.rules[id].kind != :objection)
+  report(theory, marks, statement, ids)
+}
+
+fn establishing_rule(theory: Theory, marks: Marks, statement: Statement) -> Size? {
+  proved require meets_standards(theory, marks) and strict_rules_hold(theory, marks)
+  claim if result is some(id) { establishes(theory, marks, id, statement) }
+  claim (result is not none) == is_established(theory, marks, statement)
+
+  step = try step_of(marks, statement)
+  rivals = applying(theory, marks, statement.opposite())
+  for at, id in theory.rules_for(statement) {
+    invariant every done in 0..at {
+      not establishes(theory, marks, theory.rules_for(statement)[done], statement)
+    }
+
     rule = theory.rules[id]
     is_enough = if is_certain(marks, statement) {
       is_conclusive(marks, rule)
     } else {
-      not theory.beaten_by[id].any(winner => rivals.has(winner))
+      rule.kind != :objection and not theory.beaten_by[id].any(winner => rivals.has(winner))
     }
 
-    if is_enough and applies_before(marks, rule, step) { return [:rule(rule, :stands)] }
+    prove every winner in theory.beaten_by[id] {
+      rivals.has(winner) == is_met(marks, theory.rules[winner])
+    }
+
+    if is_enough and applies_before(marks, rule, step) { return id }
   }
 
-  // Whatever beat the highest of the rules that led to it would be beaten by a higher one still.
-  panic("a concluded statement has an unbeaten argument")
+  none
 }
 
 // The rules on a statement's side that can be named as beating one against it. If the statement is

@@ -3,8 +3,40 @@
 import ./explain { Argument, Outcome }
 import ./marks { Marks, is_certain, is_concluded, is_undecided, step_of }
 import ./rules { Rule, Statement }
-import ./standards { argues, is_argument, is_met, is_possible }
+import ./standards { argues, is_argument, is_met, is_possible, is_won, meets_standards }
+import ./strict { certainties_are_founded, forces, strict_rules_hold }
 import ./theory { Theory }
+
+// A concluded statement has one argument, which is the fact if it's given. Any other has all of its
+// rules that aren't objections.
+pub spec fn is_true_for(
+  theory: Theory,
+  facts: Set<Statement>,
+  marks: Marks,
+  statement: Statement,
+  arguments: [Argument],
+) -> Bool {
+  if facts.has(statement) { return arguments is [:fact] }
+  if is_concluded(marks, statement) {
+    return arguments is [:rule(rule, :stands)] and any id, each in theory.rules {
+      each == rule and establishes(theory, marks, id, statement)
+    }
+  }
+
+  ids = theory.rules_for(statement).filter(id => theory.rules[id].kind != :objection)
+  reports_on(theory, marks, ids, arguments)
+}
+
+// The rule is for the statement, isn't an objection, rests only on what was concluded earlier, and
+// has no answer. If the statement is certain, it's a strict rule with certain premises.
+pub spec fn establishes(theory: Theory, marks: Marks, id: Int, statement: Statement) -> Bool {
+  rule = theory.rules.get(id) else return false
+  step = step_of(marks, statement) else return false
+  rule.conclusion == statement
+    and argues(marks, rule, step)
+    and is_unanswered(theory, marks, id)
+    and is_proof(marks, rule) == is_certain(marks, statement)
+}
 
 // The opposite is listed if it's a fact, then each rule against, and nothing else.
 pub spec fn is_true_against(
@@ -88,5 +120,63 @@ pub spec fn is_answered(marks: Marks, argument: Argument, step: Int) -> Bool {
     :rule(_, :lacks(_) | :overridden) => true
     :rule(_, :beaten_by(winner)) => argues(marks, winner, step)
     :fact | :rule(_, :stands | :blocked_by(_) | :hangs_on(_)) => false
+  }
+}
+
+// Whatever is concluded, and isn't a fact, has an argument to show for it.
+pub proof fn has_an_argument(
+  theory: Theory,
+  facts: Set<Statement>,
+  marks: Marks,
+  statement: Statement,
+) {
+  require meets_standards(theory, marks), strict_rules_hold(theory, marks)
+  require certainties_are_founded(theory, facts, marks)
+  require is_concluded(marks, statement), not facts.has(statement)
+  claim is_established(theory, marks, statement)
+
+  if marks.get(statement) is some(:certain(step)) {
+    prove every id, rule in theory.rules {
+      if forces(marks, rule, statement, step) { establishes(theory, marks, id, statement) }
+    }
+  }
+
+  if marks.get(statement) is some(:presumed(step)) {
+    prove is_won(theory, marks, statement, step)
+    prove every id, rule in theory.rules {
+      if rule.conclusion == statement and argues(marks, rule, step) {
+        is_established(theory, marks, statement)
+      }
+    } by {
+      highest_argument_establishes(theory, marks, statement, step, id)
+    }
+  }
+}
+
+pub spec fn is_established(theory: Theory, marks: Marks, statement: Statement) -> Bool {
+  any id, _ in theory.rules { establishes(theory, marks, id, statement) }
+}
+
+// Whatever beat the highest of the rules that led to it would be beaten by a higher one still.
+proof fn highest_argument_establishes(
+  theory: Theory,
+  marks: Marks,
+  statement: Statement,
+  step: Size,
+  id: Int,
+) {
+  require strict_rules_hold(theory, marks), marks.get(statement) == :presumed(step)
+  require is_won(theory, marks, statement, step), 0 <= id < theory.rules.size
+  require theory.rules[id].conclusion == statement, argues(marks, theory.rules[id], step)
+  decreases theory.rules.size - theory.ranks[id]
+  claim is_established(theory, marks, statement)
+
+  if theory.beaten_by[id].first_where(each => is_met(marks, theory.rules[each])) is some(rival) {
+    if theory.beaten_by[rival].first_where(each => argues(marks, theory.rules[each], step))
+        is some(higher) {
+      highest_argument_establishes(theory, marks, statement, step, higher)
+    }
+  } else {
+    prove establishes(theory, marks, id, statement)
   }
 }
