@@ -78,6 +78,7 @@ pub fn Rulebook.conclude(self, facts: [Str]) -> Conclusions fails Conflict {
 // Use it to find out where a conflict came from.
 pub fn Rulebook.conclude_despite_conflicts(self, facts: [Str]) -> Conclusions {
   claim result.is_about(self, facts)
+  claim terminates
 
   given = Set.of(statements(facts))
   var found = strict.certainties(@theory.value, given)
@@ -113,6 +114,8 @@ pub fn Conclusions.status(self, statement: Str) -> Status {
   claim (result == :certain) == is_certain(@marks, Statement(statement))
   claim (result is :certain | :presumed) == is_concluded(@marks, Statement(statement))
   claim result == @rightful_status(Statement(statement))
+  claim never panics
+  claim terminates
 
   status_of(@theory.value, @marks, Statement(statement))
 }
@@ -138,6 +141,8 @@ pub fn Conclusions.statuses(self) -> Map<Statement, Status> {
 // Gives the argument for a statement, and what became of every argument against it.
 pub fn Conclusions.explain(self, statement: Str) -> Explanation {
   claim result.statement == Statement(statement) and @is_true(result)
+  claim never panics
+  claim terminates
 
   @explanation(Statement(statement))
 }

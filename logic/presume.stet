@@ -281,6 +281,7 @@ fn promote(
     invariant every each in waiting { falls_short(theory, marks, each, outlook) }
     invariant due.size + waiting.size <= candidates.size
     invariant if due.size + waiting.size == candidates.size { identical(marks, old marks) }
+    decreases (due.size + waiting.size, due.size)
 
     if not prevails(theory, marks, statement, outlook) {
       waiting.add(statement)

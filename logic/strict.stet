@@ -66,13 +66,23 @@ pub fn certainties(theory: Theory, facts: Set<Statement>) -> Marks {
       if can_fire(marks, each) { due.items().has(at) }
     }
 
+    decreases (unconcluded(theory.rules, marks), due.size)
+
     rule = theory.rules[id]
     if rule.kind != :strict or marks.has(rule.conclusion) { continue }
-    while met[id] < rule.premises.size and marks.has(rule.premises[met[id]]) { met[id] += 1 }
+    while met[id] < rule.premises.size and marks.has(rule.premises[met[id]]) {
+      decreases rule.premises.size - met[id]
+
+      met[id] += 1
+    }
+
     if met[id] < rule.premises.size { continue }
 
     prove forces(marks, rule, rule.conclusion, marks.size)
+    spec before = marks
     marks[rule.conclusion] = :certain(marks.size)
+    proof fewer_are_unconcluded(theory.rules, before, marks)
+    prove unconcluded(theory.rules, marks) < unconcluded(theory.rules, before)
     spec already_due = due.items()
     affected = theory.rules_needing(rule.conclusion)
     for at, next in affected {
@@ -89,4 +99,29 @@ spec fn can_fire(marks: Marks, rule: Rule) -> Bool {
   rule.kind == :strict
     and not marks.has(rule.conclusion)
     and every premise in rule.premises { marks.has(premise) }
+}
+
+// How many of these rules have a conclusion with no mark.
+spec fn unconcluded(rules: [Rule], marks: Marks) -> Int {
+  claim result >= 0
+
+  last = rules.last() else return 0
+  unconcluded(rules[..rules.size - 1], marks) + if marks.has(last.conclusion) { 0 } else { 1 }
+}
+
+proof fn fewer_are_unconcluded(rules: [Rule], before: Marks, after: Marks) {
+  require every each: Statement {
+    if before.has(each) { after.has(each) }
+  }
+
+  claim unconcluded(rules, after) <= unconcluded(rules, before)
+  claim if any rule in rules {
+    after.has(rule.conclusion) and not before.has(rule.conclusion)
+  } {
+    unconcluded(rules, after) < unconcluded(rules, before)
+  }
+
+  if not rules.is_empty() {
+    fewer_are_unconcluded(rules[..rules.size - 1], before, after)
+  }
 }
