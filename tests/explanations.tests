@@ -122,3 +122,36 @@ test "so are those of ten thousand fixed cases" {
   var rng = random.new(2)
   for _ in 0..10_000 { audit(random_case(edit rng)) }
 }
+
+// The statements that a reader has to take on trust, to accept what's said of this argument.
+fn taken_on_trust(argument: Argument) -> List<Statement> {
+  match argument {
+    :fact => []
+    :rule(rule, :stands) => rule.premises
+    :rule(rule, :overridden) => [rule.conclusion.opposite()]
+    :rule(_, :lacks(premise) | :hangs_on(premise)) => [premise]
+    :rule(_, :beaten_by(winner) | :blocked_by(winner)) => winner.premises
+  }
+}
+
+test "a full explanation leaves nothing to trust, and has nothing twice or unasked for" {
+  set_time_limit(120s)
+  var rng = random.new(4)
+  for _ in 0..2000 {
+    case = random_case(edit rng)
+    conclusions = case.conclude()
+    for statement in case.statements {
+      var asked = Set.of([statement]), answered = Set<Statement>()
+      for explanation in conclusions.explain_fully("{statement}") {
+        expect asked.has(explanation.statement) and not answered.has(explanation.statement)
+        expect explanation == conclusions.explain("{explanation.statement}")
+        answered.add(explanation.statement)
+        asked.extend(
+          (explanation.arguments_for + explanation.arguments_against).flat_map(taken_on_trust)
+        )
+      }
+
+      expect answered == asked
+    }
+  }
+}

@@ -1,5 +1,8 @@
+import random
+
 import defeasible { Conclusions, Rule, Rulebook }
 
+import ./cases { random_case }
 import ./helpers { beats, birds }
 
 fn report(conclusions: Conclusions, statement: Str) -> Text {
@@ -77,4 +80,22 @@ test "both sides of everything that's mentioned have a status" {
     "r: unsupported",
     "not r: presumed",
   ]
+}
+
+test "in any case, just what's mentioned is listed, on both sides" (seed: Int) {
+  var rng = random.new(seed)
+  case = random_case(edit rng)
+  conclusions = case.conclude()
+  statuses = conclusions.statuses()
+  for statement in case.statements {
+    is_mentioned = [statement, statement.opposite()].any(side => {
+      case.facts.has(side)
+        or case.rules.any(rule => rule.conclusion == side or rule.premises.has(side))
+    })
+
+    expect statuses.get(statement)
+      == if is_mentioned { conclusions.status("{statement}") } else { none }
+  }
+
+  expect statuses.all((statement, _) => case.statements.has(statement))
 }
