@@ -128,8 +128,6 @@ pub fn Conclusions.statuses(self) -> Map<Statement, Status> {
   mentioned = @facts.keys() + @theory.rules.flat_map(rule => rule.premises + [rule.conclusion])
   var all = Map<Statement, Status>()
   for statement in mentioned {
-    invariant every each, given in all { given == @rightful_status(each) }
-
     if all.has(statement) { continue }
     plain = Statement { subject: statement.subject, is_denied: false }
     for side in [plain, plain.opposite()] { all[side] = status_of(@theory.value, @marks, side) }

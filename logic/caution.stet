@@ -47,7 +47,6 @@ pub proof fn stays_forced(theory: Theory, before: Marks, after: Marks) {
     }
   } by {
     prove have_same_certainties(before, other)
-    prove concludes_no_more(before, other)
     if rules_out_no_more(after, before) {
       prove every each: Statement {
         if other.has(each) { before.has(each) }
@@ -110,7 +109,6 @@ pub proof fn ruling_out_is_forced(
     }
 
     prove has_hope(theory, other, statement, step)
-    prove not is_lost(theory, marks, statement)
   }
 }
 
@@ -143,7 +141,6 @@ proof fn presuming_is_forced(theory: Theory, marks: Marks, other: Marks, stateme
       if is_possible(other, rule) { is_possible(marks, rule) }
     }
 
-    prove is_won(theory, marks, statement, step)
     prove wins(theory, other, statement)
     prove not is_lost(theory, other, statement)
   }

@@ -82,18 +82,10 @@ fn dependencies(rules: [Rule], numbers: Set<Text>) -> List<(Int, Int)> {
 
   var edges = List<(Int, Int)>()
   for id, rule in rules {
-    invariant every earlier in rules[..id] {
-      every premise in earlier.premises { has_edge(edges, numbers, earlier.conclusion, premise) }
-    }
-
     from = number_of(numbers, rule.conclusion)
-    for at, premise in rule.premises {
+    for premise in rule.premises {
       invariant every earlier in rules[..id] {
         every each in earlier.premises { has_edge(edges, numbers, earlier.conclusion, each) }
-      }
-
-      invariant every each in rule.premises[..at] {
-        has_edge(edges, numbers, rule.conclusion, each)
       }
 
       if numbers.position(premise.subject) is some(to) { edges.push((from, to)) }

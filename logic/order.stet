@@ -87,11 +87,6 @@ spec fn ignores_order(counts: fn(Rule) -> Bool) -> Bool {
   }
 }
 
-proof fn has_any_carries_over(a: Theory, b: Theory, side: Statement, counts: fn(Rule) -> Bool) {
-  require are_among(a.rules, b.rules), ignores_order(counts)
-  claim if has_any(a, side, counts) { has_any(b, side, counts) }
-}
-
 proof fn beaten_carries_over(
   a: Theory,
   b: Theory,
@@ -114,14 +109,11 @@ proof fn tests_agree(
   can_beat: fn(Rule) -> Bool,
 ) {
   require agree(a, b), ignores_order(counts), ignores_order(can_beat)
-  claim has_any(a, side.opposite(), can_beat) == has_any(b, side.opposite(), can_beat) by {
-    has_any_carries_over(a, b, side.opposite(), can_beat)
-    has_any_carries_over(b, a, side.opposite(), can_beat)
-  }
+  claim has_any(a, side.opposite(), can_beat) == has_any(b, side.opposite(), can_beat)
 
   claim are_all_beaten(a, side, counts, can_beat) == are_all_beaten(b, side, counts, can_beat) by {
     beaten_carries_over(a, b, side, counts, can_beat)
-    beaten_carries_over(b, a, side, counts, can_beat)
+    beaten_carries_over(b, a, side, counts, can_beat)  // And back.
   }
 }
 
@@ -167,9 +159,7 @@ proof fn standards_carry_over(a: Theory, b: Theory, marks: Marks) {
     if marks.get(each) is some(:presumed(step)) { cases_go_the_same_way(a, b, marks, each, step) }
   }
 
-  prove every each: Statement { marks.has(each) or is_lost(b, marks, each) } by {
-    cases_go_the_same_way(a, b, marks, each, 0)
-  }
+  prove every each: Statement { marks.has(each) or is_lost(b, marks, each) }
 
   prove every each: Statement {
     if is_undecided(marks, each) { is_open(b, marks, each) }
@@ -216,11 +206,11 @@ pub proof fn statuses_agree(
   prove agree(b, a)
 
   standards_carry_over(a, b, marks)
-  standards_carry_over(b, a, other)
+  standards_carry_over(b, a, other)  // And back.
   prove concludes_no_more(marks, other) and concludes_no_more(other, marks)
   prove every each: Statement { marks.has(each) == other.has(each) } by {
     ruling_out_is_forced(a, marks, other, each)
-    ruling_out_is_forced(a, other, marks, each)
+    ruling_out_is_forced(a, other, marks, each)  // And back.
   }
 
   steps_are_ignored(a, marks, other, statement)

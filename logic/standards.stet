@@ -228,7 +228,6 @@ pub proof fn wins_only_if_needed(
   require not wins(theory, before, statement)
   claim not wins(theory, after, statement)
 
-  prove every rule in theory.rules { is_possible(after, rule) == is_possible(before, rule) }
   prove every rule in theory.rules {
     if rule.conclusion == statement { is_argument(after, rule) == is_argument(before, rule) }
   }

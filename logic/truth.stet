@@ -4,7 +4,7 @@ import ./explain { Argument, Outcome }
 import ./marks { Marks, is_certain, is_concluded, is_undecided, step_of }
 import ./rules { Rule, Statement }
 import ./standards { argues, is_argument, is_met, is_possible, is_won, meets_standards }
-import ./strict { certainties_are_founded, forces, strict_rules_hold }
+import ./strict { certainties_are_founded, strict_rules_hold }
 import ./theory { Theory }
 
 // A concluded statement has one argument, which is the fact if it's given. Any other has all of its
@@ -135,14 +135,8 @@ pub proof fn has_an_argument(
   require is_concluded(marks, statement), not facts.has(statement)
   claim is_established(theory, marks, statement)
 
-  if marks.get(statement) is some(:certain(step)) {
-    prove every id, rule in theory.rules {
-      if forces(marks, rule, statement, step) { establishes(theory, marks, id, statement) }
-    }
-  }
-
+  // A certain statement has the strict rule that made it so, and nothing can answer that.
   if marks.get(statement) is some(:presumed(step)) {
-    prove is_won(theory, marks, statement, step)
     prove every id, rule in theory.rules {
       if rule.conclusion == statement and argues(marks, rule, step) {
         is_established(theory, marks, statement)
@@ -176,7 +170,5 @@ proof fn highest_argument_establishes(
         is some(higher) {
       highest_argument_establishes(theory, marks, statement, step, higher)
     }
-  } else {
-    prove establishes(theory, marks, id, statement)
   }
 }
