@@ -124,16 +124,28 @@ pub fn Conclusions.status(self, statement: Str) -> Status {
 // order that they're first mentioned.
 pub fn Conclusions.statuses(self) -> Map<Statement, Status> {
   claim every statement, given in result { given == @rightful_status(statement) }
+  claim every fact in @facts { has_both_sides(result, fact) }
+  claim every rule in @theory.rules {
+    has_both_sides(result, rule.conclusion)
+      and every premise in rule.premises { has_both_sides(result, premise) }
+  }
 
   mentioned = @facts.keys() + @theory.rules.flat_map(rule => rule.premises + [rule.conclusion])
   var all = Map<Statement, Status>()
-  for statement in mentioned {
+  for at, statement in mentioned {
+    invariant every each: Statement { all.has(each) == all.has(each.opposite()) }
+    invariant every done in 0..at { all.has(mentioned[done]) }
+
     if all.has(statement) { continue }
     plain = Statement { subject: statement.subject, is_denied: false }
     for side in [plain, plain.opposite()] { all[side] = status_of(@theory.value, @marks, side) }
   }
 
   all
+}
+
+spec fn has_both_sides(statuses: Map<Statement, Status>, statement: Statement) -> Bool {
+  statuses.has(statement) and statuses.has(statement.opposite())
 }
 
 // Gives the argument for a statement, and what became of every argument against it.
@@ -148,6 +160,7 @@ pub fn Conclusions.explain(self, statement: Str) -> Explanation {
 // Explains a statement, then those that its explanation relies on, and so on, each of them once.
 pub fn Conclusions.explain_fully(self, statement: Str) -> List<Explanation> {
   claim every explanation in result { @is_true(explanation) }
+  claim any explanation in result { explanation.statement == Statement(statement) }
 
   needed = graph.reachable([Statement(statement)], each => @explanation(each).relies_on())
   needed.map(each => @explanation(each))

@@ -7,8 +7,8 @@ import ./status { Status, applying, rightful_status, status_of }
 import ./strict { certainties_are_founded, has_all_certainties, strict_rules_hold }
 import ./theory { Theory }
 import ./truth {
-  is_established, establishes, has_an_argument, is_true_for, are_all_answered, is_answered,
-  is_proof, is_report_on, is_true_against, is_true_outcome, reports_on,
+  are_all_answered, establishes, has_an_argument, is_answered, is_established, is_proof,
+  is_report_on, is_true_against, is_true_for, is_true_outcome, reports_on,
 }
 
 pub data Explanation {

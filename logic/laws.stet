@@ -3,7 +3,7 @@
 import ./marks { Marks, is_certain, is_concluded, step_of }
 import ./rules { Statement }
 import ./standards {
-  has_hope, has_unbeaten_argument, is_unbeaten, may_argue, is_met, is_won, presumptions_are_won,
+  has_hope, has_unbeaten_argument, is_met, is_unbeaten, is_won, may_argue, presumptions_are_won,
   ruled_out_are_lost, undecided_are_open, wins,
 }
 import ./strict { certainties_are_founded }

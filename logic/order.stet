@@ -7,8 +7,8 @@ import ./caution {
 import ./marks { Marks, is_certain, is_concluded, is_undecided, step_of }
 import ./rules { Priority, Rule, Statement }
 import ./standards {
-  argues, gives_hope, has_hope, has_unbeaten_argument, is_argument, is_lost, is_met, is_possible,
-  is_open, is_won, may_argue, meets_standards, wins,
+  argues, gives_hope, has_hope, has_unbeaten_argument, is_argument, is_lost, is_met, is_open,
+  is_possible, is_won, may_argue, meets_standards, wins,
 }
 import ./status { rightful_status }
 import ./strict { certainties_are_founded, strict_rules_hold }

@@ -6,13 +6,13 @@
 // credits a statement that only a circle supports. This is the alternating fixpoint of the
 // well-founded semantics. What is still undecided at the end hangs on its own outcome.
 
-import ./caution { conclusions_are_forced, concludes_no_more, rules_out_no_more, stays_forced }
+import ./caution { concludes_no_more, conclusions_are_forced, rules_out_no_more, stays_forced }
 import ./marks { Marks, applies, is_certain, is_undecided, may_apply }
 import ./rules { Rule, Statement }
 import ./standards {
-  has_hope, keeps_hope, is_open, stays_open, undecided_are_open, wins, wins_only_if_needed, is_lost,
-  is_won, narrows, presumptions_are_won, ruled_out_are_lost, stays_lost, stays_lost_unless_needed,
-  stays_won, steps_are_below,
+  has_hope, is_lost, is_open, is_won, keeps_hope, narrows, presumptions_are_won, ruled_out_are_lost,
+  stays_lost, stays_lost_unless_needed, stays_open, stays_won, steps_are_below, undecided_are_open,
+  wins, wins_only_if_needed,
 }
 import ./strict { has_only_certainties }
 import ./theory { Theory }
@@ -69,6 +69,7 @@ fn is_defended(theory: Theory, marks: Marks, statement: Statement, outlook: Outl
     threats.has(id) == (rule.conclusion == statement.opposite() and threatens(marks, rule, outlook))
   }
 
+  // Most cases end here, without the cost of building a Set.
   if threats.is_empty() { return true }
   if threats.any(threat => theory.beaten_by[threat].is_empty()) { return false }
 
