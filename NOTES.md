@@ -32,4 +32,5 @@ Defeasible logic has several variants, and SPEC.md doesn't name one. These are t
   side. That takes a rule that isn't an objection.
 - "not not p" is "p". Case and spaces matter, so "Not p" is a statement of its own.
 - A fact that no rule mentions is accepted, and is certain.
-- If several arguments could establish a statement, its explanation shows just one of them.
+- If several arguments could establish a statement, its explanation shows just one of them. Which
+  one may depend on the order of the rules.

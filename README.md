@@ -62,19 +62,44 @@ A statement is any text, matched by its exact spelling, and `"not "` in front ma
 The logic is the ambiguity-blocking kind, with team defeat and well-founded semantics. NOTES.md says what those choices mean.
 
 ## What's proved
-These hold for every rulebook and set of facts, whenever the call returns.
-- A statement and its opposite are never both concluded unless both are certain, and then it's reported. `conclude` fails in just that case.
+These hold for every rulebook and set of facts, whenever the call returns. The claims are in defeasible.stet and logic/rules.stet, and their terms are defined in logic/standards.stet, logic/status.stet and logic/truth.stet.
+
+**What you write**
+- `"not "` in front of a statement makes its opposite. A rule has the name, kind, premises and statement that you gave it, and an objection is against the statement that it names.
+- In a rulebook, one rule beats another exactly when they clash and you said so.
+- An accepted rulebook has no shared or unknown name, and a refusal for either names one that really is.
+
+**What's concluded**
+- A statement and its opposite are never both concluded unless both are certain. `conclude` fails in just that case. Its `Conflict`, like `conflicts()`, lists each such pair once, and nothing else.
 - A statement is certain exactly when the facts and strict rules lead to it.
+- Any other is presumed exactly when its opposite isn't certain, a rule for it applies, and each rule against it either has a premise that lost its own case or is beaten by a rule for it that applies. The argument and the winning rules rest only on what was concluded earlier.
+- A statement is disputed exactly when neither it nor its opposite is concluded, and it has an unbeaten argument. That's a rule, other than an objection, that has no premise that lost its case and that nothing that applies is declared to beat. All the rest are unsupported.
 - Nothing is concluded that has only objections and circles behind it.
-- A presumed statement has an argument, and each rule against it either has a premise that lost its own case or is beaten by a rule that you declared to beat it. The argument and the winning rules rest only on what was concluded earlier.
-- `explain` lists every rule against a statement, and for a presumed one it gives each a true answer.
+- If two rules clash, both apply, neither is an objection and nothing that applies beats either, then both sides are disputed, unless one is certain.
+- A dispute that hangs on its own outcome isn't given to either side. Nothing is presumed unless every answer that meets these conditions presumes it too.
+- No status depends on the order of the rules, their premises, the priorities or the facts.
+- `statuses` has both sides of everything that's mentioned, each with its right status.
+
+**What's explained,** by `explain` and in each item of `explain_fully`
+- A concluded statement has one argument. It's the fact if you gave it, and otherwise a rule that rests only on earlier conclusions and that nothing answers. For a certain statement, that's a strict rule with certain premises. Any other statement has all of its rules listed, apart from objections.
+- Against a statement are listed its opposite, if that's a fact, then each rule against it, once, and nothing else.
+- What's said to have become of each rule is true. If the statement is concluded and its opposite isn't, each rule against it is answered, and a winning rule rests only on earlier conclusions.
+
+`conclude_despite_conflicts`, `status` and `explain` always end, and the last two never panic, short of running out of memory. That isn't proved of the other calls.
+
+## What's checked as it runs
+Statements are settled in groups, in an order that comes from Stet's `graph` library, which doesn't prove that order. So building a rulebook checks it, and would panic if it were wrong. The proofs rely on that check.
 
 ## What's only tested
-Ten thousand random cases are compared with a slow model, and as many have their explanations audited. With the examples in tests/, they cover the rest:
-- that all that should be presumed is, and that the order of the rules doesn't matter
-- telling disputed from unsupported
-- the rest of each explanation, including which argument is shown for a statement
-- reading `"not "`, printing, `statuses`, `explain_fully`, and which rulebooks are refused
+- That a rulebook is refused for a circle of priorities just when it has one, and that the circle shown is real. So it's only tested that a valid rulebook is accepted. Five thousand random ones are tried.
+- That `explain_fully` has just the explanations that the first relies on, each once, and that `statuses` lists nothing extra and keeps its order.
+- All printing.
+- That the proved conditions are those of the textbook's logic. Ten thousand random cases are compared with a slow model of it, and as many have their explanations audited.
+- Speed.
 
 ## Speed
-Time grows in proportion to the rulebook's size, as long as its circles are small. A million rules take about a second to build and another to apply. Within one group of statements that all depend on each other, it can grow with the square of the group's size or worse: a single circle of 5,000 exceptions takes about a second. test/large.stet times several shapes.
+Building a rulebook and concluding take time in proportion to the number of rules, premises, priorities and facts, as long as its circles are small and its statements are short. A million rules take about a second to build and another to apply. Within one group of statements that all depend on each other, time can grow with the square of the group's size or worse: a single circle of 5,000 exceptions takes about a second.
+
+An explanation also takes time and memory in proportion to its own size, and it quotes a winning rule in full for each rule that it beats. So if one rule with 10,000 premises beats 10,000 others, its status takes milliseconds, but its explanation holds 100 million premises and needs gigabytes.
+
+test/large.stet times several shapes, and fails if one takes a minute.
