@@ -72,7 +72,7 @@ These hold for every rulebook and set of facts, whenever the call returns. The c
 **What's concluded**
 - A statement and its opposite are never both concluded unless both are certain. `conclude` fails in just that case. Its `Conflict`, like `conflicts()`, lists each such pair once, and nothing else.
 - A statement is certain exactly when the facts and strict rules lead to it.
-- Any other is presumed exactly when its opposite isn't certain, a rule for it applies, and each rule against it either has a premise that lost its own case or is beaten by a rule for it that applies. The argument and the winning rules rest only on what was concluded earlier.
+- Any other is presumed exactly when its opposite isn't certain, a rule for it applies, and each rule against it either has a premise that lost its own case or is beaten by a rule for it that applies. An objection isn't a rule for anything. The argument and the winning rules rest only on what was concluded earlier.
 - A statement is disputed exactly when neither it nor its opposite is concluded, and it has an unbeaten argument. That's a rule, other than an objection, that has no premise that lost its case and that nothing that applies is declared to beat. All the rest are unsupported.
 - Nothing is concluded that has only objections and circles behind it.
 - If two rules clash, both apply, neither is an objection and nothing that applies beats either, then both sides are disputed, unless one is certain.

@@ -203,10 +203,10 @@ pub proof fn statuses_agree(
   require meets_standards(b, other), conclusions_are_forced(b, other)
   claim rightful_status(a, marks, statement) == rightful_status(b, other, statement)
 
-  prove agree(b, a)
-
   standards_carry_over(a, b, marks)
   standards_carry_over(b, a, other)  // And back.
+
+  // So each concludes only what the other does, and the same statements lose their cases.
   prove concludes_no_more(marks, other) and concludes_no_more(other, marks)
   prove every each: Statement { marks.has(each) == other.has(each) } by {
     ruling_out_is_forced(a, marks, other, each)
