@@ -41,6 +41,9 @@ pub fn Statement.opposite(self) -> Statement {
 
 pub Statement is Shown {
   fn text(self) -> Text {
+    // It reads back as itself, so no two statements look alike, and those that look opposite are.
+    claim Statement(result) == self
+
     if @is_denied { "not {@subject}" } else { @subject }
   }
 }
