@@ -39,6 +39,8 @@ A statement is any text, matched by its exact spelling, and `"not "` in front ma
 | `Rule.objection(name, premises, s)` | `s` can't be presumed unless a rule for it beats this objection. It's no argument for the opposite. |
 | `Priority { winner, loser }` | The first rule beats the second when they clash. Priorities aren't transitive. |
 
+If you fill in a `Rule`'s fields yourself, make each statement by `Statement(text)`. It panics to put `"not "` at the front of a statement's `subject`.
+
 `Rulebook(rules, priorities)` fails with `Invalid` if two rules share a name, a priority names no rule, or the priorities go in a circle. Build it once, and use it for any number of cases.
 
 ## Reading conclusions
@@ -65,7 +67,7 @@ The logic is the ambiguity-blocking kind, with team defeat and well-founded sema
 These hold for every rulebook and set of facts, whenever the call returns. The claims are in defeasible.stet and logic/rules.stet, and their terms are defined in logic/standards.stet, logic/status.stet and logic/truth.stet.
 
 **What you write**
-- `"not "` in front of a statement makes its opposite. A rule has the name, kind, premises and statement that you gave it, and an objection is against the statement that it names.
+- `"not "` in front of a statement makes its opposite, and any statement reads back as it's printed. A rule has the name, kind, premises and statement that you gave it, and an objection is against the statement that it names.
 - In a rulebook, one rule beats another exactly when they clash and you said so.
 - An accepted rulebook has no shared or unknown name, and a refusal for either names one that really is.
 
@@ -90,10 +92,12 @@ These hold for every rulebook and set of facts, whenever the call returns. The c
 ## What's checked as it runs
 Statements are settled in groups, in an order that comes from Stet's `graph` library, which doesn't prove that order. So building a rulebook checks it, and would panic if it were wrong. The proofs rely on that check.
 
+A `Statement` that your own code fills in or edits is checked there for `"not "` at the front of its subject.
+
 ## What's only tested
 - That a rulebook is refused for a circle of priorities just when it has one, and that the circle shown is real. So it's only tested that a valid rulebook is accepted. Five thousand random ones are tried.
 - That `explain_fully` has just the explanations that the first relies on, each once, and that `statuses` lists nothing extra and keeps its order.
-- All printing.
+- The printing of rules, explanations and failures.
 - That the proved conditions are those of the textbook's logic. Ten thousand random cases are compared with a slow model of it, and as many have their explanations audited.
 - Speed.
 

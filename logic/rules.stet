@@ -2,6 +2,7 @@
 
 // Something that may hold, such as "flies", or its denial, "not flies".
 pub data Statement { subject: Text, is_denied: Bool }
+  where not subject.starts_with("not ")  // A denial that hid in here would clash with nothing.
 
 // Each "not " at the front denies the rest. Nothing else about the spelling is changed.
 pub fn Statement.new(text: Str) -> Statement {

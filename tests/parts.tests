@@ -1,5 +1,6 @@
 // A statement's fields are public, so a program can fill them in without calling `Statement.new`.
 
+import sim
 import tasks
 
 import defeasible { Rule, Rulebook, Statement }
@@ -29,9 +30,10 @@ test "a statement that's made from its parts clashes as any other does" {
 // It would print as "not flies" and clash with nothing, so both sides would be concluded.
 test "a statement can't have \"not \" at the front of its subject" {
   is_edited = each(false, true)
+  sim.allow_panics(1)
   expect tasks.isolated(() => {
     concluded_beside_flies(
       if is_edited { edited("not flies", false) } else { built("not flies", false) }
     )
-  }) fails tasks.StopReport(_)
+  }) fails tasks.StopReport { reason: :panic, .. }
 }
