@@ -85,7 +85,7 @@ These hold for every rulebook and set of facts, whenever the call returns. The c
 **What's explained,** by `explain` and in each item of `explain_fully`
 - A concluded statement has one argument. It's the fact if you gave it, and otherwise a rule that rests only on earlier conclusions and that nothing answers. For a certain statement, that's a strict rule with certain premises. Any other statement has all of its rules listed, apart from objections.
 - Against a statement are listed its opposite, if that's a fact, then each rule against it, once, and nothing else.
-- What's said to have become of each rule is true. If the statement is concluded and its opposite isn't, each rule against it is answered, and a winning rule rests only on earlier conclusions.
+- What's said to have become of each rule is true. A rule for a certain statement is never called beaten, and one that's called blocked still counts against the other side. If the statement is concluded and its opposite isn't, each rule against it is answered, and a winning rule rests only on earlier conclusions.
 
 `conclude_despite_conflicts`, `status` and `explain` always end, and the last two never panic, short of running out of memory. That isn't proved of the other calls.
 

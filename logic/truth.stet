@@ -3,7 +3,7 @@
 import ./explain { Argument, Outcome }
 import ./marks { Marks, is_certain, is_concluded, is_undecided, step_of }
 import ./rules { Rule, Statement }
-import ./standards { argues, is_argument, is_met, is_possible, is_won, meets_standards }
+import ./standards { argues, is_argument, is_met, is_possible, is_won, may_argue, meets_standards }
 import ./strict { certainties_are_founded, strict_rules_hold }
 import ./theory { Theory }
 
@@ -73,9 +73,13 @@ pub spec fn is_true_outcome(theory: Theory, marks: Marks, id: Int, outcome: Outc
     :stands => is_met(marks, rule) and is_unanswered(theory, marks, id)
     :lacks(premise) => rule.premises.has(premise) and not marks.has(premise)
     :overridden => is_certain(marks, rule.conclusion.opposite()) and not is_proof(marks, rule)
-    :beaten_by(winner) => is_argument(marks, winner) and is_declared_winner(theory, winner, id)
-    :blocked_by(winner) => winner.kind == :objection
-      and rule.kind != :objection
+    :beaten_by(winner) => can_be_beaten(marks, rule)
+      and is_argument(marks, winner)
+      and is_declared_winner(theory, winner, id)
+    :blocked_by(winner) => can_be_beaten(marks, rule)
+      and winner.kind == :objection
+      and may_argue(marks, rule)
+      and not is_certain(marks, rule.conclusion.opposite())
       and is_met(marks, winner)
       and is_declared_winner(theory, winner, id)
       and every each in theory.beaten_by[id] { not is_argument(marks, theory.rules[each]) }
@@ -85,6 +89,9 @@ pub spec fn is_true_outcome(theory: Theory, marks: Marks, id: Int, outcome: Outc
       and is_unanswered(theory, marks, id)
   }
 }
+
+// A priority counts for nothing against the side that's certain.
+spec fn can_be_beaten(marks: Marks, rule: Rule) -> Bool { not is_certain(marks, rule.conclusion) }
 
 // Nothing answers a proof. Otherwise the opposite isn't certain, and whatever applies and beats the
 // rule is overridden itself, or is one objection against another.

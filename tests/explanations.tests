@@ -21,20 +21,24 @@ fn Audit.prevails_over(self, winner: Rule, loser: Rule) -> Bool {
     and @case.beats(winner, loser)
     and winner.conclusion == loser.conclusion.opposite()
     and @applies(winner)
+    and @status(loser.conclusion) != :certain
 }
 
 fn Audit.is_true(self, rule: Rule, outcome: Outcome) -> Bool {
   is_opposite_certain = @status(rule.conclusion.opposite()) == :certain
   match outcome {
     :stands => {
-      is_answered =
-        is_opposite_certain or (@status(rule.conclusion) != :certain and @is_beaten(rule))
+      is_answered = is_opposite_certain or @is_beaten(rule)
       @applies(rule) and (@is_conclusive(rule) or not is_answered)
     }
     :lacks(premise) => rule.premises.has(premise) and not @holds(premise)
     :overridden => is_opposite_certain and not @is_conclusive(rule)
     :beaten_by(winner) => winner.kind != :objection and @prevails_over(winner, rule)
-    :blocked_by(winner) => winner.kind == :objection and @prevails_over(winner, rule)
+    // It still counts against the other side, so that side can't hold.
+    :blocked_by(winner) => winner.kind == :objection
+      and @prevails_over(winner, rule)
+      and rule.premises.all(premise => @status(premise) != :unsupported)
+      and not @holds(winner.conclusion)
     :hangs_on(premise) => rule.premises.has(premise) and @status(premise) == :disputed
   }
 }
