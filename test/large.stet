@@ -15,6 +15,7 @@ type Shape =
   | absent_champion
   | beaten_champion
   | ring
+  | tangle
 
 // A case, and the status that it should give to "s{size}", for an even size. The opposite should
 // always be unsupported.
@@ -37,6 +38,13 @@ fn trial(shape: Shape, size: Int) -> Trial {
       :exceptions | :ring => {
         made.rules.push(Rule.usual("a{n}", [], this))
         made.rules.push(Rule.objection("b{n}", [before], this))
+      }
+      // The same, and then a chain whose links each argue for one statement.
+      :tangle => {
+        made.rules.push(Rule.usual("a{n}", [], this))
+        made.rules.push(Rule.objection("b{n}", [before], this))
+        made.rules.push(Rule.usual("c{n}", [if n == 1 { "s{size}" } else { "t{n - 1}" }], "t{n}"))
+        made.rules.push(Rule.usual("d{n}", ["t{n}", "t{size}"], "hub"))
       }
       // Each link is a small circle.
       :circles => {
@@ -84,6 +92,7 @@ fn trial(shape: Shape, size: Int) -> Trial {
     }
     // This ties all the exceptions into one circle, which is the slow case.
     :ring => made.rules.push(Rule.usual("back", ["s{size}"], "s0"))
+    :tangle => made.rules.push(Rule.usual("back", ["hub"], "s1"))
     :exceptions | :circles | :ranking => {}
   }
 
@@ -127,6 +136,12 @@ fn expect_status(shape: Shape, status: Status, expected: Status) {
 fn main() {
   limits = tasks.Limits { cpu: :total(60s), memory: 4 << 30 }
   for shape in Shape.all {
-    tasks.isolated(limits: limits, () => run(shape, if shape == :ring { 2000 } else { 200_000 }))
+    size = match shape {
+      :ring => 2000
+      :tangle => 3000
+      else => 200_000
+    }
+
+    tasks.isolated(limits: limits, () => run(shape, size))
   }
 }
