@@ -103,8 +103,34 @@ fn champion(premises: [Text], conclusion: Str) -> Rule {
   Rule.usual("top", premises.map(premise => premise[..]), conclusion)
 }
 
-fn run(shape: Shape, size: Int) {
-  made = trial(shape, size)
+// Ties all of a trial's statements into one circle, by rules that never apply. The knot has many
+// rules and one wide one, so it's slow to read again whenever something that it needs is found.
+fn Trial.tie(edit self) {
+  concluded = Set.of(@rules.map(rule => "{rule.conclusion}")).into_list()
+  for statement in concluded {
+    @rules.push(Rule.usual("into {statement}", [statement, "missing"], "knot"))
+    @rules.push(Rule.objection("out to {statement}", ["knot"], statement))
+  }
+
+  @rules.push(Rule.usual("wide", concluded + ["missing"], "knot"))
+}
+
+// A circle is gone over once for each link in its longest chain of exceptions. Nothing else about
+// one should cost more than the same rules would outside it.
+fn size_of(shape: Shape, is_tied: Bool) -> Int {
+  match shape {
+    :ring => 2000
+    :tangle => if is_tied { 1000 } else { 3000 }
+    :exceptions if is_tied => 2000
+    else => if is_tied { 100_000 } else { 200_000 }
+  }
+}
+
+fn run(shape: Shape, is_tied: Bool) {
+  size = size_of(shape, is_tied)
+  var made = trial(shape, size)
+  if is_tied { made.tie() }
+
   start = Clock.monotonic()
   rulebook = Rulebook(made.rules, made.priorities)
   built = Clock.monotonic()
@@ -112,7 +138,8 @@ fn run(shape: Shape, size: Int) {
   expect_status(shape, conclusions.status("s{size}"), made.expected)
   expect_status(shape, conclusions.status("not s{size}"), :unsupported)
   concluded = Clock.monotonic()
-  Console.print("{shape.name}: {made.rules.size} rules built in {(built - start).ms()} ms")
+  title = if is_tied { "{shape.name}, tied" } else { shape.name }
+  Console.print("{title}: {made.rules.size} rules built in {(built - start).ms()} ms")
   Console.print("  concluded in {(concluded - built).ms()} ms")
 
   // An explanation quotes a winner in full for each rule that it beats. Where a champion wins, that
@@ -136,12 +163,6 @@ fn expect_status(shape: Shape, status: Status, expected: Status) {
 fn main() {
   limits = tasks.Limits { cpu: :total(60s), memory: 4 << 30 }
   for shape in Shape.all {
-    size = match shape {
-      :ring => 2000
-      :tangle => 3000
-      else => 200_000
-    }
-
-    tasks.isolated(limits: limits, () => run(shape, size))
+    for is_tied in [false, true] { tasks.isolated(limits: limits, () => run(shape, is_tied)) }
   }
 }
