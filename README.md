@@ -102,8 +102,10 @@ A `Statement` that your own code fills in or edits is checked there for `"not "`
 - Speed.
 
 ## Speed
-Building a rulebook and concluding take time in proportion to the number of rules, premises, priorities and facts, as long as its circles are small and its statements are short. A million rules take about a second to build and another to apply. Within one group of statements that all depend on each other, time can grow with the square of the group's size or worse: a single circle of 5,000 exceptions takes about a second.
+Building a rulebook and concluding take time in proportion to the number of rules, premises, priorities and facts, as long as its statements are short. A million rules take about a second to build and another to apply.
+
+The exception is a long chain of exceptions inside a circle. Statements that all depend on each other are gone over once for each link, with the rules that mention them, so time can grow with the square: a single circle of 5,000 exceptions takes about three seconds. Here a statement and its opposite count as one, and a rule can close a circle even if it doesn't apply.
 
 An explanation also takes time and memory in proportion to its own size, and it quotes a winning rule in full for each rule that it beats. So if one rule with 10,000 premises beats 10,000 others, its status takes milliseconds, but its explanation holds 100 million premises and needs gigabytes.
 
-test/large.stet times several shapes, and fails if one takes a minute.
+test/large.stet times several shapes, each as it is and tied into one circle, and fails if one takes a minute.

@@ -1,4 +1,4 @@
-// Finds rules by the statements in them.
+// Finds rules by the statements in them, and by the rules that beat them.
 
 import ./rules { Rule, Statement }
 
@@ -34,6 +34,44 @@ pub fn index_premises(rules: [Rule]) -> Index {
   }
 
   index
+}
+
+// Turns each rule's list of winners into each rule's list of losers.
+pub fn index_losers(beaten_by: [List<Size>]) -> List<List<Size>> {
+  proved require every winners in beaten_by {
+    every winner in winners { winner < beaten_by.size }
+  }
+
+  claim indexes_losers(result, beaten_by, beaten_by.size)
+
+  var losers = List.filled(beaten_by.size, List<Size>())
+  for loser, winners in beaten_by {
+    invariant indexes_losers(losers, beaten_by, loser)
+
+    for at, winner in winners {
+      invariant losers.size == beaten_by.size
+      invariant every high in 0..losers.size {
+        every low in 0..losers.size {
+          losers[high].has(low)
+            == ((low < loser and beaten_by[low].has(high))
+              or (low == loser and winners[..at].has(high)))
+        }
+      }
+
+      losers[winner].push(loser)
+    }
+  }
+
+  losers
+}
+
+// Each of the first `count` rules is under just the rules that beat it.
+pub spec fn indexes_losers(losers: [List<Size>], beaten_by: [List<Size>], count: Int) -> Bool {
+  losers.size == beaten_by.size and every winner in 0..losers.size {
+    every loser in 0..losers.size {
+      losers[winner].has(loser) == (loser < count and beaten_by[loser].has(winner))
+    }
+  }
 }
 
 // Each of the first `count` rules is under its conclusion, once and in order, and nothing else is.

@@ -7,91 +7,16 @@
 // well-founded semantics. What is still undecided at the end hangs on its own outcome.
 
 import ./caution { concludes_no_more, conclusions_are_forced, rules_out_no_more, stays_forced }
-import ./marks { Marks, applies, is_certain, is_undecided, may_apply }
-import ./rules { Rule, Statement }
+import ./marks { Marks, is_certain, is_undecided }
+import ./rules { Statement }
 import ./standards {
   has_hope, is_lost, is_open, is_won, keeps_hope, narrows, presumptions_are_won, ruled_out_are_lost,
-  stays_lost, stays_lost_unless_needed, stays_open, stays_won, steps_are_below, undecided_are_open,
-  wins, wins_only_if_needed,
+  stays_lost, stays_open, stays_won, steps_are_below, undecided_are_open,
 }
 import ./strict { has_only_certainties }
+import ./tally { Outlook }
 import ./theory { Theory }
-
-type Outlook = hopeful | cautious
-
-// Whether a rule counts on a statement's side.
-fn helps(marks: Marks, rule: Rule, outlook: Outlook) -> Bool {
-  rule.kind != :objection and match outlook {
-    :hopeful => may_apply(marks, rule)
-    :cautious => applies(marks, rule)
-  }
-}
-
-// Whether a rule against a statement needs an answer.
-fn threatens(marks: Marks, rule: Rule, outlook: Outlook) -> Bool {
-  match outlook {
-    :hopeful => applies(marks, rule)
-    :cautious => may_apply(marks, rule)
-  }
-}
-
-// A statement prevails if its opposite isn't certain, some rule supports it, and each rule against
-// it is beaten by one that supports it.
-fn prevails(theory: Theory, marks: Marks, statement: Statement, outlook: Outlook) -> Bool {
-  claim result or falls_short(theory, marks, statement, outlook)
-  claim every step: Size {
-    if outlook == :cautious and result and steps_are_below(marks, step) {
-      is_won(theory, marks, statement, step)
-    }
-  }
-
-  claim every step: Size {
-    if outlook == :hopeful and result and steps_are_below(marks, step) {
-      has_hope(theory, marks, statement, step)
-    }
-  }
-
-  not is_certain(marks, statement.opposite())
-    and theory.rules_for(statement).any(id => helps(marks, theory.rules[id], outlook))
-    and is_defended(theory, marks, statement, outlook)
-}
-
-fn is_defended(theory: Theory, marks: Marks, statement: Statement, outlook: Outlook) -> Bool {
-  claim result == every id, rule in theory.rules {
-    if rule.conclusion == statement.opposite() and threatens(marks, rule, outlook) {
-      any winner in theory.beaten_by[id] { helps(marks, theory.rules[winner], outlook) }
-    }
-  }
-
-  against = theory.rules_for(statement.opposite())
-  threats = against.filter(id => threatens(marks, theory.rules[id], outlook))
-  prove every id, rule in theory.rules {
-    threats.has(id) == (rule.conclusion == statement.opposite() and threatens(marks, rule, outlook))
-  }
-
-  // Most cases end here, without the cost of building a Set.
-  if threats.is_empty() { return true }
-  if threats.any(threat => theory.beaten_by[threat].is_empty()) { return false }
-
-  defenders = team(theory, marks, statement, outlook)
-  prove every threat in threats {
-    every id in theory.beaten_by[threat] {
-      defenders.has(id) == helps(marks, theory.rules[id], outlook)
-    }
-  }
-
-  threats.all(threat => theory.beaten_by[threat].any(id => defenders.has(id)))
-}
-
-// The rules that count on a statement's side. One of them may beat many others, and with this its
-// premises aren't read again for each.
-fn team(theory: Theory, marks: Marks, statement: Statement, outlook: Outlook) -> Set<Size> {
-  claim every id, rule in theory.rules {
-    result.has(id) == (rule.conclusion == statement and helps(marks, rule, outlook))
-  }
-
-  Set.of(theory.rules_for(statement).filter(id => helps(marks, theory.rules[id], outlook)))
-}
+import ./tracking { falls_short }
 
 pub fn add_presumptions(theory: Theory, edit marks: Marks) {
   proved require has_only_certainties(marks)
@@ -263,104 +188,106 @@ fn promote(
   claim every each in result { falls_short(theory, marks, each, outlook) }
   claim if result.size >= candidates.size { identical(marks, old marks) }
 
-  var due = Deque.of(candidates.keys()), waiting = Set<Statement>()
-  while due.pop_front() is some(statement) {
+  var waiting = tally.threats(theory, marks, candidates, outlook)
+  var (due, lacking) = tally.helpers(theory, marks, candidates, outlook)
+  while due.pop_front() is some(id) {
     invariant steps_are_below(marks, next_step)
-    invariant has_no_repeats(due.items(), waiting)
     invariant every each: Statement {
-      if is_pending(due, waiting, each) { candidates.has(each) }
+      if waiting.has(each) { candidates.has(each) }
     }
 
     invariant every each: Statement {
-      if candidates.has(each) and not is_pending(due, waiting, each) {
+      if candidates.has(each) and not waiting.has(each) {
         is_promoted(theory, marks, each, outlook)
       } else {
         marks.get(each) == (old marks).get(each)
       }
     }
 
-    invariant every each in waiting { falls_short(theory, marks, each, outlook) }
-    invariant due.size + waiting.size <= candidates.size
-    invariant if due.size + waiting.size == candidates.size { identical(marks, old marks) }
-    decreases (due.size + waiting.size, due.size)
-
-    if not prevails(theory, marks, statement, outlook) {
-      waiting.add(statement)
-      continue
+    invariant tracking.tracks_rules(theory, marks, outlook, candidates, lacking, due.items())
+    invariant every each: Statement {
+      tracking.is_tracked(theory, marks, outlook, waiting, each, due.items())
     }
 
+    invariant waiting.size <= candidates.size
+    invariant if waiting.size == candidates.size { identical(marks, old marks) }
+    decreases (waiting.size, due.size)
+
+    spec waited = waiting
+    prevails = tally.credit(theory, marks, id, edit waiting)
+    proof tracking.credit_keeps_track(
+      theory,
+      marks,
+      outlook,
+      id,
+      waited,
+      waiting,
+      prevails,
+      [id] + due.items(),
+      due.items(),
+    )
+    if not prevails { continue }
+
+    statement = theory.rules[id].conclusion
     spec before = marks
-    match outlook {
-      :hopeful => {
-        prove has_hope(theory, marks, statement, next_step)
-        marks[statement] = :undecided(next_step)
-        prove every each: Statement {
-          if candidates.has(each) and not is_pending(due, waiting, each) {
-            is_promoted(theory, marks, each, outlook)
-          }
-        } by {
-          if marks.get(each) is some(:undecided(step)) {
-            keeps_hope(theory, before, marks, each, step)
-          }
-        }
-      }
-      :cautious => {
-        prove is_won(theory, marks, statement, next_step)
-        marks[statement] = :presumed(next_step)
-        prove narrows(before, marks)
-        prove every each: Statement {
-          if candidates.has(each) and not is_pending(due, waiting, each) {
-            is_promoted(theory, marks, each, outlook)
-          }
-        } by {
-          if marks.get(each) is some(:presumed(step)) {
-            stays_won(theory, before, marks, each, step)
-          }
-        }
-      }
-    }
-
+    spec lacked = lacking
+    spec was_due = due.items()
+    mark(theory, edit marks, statement, next_step, outlook)
     next_step += 1
-    wake(theory, statement, edit due, edit waiting)
-    prove every each in waiting { falls_short(theory, marks, each, outlook) } by {
-      if outlook == :hopeful {
-        stays_lost_unless_needed(theory, before, marks, statement, each)
-      } else {
-        wins_only_if_needed(theory, before, marks, statement, each)
-      }
-    }
+    tally.supply(theory, statement, edit lacking, edit due)
+    proof tracking.stays_tracked(
+      theory,
+      before,
+      marks,
+      statement,
+      outlook,
+      candidates,
+      waiting,
+      lacked,
+      was_due,
+      lacking,
+      due.items(),
+    )
   }
 
-  waiting
+  prove every each: Statement {
+    if waiting.has(each) { falls_short(theory, marks, each, outlook) }
+  } by {
+    tracking.rest_fall_short(theory, marks, outlook, waiting, each, due.items())
+  }
+
+  Set.of(waiting.keys())
 }
 
-// Makes each waiting statement due again if one of its rules needs the one that was just marked.
-fn wake(
-  theory: Theory,
-  marked: Statement,
-  edit due: Deque<Statement>,
-  edit waiting: Set<Statement>,
-) {
-  proved require has_no_repeats(due.items(), waiting)
-  claim has_no_repeats(due.items(), waiting)
-  claim due.size + waiting.size == (old due).size + (old waiting).size
+// Records that a statement prevails in this outlook.
+fn mark(theory: Theory, edit marks: Marks, statement: Statement, step: Size, outlook: Outlook) {
+  proved require steps_are_below(marks, step) and not falls_short(theory, marks, statement, outlook)
+  proved require if outlook == :hopeful {
+    not marks.has(statement)
+  } else {
+    is_undecided(marks, statement)
+  }
+
+  claim tracking.is_step(old marks, marks, statement, outlook) and steps_are_below(marks, step + 1)
   claim every each: Statement {
-    is_pending(due, waiting, each) == is_pending(old due, old waiting, each)
+    if each == statement or is_promoted(theory, old marks, each, outlook) {
+      is_promoted(theory, marks, each, outlook)
+    }
+  } by {
+    match marks.get(each) {
+      some(:undecided(at)) if outlook == :hopeful => keeps_hope(theory, old marks, marks, each, at)
+      some(:presumed(at)) if outlook == :cautious => stays_won(theory, old marks, marks, each, at)
+      else => {}
+    }
   }
 
-  claim every each in waiting { (old waiting).has(each) }
-  claim every rule in theory.rules {
-    if rule.premises.has(marked) { not waiting.has(rule.conclusion) }
+  prove if outlook == :hopeful {
+    has_hope(theory, marks, statement, step)
+  } else {
+    is_won(theory, marks, statement, step)
   }
 
-  affected = theory.rules_needing(marked)
-  for at, id in affected {
-    invariant every each in waiting { (old waiting).has(each) }
-    invariant every done in 0..at { not waiting.has(theory.rules[affected[done]].conclusion) }
-
-    conclusion = theory.rules[id].conclusion
-    if waiting.swap_remove(conclusion) { due.push_back(conclusion) }
-  }
+  marks[statement] = if outlook == :hopeful { :undecided(step) } else { :presumed(step) }
 }
 
 spec fn is_promoted(theory: Theory, marks: Marks, statement: Statement, outlook: Outlook) -> Bool {
@@ -369,22 +296,5 @@ spec fn is_promoted(theory: Theory, marks: Marks, statement: Statement, outlook:
       marks.get(statement) is some(:undecided(step)) and has_hope(theory, marks, statement, step)
     :cautious =>
       marks.get(statement) is some(:presumed(step)) and is_won(theory, marks, statement, step)
-  }
-}
-
-spec fn falls_short(theory: Theory, marks: Marks, statement: Statement, outlook: Outlook) -> Bool {
-  match outlook {
-    :hopeful => is_lost(theory, marks, statement)
-    :cautious => not wins(theory, marks, statement)
-  }
-}
-
-spec fn is_pending(due: Deque<Statement>, waiting: Set<Statement>, statement: Statement) -> Bool {
-  due.items().has(statement) or waiting.has(statement)
-}
-
-spec fn has_no_repeats(due: [Statement], waiting: Set<Statement>) -> Bool {
-  every at, each in due {
-    not waiting.has(each) and every earlier in 0..at { due[earlier] != each }
   }
 }

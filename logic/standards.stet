@@ -168,28 +168,6 @@ pub proof fn stays_lost(theory: Theory, before: Marks, after: Marks, statement: 
   claim is_lost(theory, after, statement)
 }
 
-// A lost case can only be reopened by marking a premise of one of the statement's own rules.
-pub proof fn stays_lost_unless_needed(
-  theory: Theory,
-  before: Marks,
-  after: Marks,
-  marked: Statement,
-  statement: Statement,
-) {
-  require not before.has(marked), after.get(marked) is some(:undecided(_))
-  require every other: Statement { other == marked or after.get(other) == before.get(other) }
-  require every rule in theory.rules {
-    not (rule.conclusion == statement and rule.premises.has(marked))
-  }
-
-  require is_lost(theory, before, statement)
-  claim is_lost(theory, after, statement)
-
-  prove every rule in theory.rules {
-    if rule.conclusion == statement and is_possible(after, rule) { is_possible(before, rule) }
-  }
-}
-
 // Finding that more is possible takes away no hope.
 pub proof fn keeps_hope(
   theory: Theory,
@@ -208,28 +186,6 @@ pub proof fn keeps_hope(
   prove every rule in theory.rules { is_met(after, rule) == is_met(before, rule) }
   prove every rule in theory.rules {
     if gives_hope(before, rule, step) { gives_hope(after, rule, step) }
-  }
-}
-
-// Presuming one statement can only win the case of another if one of that one's rules needs it.
-pub proof fn wins_only_if_needed(
-  theory: Theory,
-  before: Marks,
-  after: Marks,
-  marked: Statement,
-  statement: Statement,
-) {
-  require is_undecided(before, marked), after.get(marked) is some(:presumed(_))
-  require every other: Statement { other == marked or after.get(other) == before.get(other) }
-  require every rule in theory.rules {
-    not (rule.conclusion == statement and rule.premises.has(marked))
-  }
-
-  require not wins(theory, before, statement)
-  claim not wins(theory, after, statement)
-
-  prove every rule in theory.rules {
-    if rule.conclusion == statement { is_argument(after, rule) == is_argument(before, rule) }
   }
 }
 

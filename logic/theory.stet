@@ -4,7 +4,8 @@ import graph
 
 import ./groups { Groups }
 import ./index {
-  Index, index_conclusions, index_premises, indexes_conclusions, indexes_premises, is_increasing,
+  Index, index_conclusions, index_losers, index_premises, indexes_conclusions, indexes_losers,
+  indexes_premises, is_increasing,
 }
 import ./rules { Priority, Rule, Statement }
 
@@ -38,10 +39,12 @@ pub type Theory {
   pub readonly groups: Groups,
   by_conclusion: Index,
   by_premise: Index,
+  by_winner: List<List<Size>>,
   pub readonly ranks: ProofOnly<List<Int>>,
 }
   claim indexes_conclusions(@by_conclusion, @rules, @rules.size)
   claim indexes_premises(@by_premise, @rules, @rules.size)
+  claim indexes_losers(@by_winner, @beaten_by, @rules.size)
   claim @groups.are_in_order(@rules)
   // A rule is only beaten by one that clashes with it and ranks higher, so never in a circle.
   claim @beaten_by.size == @rules.size and @ranks.size == @rules.size
@@ -63,12 +66,15 @@ pub fn Theory.new(rules: [Rule], priorities: [Priority]) -> Theory fails Invalid
   pairs = resolve_names(rules, priorities)
   ranks = rank(rules, pairs)
   by_conclusion = index_conclusions(rules)
+  beaten_by = clashing_winners(rules, pairs)
+  by_winner = index_losers(beaten_by)
   Theory {
     rules,
-    beaten_by: clashing_winners(rules, pairs),
+    beaten_by,
     groups: Groups(rules, by_conclusion.keys()),
     by_conclusion,
     by_premise: index_premises(rules),
+    by_winner,
     ranks,
   }
 }
@@ -93,6 +99,14 @@ pub fn Theory.rules_needing(self, statement: Statement) -> [Size] {
   }
 
   @by_premise.get(statement) else []
+}
+
+// The rules that clash with this one, and that it's declared to beat.
+pub fn Theory.rules_beaten_by(self, winner: Size) -> [Size] {
+  proved require winner < @rules.size
+  claim every id in 0..@rules.size { result.has(id) == @beaten_by[id].has(winner) }
+
+  @by_winner[winner]
 }
 
 // It has these rules, and one beats another exactly when they clash and a priority says so.
