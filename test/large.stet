@@ -142,10 +142,6 @@ fn run(shape: Shape, is_tied: Bool) {
   Console.print("{title}: {made.rules.size} rules built in {(built - start).ms()} ms")
   Console.print("  concluded in {(concluded - built).ms()} ms")
 
-  // An explanation quotes a winner in full for each rule that it beats. Where a champion wins, that
-  // is a square's worth in itself.
-  if shape == :champion { return }
-
   explanations = conclusions.explain_fully("s{size}")
   expect_status(shape, explanations[0].status, made.expected)
   if shape != :beaten_champion {
