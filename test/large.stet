@@ -142,14 +142,14 @@ fn run(shape: Shape, is_tied: Bool) {
   Console.print("{title}: {made.rules.size} rules built in {(built - start).ms()} ms")
   Console.print("  concluded in {(concluded - built).ms()} ms")
 
-  explanations = conclusions.explain_fully("s{size}")
-  expect_status(shape, explanations[0].status, made.expected)
-  if shape != :beaten_champion {
-    expect_status(shape, conclusions.explain("not s{size}").status, :unsupported)
+  expect_status(shape, conclusions.explain_fully("s{size}")[0].status, made.expected)
+  expect_status(shape, conclusions.explain_fully("not s{size}")[0].status, :unsupported)
+  for statement, status in conclusions.statuses() {
+    expect_status(shape, conclusions.explain("{statement}").status, status)
   }
 
   explained = Clock.monotonic()
-  Console.print("  {explanations.size} explained in {(explained - concluded).ms()} ms")
+  Console.print("  explained in {(explained - concluded).ms()} ms")
 }
 
 fn expect_status(shape: Shape, status: Status, expected: Status) {
