@@ -50,7 +50,7 @@ If you fill in a `Rule`'s fields yourself, make each statement by `Statement(tex
 |-|-|
 | `status(s)` | One of the statuses below. |
 | `statuses()` | A Map with the status of everything that's mentioned, and of its opposite. |
-| `explain(s)` | An `Explanation`, with the argument for `s` and what became of every argument against it. Print it, or read its fields (see logic/explain.stet). |
+| `explain(s)` | An `Explanation`, with the argument for `s` and what became of every argument against it. Print it, or read its fields (see logic/explain.stet). A winning rule in it is a `Frozen<Rule>`, whose `.value` is the rule. |
 | `explain_fully(s)` | That explanation and all those that it relies on, back to the facts. |
 | `conflicts()` | The statements that are certain along with their opposites. |
 
@@ -106,6 +106,6 @@ Building a rulebook and concluding take time in proportion to the number of rule
 
 The exception is a long chain of exceptions inside a circle. Statements that all depend on each other are gone over once for each link, with the rules that mention them, so time can grow with the square: a single circle of 5,000 exceptions takes about three seconds. Here a statement and its opposite count as one, and a rule can close a circle even if it doesn't apply.
 
-An explanation also takes time and memory in proportion to its own size, and it quotes a winning rule in full for each rule that it beats. So if one rule with 10,000 premises beats 10,000 others, its status takes milliseconds, but its explanation holds 100 million premises and needs gigabytes.
+An explanation takes time and memory in proportion to the rules for and against its statement, and their priorities. But when it's printed, it quotes a winning rule in full for each rule that it beats. So if one rule with 10,000 premises beats 10,000 others, read the fields, since the text would have 100 million premises.
 
 test/large.stet times several shapes, each as it is and tied into one circle, and fails if one takes a minute.

@@ -23,7 +23,7 @@ pub data Explanation {
 
 pub type Argument = fact | rule(Rule, Outcome)
 
-// What became of a rule.
+// What became of a rule. A winner is shared, since one long rule may beat many others.
 pub type Outcome =
   // It applies, and nothing answers it.
   | stands
@@ -32,9 +32,9 @@ pub type Outcome =
   // What it argues against is certain.
   | overridden
   // This rule applies, argues the opposite, and is declared to beat it.
-  | beaten_by(Rule)
+  | beaten_by(Frozen<Rule>)
   // Only an objection beats it, so it establishes nothing, but still counts against the other side.
-  | blocked_by(Rule)
+  | blocked_by(Frozen<Rule>)
   // Nothing answers it, but this premise is caught in a dispute that hangs on its own outcome.
   | hangs_on(Statement)
 
@@ -114,27 +114,34 @@ fn establishing_rule(theory: Theory, marks: Marks, statement: Statement) -> Size
   none
 }
 
-// The rules on a statement's side that can be named as beating one against it. If the statement is
-// concluded, its defense mustn't rest on that conclusion.
-fn able_to_answer(theory: Theory, marks: Marks, statement: Statement) -> Set<Size> {
+// Some of a theory's rules, by id, for outcomes to share.
+type Rivals = Map<Size, Frozen<Rule>>
+
+// The rules on a statement's side that can be named as beating one against it.
+fn able_to_answer(theory: Theory, marks: Marks, statement: Statement) -> Rivals {
   claim are_able_to_answer(theory, marks, statement, result)
 
-  step = step_of(marks, statement) else return applying(theory, marks, statement)
-  Set.of(theory.rules_for(statement).filter(id => applies_before(marks, theory.rules[id], step)))
+  ids = theory.rules_for(statement).filter(id => can_answer(marks, theory.rules[id]))
+  Map.of(ids, id => (id, Frozen.of(theory.rules[id])))
+}
+
+// If a rule's conclusion holds, its defense mustn't rest on that conclusion.
+fn can_answer(marks: Marks, rule: Rule) -> Bool {
+  match step_of(marks, rule.conclusion) {
+    some(step) => applies_before(marks, rule, step)
+    none => applies(marks, rule)
+  }
 }
 
 spec fn are_able_to_answer(
   theory: Theory,
   marks: Marks,
   statement: Statement,
-  ids: Set<Size>,
+  rivals: Rivals,
 ) -> Bool {
   every id, rule in theory.rules {
-    ids.has(id)
-      == (rule.conclusion == statement and match step_of(marks, statement) {
-        some(step) => applies_before(marks, rule, step)
-        none => applies(marks, rule)
-      })
+    rivals.has(id) == (rule.conclusion == statement and can_answer(marks, rule))
+      and if rivals.get(id) is some(shared) { shared.value == rule }
   }
 }
 
@@ -153,7 +160,7 @@ fn report(theory: Theory, marks: Marks, side: Statement, ids: [Size]) -> List<Ar
   ids.map(id => argument(theory, marks, id, rivals))
 }
 
-fn argument(theory: Theory, marks: Marks, id: Size, rivals: Set<Size>) -> Argument {
+fn argument(theory: Theory, marks: Marks, id: Size, rivals: Rivals) -> Argument {
   proved require id < theory.rules.size
     and meets_standards(theory, marks)
     and strict_rules_hold(theory, marks)
@@ -168,7 +175,7 @@ fn argument(theory: Theory, marks: Marks, id: Size, rivals: Set<Size>) -> Argume
   :rule(theory.rules[id], outcome(theory, marks, id, rivals))
 }
 
-fn outcome(theory: Theory, marks: Marks, id: Size, rivals: Set<Size>) -> Outcome {
+fn outcome(theory: Theory, marks: Marks, id: Size, rivals: Rivals) -> Outcome {
   proved require id < theory.rules.size
     and meets_standards(theory, marks)
     and strict_rules_hold(theory, marks)
@@ -203,27 +210,33 @@ fn is_conclusive(marks: Marks, rule: Rule) -> Bool {
 }
 
 // Looks among the rivals for a rule that beats this one, and failing that, for an objection.
-fn defeat(theory: Theory, id: Size, rivals: Set<Size>) -> Outcome? {
+fn defeat(theory: Theory, id: Size, rivals: Rivals) -> Outcome? {
   winners = theory.beaten_by[id].filter(each => rivals.has(each))
   if winners.first_where(each => theory.rules[each].kind != :objection) is some(winner) {
-    return :beaten_by(theory.rules[winner])
+    return :beaten_by(rivals[winner])
   }
 
   if theory.rules[id].kind == :objection { return none }
-  :blocked_by(theory.rules[try winners.first()])
+  :blocked_by(rivals[try winners.first()])
 }
 
 // The statements whose own explanations this one relies on.
 pub fn Explanation.relies_on(self) -> List<Statement> {
-  (@arguments_for + @arguments_against).flat_map(argument => {
-    :rule(rule, result) = argument else return List<Statement>()
+  var needed = List<Statement>(), winners = Set<Text>()
+  for argument in @arguments_for + @arguments_against {
+    :rule(rule, result) = argument else continue
     match result {
-      :stands => rule.premises
-      :lacks(premise) | :hangs_on(premise) => [premise]
-      :overridden => [rule.conclusion.opposite()]
-      :beaten_by(winner) | :blocked_by(winner) => winner.premises
+      :stands => needed.extend(rule.premises)
+      :lacks(premise) | :hangs_on(premise) => needed.push(premise)
+      :overridden => needed.push(rule.conclusion.opposite())
+      // A winner's premises are listed once, however many rules it beats.
+      :beaten_by(winner) | :blocked_by(winner) => {
+        if winners.add(winner.name) { needed.extend(winner.premises) }
+      }
     }
-  })
+  }
+
+  needed
 }
 
 pub Explanation is Shown {

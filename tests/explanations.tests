@@ -93,7 +93,7 @@ fn Audit.check(self, explanation: Explanation) {
 // The premises of a conclusion's argument, and of the rules that defend it.
 fn grounds(explanation: Explanation) -> List<Statement> {
   defenders = explanation.arguments_against.filter_map(argument => {
-    if argument is :rule(_, :beaten_by(winner)) { winner } else { none }
+    if argument is :rule(_, :beaten_by(winner)) { winner.value } else { none }
   })
 
   (rules_in(explanation.arguments_for) + defenders).flat_map(rule => rule.premises)
