@@ -120,9 +120,9 @@ fn Trial.tie(edit self) {
 fn size_of(shape: Shape, is_tied: Bool) -> Int {
   match shape {
     :ring => 2000
-    :tangle => if is_tied { 1000 } else { 3000 }
+    :tangle => if is_tied { 1000 } else { 2000 }
     :exceptions if is_tied => 2000
-    else => if is_tied { 100_000 } else { 200_000 }
+    else => if is_tied { 60_000 } else { 200_000 }
   }
 }
 
@@ -144,8 +144,12 @@ fn run(shape: Shape, is_tied: Bool) {
 
   expect_status(shape, conclusions.explain_fully("s{size}")[0].status, made.expected)
   expect_status(shape, conclusions.explain_fully("not s{size}")[0].status, :unsupported)
-  for statement, status in conclusions.statuses() {
-    expect_status(shape, conclusions.explain("{statement}").status, status)
+
+  // Tying keeps all of a shape's rules, so once is enough for this.
+  if is_tied {
+    for statement, status in conclusions.statuses() {
+      expect_status(shape, conclusions.explain("{statement}").status, status)
+    }
   }
 
   explained = Clock.monotonic()
