@@ -15,6 +15,16 @@ Defeasible logic has several variants, and SPEC.md doesn't name one. These are t
 - **Do rules have variables?** No. Statements are plain text, and one rulebook is applied to the
   facts of one case at a time.
 
+SPEC.md is silent on these too.
+
+- **How large can a circle of exceptions be?** Its time grows with the square: about 3 s for 5,000
+  and 17 s for 10,000. Splitting a circle again as its rules drop out would mend the usual cases,
+  but not the worst, and needs a new proof of the order.
+- **Should a printed explanation quote a winner each time?** It does, so each line stands alone, but
+  the text can grow with the square of the rulebook. It could give just the name after the first.
+- **Should printing escape names and statements?** It doesn't, so one with a line break or a quote
+  can look like another line of an explanation. That matters if strangers write them.
+
 ## Rules that must always hold
 1. I'm never told both a statement and its opposite, unless my facts and strict rules conflict, and
    then I'm told of the conflict.

@@ -61,6 +61,8 @@ If you fill in a `Rule`'s fields yourself, make each statement by `Statement(tex
 | `:disputed` | It has an unbeaten argument, but neither it nor its opposite prevails. |
 | `:unsupported` | No argument for it applies, or each one that does has lost. This isn't a denial, so ask about `"not …"` too. |
 
+A rule that needs a disputed statement doesn't apply. But if that dispute hangs on its own outcome, as when p and q each hold unless the other does, the rule still counts as an argument that may apply. It then blocks the other side, and can leave its own side disputed.
+
 The logic is the ambiguity-blocking kind, with team defeat and well-founded semantics. NOTES.md says what those choices mean.
 
 ## What's proved
@@ -96,7 +98,7 @@ A `Statement` that your own code fills in or edits is checked there for `"not "`
 
 ## What's only tested
 - That a rulebook is refused for a circle of priorities just when it has one, and that the circle shown is real. So it's only tested that a valid rulebook is accepted. Five thousand random ones are tried.
-- That `explain_fully` has just the explanations that the first relies on, each once, and that `statuses` lists nothing extra and keeps its order.
+- That `explain_fully` starts with the statement that you asked about, and has just the explanations that it relies on, each once, and that `statuses` lists nothing extra and keeps its order.
 - The printing of rules, explanations and failures.
 - That the proved conditions are those of the textbook's logic. Ten thousand random cases are compared with a slow model of it, and as many have their explanations audited.
 - Speed.
