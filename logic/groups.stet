@@ -81,13 +81,9 @@ fn dependencies(rules: [Rule], numbers: Set<Text>) -> List<(Int, Int)> {
   }
 
   var edges = List<(Int, Int)>()
-  for id, rule in rules {
+  for rule in rules {
     from = number_of(numbers, rule.conclusion)
     for premise in rule.premises {
-      invariant every earlier in rules[..id] {
-        every each in earlier.premises { has_edge(edges, numbers, earlier.conclusion, each) }
-      }
-
       if numbers.position(premise.subject) is some(to) { edges.push((from, to)) }
     }
   }

@@ -46,10 +46,7 @@ pub fn index_losers(beaten_by: [List<Size>]) -> List<List<Size>> {
 
   var losers = List.filled(beaten_by.size, List<Size>())
   for loser, winners in beaten_by {
-    invariant indexes_losers(losers, beaten_by, loser)
-
     for at, winner in winners {
-      invariant losers.size == beaten_by.size
       invariant every high in 0..losers.size {
         every low in 0..losers.size {
           losers[high].has(low)

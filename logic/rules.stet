@@ -11,6 +11,7 @@ pub fn Statement.new(text: Str) -> Statement {
 
   var subject = text, is_denied = false
   while subject.strip_prefix("not ") is some(rest) {
+    // The subject is the same at the end, and each "not " that is dropped flips the side.
     invariant without_nots(subject.bytes) == without_nots(text.bytes)
     invariant is_denied == (has_odd_nots(subject.bytes) != has_odd_nots(text.bytes))
 

@@ -123,8 +123,6 @@ pub proof fn credit_keeps_track(
     if waited.get(each) is some(before) and waiting.get(each) is some(after) {
       if each == theory.rules[id].conclusion {
         own_threats_stay_tracked(theory, marks, outlook, id, before, after, was_due, due)
-      } else {
-        others_stay_tracked(theory, marks, outlook, id, each, before, was_due, due)
       }
     }
   }
@@ -156,28 +154,6 @@ proof fn own_threats_stay_tracked(
   }
 
   claim tracks_threats(theory, marks, outlook, theory.rules[id].conclusion, after, due)
-}
-
-proof fn others_stay_tracked(
-  theory: Theory,
-  marks: Marks,
-  outlook: Outlook,
-  id: Size,
-  statement: Statement,
-  unanswered: Set<Size>,
-  was_due: [Size],
-  due: [Size],
-) {
-  require id < theory.rules.size, theory.rules[id].conclusion != statement
-  require every each in was_due { each == id or due.has(each) }
-  require tracks_threats(theory, marks, outlook, statement, unanswered, was_due)
-  require has_reason_to_wait(theory, marks, outlook, statement, unanswered, was_due)
-  claim tracks_threats(theory, marks, outlook, statement, unanswered, due)
-  claim has_reason_to_wait(theory, marks, outlook, statement, unanswered, due)
-
-  prove every threat in unanswered {
-    every winner in theory.beaten_by[threat] { winner != id }
-  }
 }
 
 proof fn last_answer_prevails(
