@@ -1,29 +1,7 @@
 # Notes
 
 ## Open questions about the spec
-Defeasible logic has several variants, and SPEC.md doesn't name one. These are the choices made.
-
-- **Does a dispute spread?** No. A rule that needs a disputed statement doesn't apply, so it neither
-  supports nor blocks anything ("ambiguity blocking", the usual choice). So an objection that blocks
-  a statement also clears the way for whatever only that statement stood against. The exception is
-  a dispute that depends on its own outcome: all that hangs on it is disputed too.
-- **Is the loser of a clash unsupported or disputed?** Unsupported. "Disputed" is kept for a
-  statement that still has an unbeaten argument.
-- **Must one rule beat all the opposition?** No. Each argument against may be beaten by a different
-  rule for the statement ("team defeat").
-- **Is superiority transitive?** No. Only what is declared counts.
-- **Do rules have variables?** No. Statements are plain text, and one rulebook is applied to the
-  facts of one case at a time.
-
-SPEC.md is silent on these too.
-
-- **How large can a circle of exceptions be?** Its time grows with the square: about 3 s for 5,000
-  and 17 s for 10,000. Splitting a circle again as its rules drop out would mend the usual cases,
-  but not the worst, and needs a new proof of the order.
-- **Should a printed explanation quote a winner each time?** It does, so each line stands alone, but
-  the text can grow with the square of the rulebook. It could give just the name after the first.
-- **Should printing escape names and statements?** It doesn't, so one with a line break or a quote
-  can look like another line of an explanation. That matters if strangers write them.
+None.
 
 ## Rules that must always hold
 1. I'm never told both a statement and its opposite, unless my facts and strict rules conflict, and
@@ -34,8 +12,23 @@ SPEC.md is silent on these too.
 5. A statement is presumed exactly when it has an argument and every argument against it is
    answered. A clash that I didn't settle is left open, whatever order I wrote the rules in.
 6. Each conclusion comes with a true argument for it, and a true answer to every argument against it.
+7. Those six hold with variables too. Every status and conflict is then the one that I'd get by
+   writing out every copy and its priorities by hand, in reach or not.
+8. A program that was written before there were variables runs unchanged, with the same answers and
+   speed. So the types in defeasible.stet gain no field or case, and its calls no new failure.
 
 ## Other rules
+The owner has settled these choices of logic.
+- A dispute doesn't spread. A rule that needs a disputed statement doesn't apply, so it neither
+  supports nor blocks anything ("ambiguity blocking"). So an objection that blocks a statement also
+  clears the way for whatever only that statement stood against. The exception is a dispute that
+  depends on its own outcome: all that hangs on it is disputed too.
+- The loser of a clash is unsupported. "Disputed" is kept for a statement that still has an unbeaten
+  argument.
+- Each argument against a statement may be beaten by a different rule for it ("team defeat").
+- Superiority isn't transitive. Only what is declared counts.
+
+In any rulebook:
 - A priority between rules that don't clash is accepted and has no effect, but it still counts
   toward a circle of priorities.
 - An objection that's declared to beat a rule defeats that rule, but doesn't answer it for the other
@@ -44,3 +37,17 @@ SPEC.md is silent on these too.
 - A fact that no rule mentions is accepted, and is certain.
 - If several arguments could establish a statement, its explanation shows just one of them. Which
   one may depend on the order of the rules.
+
+In a rulebook with variables:
+- Only a space separates words, so a tab or a line break is part of one. Two spaces in a row have no
+  word between them for a variable to stand for, and are matched as they're written.
+- A variable is a whole word, and its case matters. So "?x," and "?x's" are plain text, and "?X"
+  isn't "?x".
+- The refusals that any rulebook can get come before those about variables.
+- Two priorities between the same rules both count, so one that lists no variable covers the other.
+- Objections' copies count toward the limit of 1,000,000, and rules without variables don't. A case
+  with too many copies fails for that, even if it has a conflict too.
+- An explanation lists rules in the order that they were written, and one rule's copies in the order
+  of their words.
+- A rule of which no copy applies has no statement to blame, so a full explanation goes no further
+  with it.
