@@ -12,6 +12,7 @@ import ./logic/explain
 import ./logic/laws
 import ./logic/marks { Marks, is_certain, is_concluded }
 import ./logic/order
+import ./logic/pattern { Pattern, words_by_name }
 import ./logic/presume
 import ./logic/rules { statements }
 import ./logic/standards
@@ -146,6 +147,33 @@ pub fn Conclusions.statuses(self) -> Map<Statement, Status> {
 
 spec fn has_both_sides(statuses: Map<Statement, Status>, statement: Statement) -> Bool {
   statuses.has(statement) and statuses.has(statement.opposite())
+}
+
+// A statement that fits a pattern, and the word that each of the pattern's variables stands for.
+pub data Found { statement: Statement, status: Status, words: Map<Text, Text> }
+
+// Finds each statement that fits a pattern, such as "avoid ?drug for ?patient", and isn't
+// unsupported. They're sorted by the bytes of their text. Only a denial finds denials.
+pub fn Conclusions.search(self, pattern: Str) -> List<Found> {
+  var variables = Set<Text>()
+  wanted = Pattern(Statement(pattern), edit variables)
+
+  // Any other statement has no argument, and so is unsupported.
+  var fitting = @facts.filter(fact => wanted.fit(fact, variables) is not none)
+  for rule in @theory.rules {
+    if wanted.fit(rule.conclusion, variables) is not none { fitting.add(rule.conclusion) }
+  }
+
+  // They're all on one side, so their subjects are in the same order as their texts.
+  fitting.into_list().sorted_by(statement => statement.subject[..]).filter_map(statement => {
+    status = status_of(@theory.value, @marks, statement)
+    if status == :unsupported { return none }
+    Found {
+      statement,
+      status,
+      words: words_by_name(variables, try wanted.fit(statement, variables)),
+    }
+  })
 }
 
 // Gives the argument for a statement, and what became of every argument against it.

@@ -1,10 +1,18 @@
-import defeasible { Conclusions, Priority, Rule, Rulebook, Status }
+import defeasible { Conclusions, Found, Priority, Rule, Rulebook, Status }
 
 pub fn beats(winner: Str, loser: Str) -> Priority { Priority { winner, loser } }
 
 // The status of a statement, and that of its opposite.
 pub fn sides(conclusions: Conclusions, statement: Str) -> (Status, Status) {
   (conclusions.status(statement), conclusions.status("not {statement}"))
+}
+
+// What a search found, as in "tweety flies: presumed, ?who=tweety".
+pub fn listed(found: [Found]) -> List<Text> {
+  found.map(each => {
+    words = each.words.map((variable, word) => ", {variable}={word}").join("")
+    "{each.statement}: {each.status.name}{words}"
+  })
 }
 
 pub fn birds() -> Rulebook {

@@ -1,0 +1,83 @@
+// Statements with variables in them, such as "?patient takes ?drug".
+
+import ./rules { Statement }
+
+// A variable is known by its position among those of its rule, or of its search.
+pub type Part = text(Text) | variable(Size)
+
+// The word that each variable stands for, where that's known.
+pub type Binding = List<Text?>
+
+// The parts are what lies between the spaces of a statement's subject.
+pub data Pattern { parts: List<Part>, is_denied: Bool }
+
+// Adds the statement's variables to `variables`, if they aren't there yet.
+pub fn Pattern.new(statement: Statement, edit variables: Set<Text>) -> Pattern {
+  var parts = List<Part>()
+  for word in statement.subject.split(' ') {
+    if is_variable(word) { variables.add(word) }
+    parts.push(if variables.position(word) is some(at) { :variable(at) } else { :text(word) })
+  }
+
+  Pattern { parts, is_denied: statement.is_denied }
+}
+
+fn is_variable(word: Str) -> Bool {
+  word.strip_prefix("?") is some(name)
+    and not name.is_empty()
+    and name.bytes.all(byte => byte.is_letter() or byte.is_digit())
+}
+
+// Whether a variable can stand for this. What lies between two spaces in a row isn't a word.
+pub fn can_fill(word: Str) -> Bool { not word.is_empty() and word != "not" }
+
+// Whether filling in the variables can give this statement, keeping the words that are known. If so
+// the binding gains the others. If not, it may have gained some of them.
+pub fn Pattern.bind(self, statement: Statement, edit binding: Binding) -> Bool {
+  if statement.is_denied != @is_denied { return false }
+  words = statement.subject.split(' ').list()
+  if words.size != @parts.size { return false }
+
+  for at, part in @parts {
+    word = words[at]
+    match part {
+      :text(text) => if text != word { return false }
+      :variable(variable) => match binding[variable] {
+        some(known) => if known != word { return false }
+        none => if can_fill(word) { binding[variable] = word } else { return false }
+      }
+    }
+  }
+
+  true
+}
+
+// The words that make this pattern the statement, if it fits.
+pub fn Pattern.fit(self, statement: Statement, variables: Set<Text>) -> Binding? {
+  var binding = Binding.filled(variables.size, none)
+  if @bind(statement, edit binding) { binding } else { none }
+}
+
+// A variable whose word isn't known stays as it was written.
+pub fn Pattern.fill(self, variables: Set<Text>, binding: Binding) -> Statement {
+  var subject = ""
+  for at, part in @parts {
+    if at > 0 { subject.push(' ') }
+    match part {
+      :text(text) => subject.add(text)
+      :variable(variable) => subject.add(binding[variable] else variables.key_at(variable))
+    }
+  }
+
+  Statement { subject, is_denied: @is_denied }
+}
+
+// Each known word, under its variable's name.
+pub fn words_by_name(variables: Set<Text>, binding: Binding) -> Map<Text, Text> {
+  var words = Map<Text, Text>()
+  for variable, known in binding {
+    if known is some(word) { words[variables.key_at(variable)] = word }
+  }
+
+  words
+}
