@@ -2,7 +2,7 @@
 
 import ./marks { Marks, applies, applies_before, is_certain, is_concluded, step_of }
 import ./rules { Rule, Statement }
-import ./standards { is_met, meets_standards }
+import ./standards { is_unbeaten, meets_standards }
 import ./status { Status, applying, rightful_status, status_of }
 import ./strict { certainties_are_founded, has_all_certainties, strict_rules_hold }
 import ./theory { Theory }
@@ -101,12 +101,10 @@ fn establishing_rule(theory: Theory, marks: Marks, statement: Statement) -> Size
     is_enough = if is_certain(marks, statement) {
       is_conclusive(marks, rule)
     } else {
-      rule.kind != :objection and not theory.beaten_by[id].any(winner => rivals.has(winner))
+      rule.kind != :objection and not theory.is_beaten(id, rivals)
     }
 
-    prove every winner in theory.beaten_by[id] {
-      rivals.has(winner) == is_met(marks, theory.rules[winner])
-    }
+    prove is_unbeaten(theory, marks, id) == not theory.is_beaten(id, rivals)
 
     if is_enough and applies_before(marks, rule, step) { return id }
   }
@@ -114,15 +112,24 @@ fn establishing_rule(theory: Theory, marks: Marks, statement: Statement) -> Size
   none
 }
 
-// Some of a theory's rules, by id, for outcomes to share.
+// For some of a theory's blocs, one rule that speaks for it, for outcomes to share.
 type Rivals = Map<Size, Frozen<Rule>>
 
-// The rules on a statement's side that can be named as beating one against it.
+// For each bloc on a statement's side, a rule that can be named as beating one against it.
 fn able_to_answer(theory: Theory, marks: Marks, statement: Statement) -> Rivals {
   claim are_able_to_answer(theory, marks, statement, result)
 
-  ids = theory.rules_for(statement).filter(id => can_answer(marks, theory.rules[id]))
-  Map.of(ids, id => (id, Frozen.of(theory.rules[id])))
+  var rivals = Rivals()
+  for id in theory.rules_for(statement) {
+    blocs = theory.blocs.joined[id]
+    if blocs.all(bloc => rivals.has(bloc)) or not can_answer(marks, theory.rules[id]) { continue }
+    shared = Frozen.of(theory.rules[id])
+    for bloc in blocs {
+      if not rivals.has(bloc) { rivals[bloc] = shared }
+    }
+  }
+
+  rivals
 }
 
 // If a rule's conclusion holds, its defense mustn't rest on that conclusion.
@@ -139,10 +146,18 @@ spec fn are_able_to_answer(
   statement: Statement,
   rivals: Rivals,
 ) -> Bool {
-  every id, rule in theory.rules {
-    rivals.has(id) == (rule.conclusion == statement and can_answer(marks, rule))
-      and if rivals.get(id) is some(shared) { shared.value == rule }
-  }
+  (every id, rule in theory.rules {
+    if rule.conclusion == statement and can_answer(marks, rule) {
+      every bloc in theory.blocs.joined[id] { rivals.has(bloc) }
+    }
+  })
+    and every bloc: Size {
+      if rivals.get(bloc) is some(shared) {
+        can_answer(marks, shared.value) and any id, rule in theory.rules {
+          rule == shared.value and theory.blocs.joined[id].has(bloc)
+        }
+      }
+    }
 }
 
 // Says what became of each of these rules, which all take one side.
@@ -211,8 +226,8 @@ fn is_conclusive(marks: Marks, rule: Rule) -> Bool {
 
 // Looks among the rivals for a rule that beats this one, and failing that, for an objection.
 fn defeat(theory: Theory, id: Size, rivals: Rivals) -> Outcome? {
-  winners = theory.beaten_by[id].filter(each => rivals.has(each))
-  if winners.first_where(each => theory.rules[each].kind != :objection) is some(winner) {
+  winners = theory.blocs.over[id].filter(each => rivals.has(each))
+  if winners.first_where(each => rivals[each].kind != :objection) is some(winner) {
     return :beaten_by(rivals[winner])
   }
 

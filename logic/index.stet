@@ -1,4 +1,4 @@
-// Finds rules by the statements in them, and by the rules that beat them.
+// Finds rules by the statements in them, and by the blocs that beat them.
 
 import ./rules { Rule, Statement }
 
@@ -36,38 +36,35 @@ pub fn index_premises(rules: [Rule]) -> Index {
   index
 }
 
-// Turns each rule's list of winners into each rule's list of losers.
-pub fn index_losers(beaten_by: [List<Size>]) -> List<List<Size>> {
-  proved require every winners in beaten_by {
-    every winner in winners { winner < beaten_by.size }
+// Turns each rule's list of the blocs that beat it into each bloc's list of losers.
+pub fn index_losers(bloc_count: Size, over: [List<Size>]) -> List<List<Size>> {
+  proved require every blocs in over {
+    every bloc in blocs { bloc < bloc_count }
   }
 
-  claim indexes_losers(result, beaten_by, beaten_by.size)
+  claim result.size == bloc_count and indexes_losers(result, over)
 
-  var losers = List.filled(beaten_by.size, List<Size>())
-  for loser, winners in beaten_by {
-    for at, winner in winners {
+  var losers = List.filled(bloc_count, List<Size>())
+  for loser, blocs in over {
+    for at, bloc in blocs {
       invariant every high in 0..losers.size {
-        every low in 0..losers.size {
+        every low in 0..over.size {
           losers[high].has(low)
-            == ((low < loser and beaten_by[low].has(high))
-              or (low == loser and winners[..at].has(high)))
+            == ((low < loser and over[low].has(high)) or (low == loser and blocs[..at].has(high)))
         }
       }
 
-      losers[winner].push(loser)
+      losers[bloc].push(loser)
     }
   }
 
   losers
 }
 
-// Each of the first `count` rules is under just the rules that beat it.
-pub spec fn indexes_losers(losers: [List<Size>], beaten_by: [List<Size>], count: Int) -> Bool {
-  losers.size == beaten_by.size and every winner in 0..losers.size {
-    every loser in 0..losers.size {
-      losers[winner].has(loser) == (loser < count and beaten_by[loser].has(winner))
-    }
+// Each rule is under just the blocs that beat it.
+pub spec fn indexes_losers(losers: [List<Size>], over: [List<Size>]) -> Bool {
+  every bloc in 0..losers.size {
+    every loser in 0..over.size { losers[bloc].has(loser) == over[loser].has(bloc) }
   }
 }
 

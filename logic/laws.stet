@@ -31,7 +31,7 @@ pub proof fn loser_has_no_unbeaten_argument(theory: Theory, marks: Marks, statem
 pub proof fn highest_hope_is_unbeaten(theory: Theory, marks: Marks, step: Int, id: Int) {
   require 0 <= id < theory.rules.size, may_argue(marks, theory.rules[id])
   require has_hope(theory, marks, theory.rules[id].conclusion, step)
-  decreases theory.rules.size - theory.ranks[id]
+  decreases theory.ranks[id]
   claim has_unbeaten_argument(theory, marks, theory.rules[id].conclusion)
 
   if theory.beaten_by[id].first_where(each => is_met(marks, theory.rules[each])) is some(rival)
@@ -60,7 +60,7 @@ pub proof fn never_both(theory: Theory, marks: Marks, statement: Statement) {
 // If both sides were presumed, each rule that applies would be beaten by a higher one, without end.
 proof fn no_rule_applies(theory: Theory, marks: Marks, id: Int) {
   require presumptions_are_won(theory, marks), 0 <= id < theory.rules.size
-  decreases theory.rules.size - theory.ranks[id]
+  decreases theory.ranks[id]
   claim not applies_to_both_sides(theory, marks, id)
 
   prove every winner in theory.beaten_by[id] {

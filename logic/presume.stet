@@ -190,6 +190,7 @@ fn promote(
 
   var waiting = tally.threats(theory, marks, candidates, outlook)
   var (due, lacking) = tally.helpers(theory, marks, candidates, outlook)
+  var spent = Set<Size>()
   while due.pop_front() is some(id) {
     invariant steps_are_below(marks, next_step)
     invariant every each: Statement {
@@ -209,12 +210,13 @@ fn promote(
       tracking.is_tracked(theory, marks, outlook, waiting, each, due.items())
     }
 
+    invariant tally.are_spent(theory, waiting, spent)
     invariant waiting.size <= candidates.size
     invariant if waiting.size == candidates.size { identical(marks, old marks) }
     decreases (waiting.size, due.size)
 
     spec waited = waiting
-    prevails = tally.credit(theory, marks, id, edit waiting)
+    prevails = tally.credit(theory, marks, id, edit waiting, edit spent)
     proof tracking.credit_keeps_track(
       theory,
       marks,

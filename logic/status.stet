@@ -3,7 +3,9 @@
 import ./laws
 import ./marks { Marks, applies, is_certain, is_concluded, is_undecided, may_apply }
 import ./rules { Statement }
-import ./standards { has_hope, has_unbeaten_argument, is_met, may_argue, meets_standards, wins }
+import ./standards {
+  has_hope, has_unbeaten_argument, is_unbeaten, may_argue, meets_standards, wins,
+}
 import ./theory { Theory }
 
 pub type Status =
@@ -43,29 +45,34 @@ pub fn status_of(theory: Theory, marks: Marks, statement: Statement) -> Status {
 
   rivals = applying(theory, marks, statement.opposite())
   prove every id in own {
-    every winner in theory.beaten_by[id] {
-      rivals.has(winner) == is_met(marks, theory.rules[winner])
-    }
+    is_unbeaten(theory, marks, id) == not theory.is_beaten(id, rivals)
   }
 
   is_contender = own.any(id => is_unbeaten_argument(theory, marks, id, rivals))
   if is_contender { :disputed } else { :unsupported }
 }
 
-// The rules on a statement's side that apply. One of them may beat many others, and with this its
-// premises aren't read again for each.
+// The blocs on a statement's side in which some rule applies. One rule may beat many others, and
+// with this its premises aren't read again for each.
 pub fn applying(theory: Theory, marks: Marks, statement: Statement) -> Set<Size> {
-  claim every id, rule in theory.rules {
-    result.has(id) == (rule.conclusion == statement and applies(marks, rule))
+  claim every bloc: Size {
+    result.has(bloc) == any id, rule in theory.rules {
+      rule.conclusion == statement and applies(marks, rule) and theory.blocs.joined[id].has(bloc)
+    }
   }
 
-  Set.of(theory.rules_for(statement).filter(id => applies(marks, theory.rules[id])))
+  var blocs = Set<Size>()
+  for id in theory.rules_for(statement) {
+    if applies(marks, theory.rules[id]) { blocs.extend(theory.blocs.joined[id]) }
+  }
+
+  blocs
 }
 
 fn is_unbeaten_argument(theory: Theory, marks: Marks, id: Size, rivals: Set<Size>) -> Bool {
   theory.rules[id].kind != :objection
     and may_apply(marks, theory.rules[id])
-    and not theory.beaten_by[id].any(winner => rivals.has(winner))
+    and not theory.is_beaten(id, rivals)
 }
 
 // A statement that's caught in a dispute over its own outcome is never passed off as unsupported.

@@ -111,27 +111,58 @@ pub fn helpers(
 }
 
 // Crosses off the threats that a helping rule beats. If its conclusion then prevails, this takes it
-// off the waiting list, and returns true.
-pub fn credit(theory: Theory, marks: Marks, id: Size, edit waiting: Waiting) -> Bool {
-  proved require id < theory.rules.size
+// off the waiting list, and returns true. A bloc is `spent` once its losers have been crossed off,
+// so that they aren't gone over again for each of its rules.
+pub fn credit(
+  theory: Theory,
+  marks: Marks,
+  id: Size,
+  edit waiting: Waiting,
+  edit spent: Set<Size>,
+) -> Bool {
+  proved require id < theory.rules.size and are_spent(theory, waiting, spent)
   claim is_credited(theory, marks, id, old waiting, waiting, result)
   claim waiting.size == (old waiting).size - if result { 1 } else { 0 }
+  claim are_spent(theory, waiting, spent)
 
   statement = theory.rules[id].conclusion
   edit unanswered = waiting.get(statement) else return false
-  losers = theory.rules_beaten_by(id)
-  spec start = unanswered
-  for at, loser in losers {
-    invariant every each: Size {
-      unanswered.has(each) == (start.has(each) and not losers[..at].has(each))
+  for bloc in theory.blocs.joined[id] {
+    if not unanswered.is_empty() and spent.add(bloc) {
+      cross_off(theory.blocs.losers[bloc], edit unanswered)
     }
-
-    unanswered.swap_remove(loser)
   }
 
   if not unanswered.is_empty() or is_certain(marks, statement.opposite()) { return false }
   waiting.swap_remove(statement)
   true
+}
+
+fn cross_off(losers: [Size], edit unanswered: Set<Size>) {
+  claim every each: Size {
+    unanswered.has(each) == ((old unanswered).has(each) and not losers.has(each))
+  }
+
+  for at, loser in losers {
+    invariant every each: Size {
+      unanswered.has(each) == ((old unanswered).has(each) and not losers[..at].has(each))
+    }
+
+    unanswered.swap_remove(loser)
+  }
+}
+
+// Each threat that's left is against its candidate, and none of these blocs beats it.
+pub spec fn are_spent(theory: Theory, waiting: Waiting, spent: Set<Size>) -> Bool {
+  every statement: Statement {
+    if waiting.get(statement) is some(unanswered) {
+      every id in unanswered {
+        id < theory.rules.size
+          and theory.rules[id].conclusion == statement.opposite()
+          and every bloc in theory.blocs.over[id] { not spent.has(bloc) }
+      }
+    }
+  }
 }
 
 pub spec fn is_credited(
@@ -144,7 +175,6 @@ pub spec fn is_credited(
 ) -> Bool {
   rule = theory.rules.get(id) else return false
   statement = rule.conclusion
-  losers = theory.rules_beaten_by(id)
   (every other: Statement {
     other == statement or identical(waiting.get(other), waited.get(other))
   })
@@ -153,11 +183,11 @@ pub spec fn is_credited(
       (none, some(_)) => false
       (some(before), none) => prevails
         and not is_certain(marks, statement.opposite())
-        and every each in before { losers.has(each) }
+        and every each in before { theory.blocs.beats(id, each) }
       (some(before), some(after)) => not prevails
         and (not after.is_empty() or is_certain(marks, statement.opposite()))
         and every each: Size {
-          after.has(each) == (before.has(each) and not losers.has(each))
+          after.has(each) == (before.has(each) and not theory.blocs.beats(id, each))
         }
     }
 }

@@ -2,10 +2,10 @@
 
 import graph
 
+import ./blocs { Blocs }
 import ./groups { Groups }
 import ./index {
-  Index, index_conclusions, index_losers, index_premises, indexes_conclusions, indexes_losers,
-  indexes_premises, is_increasing,
+  Index, index_conclusions, index_premises, indexes_conclusions, indexes_premises, is_increasing,
 }
 import ./rules { Priority, Rule, Statement }
 
@@ -33,26 +33,30 @@ pub Invalid is Shown {
 
 pub type Theory {
   pub readonly rules: List<Rule>,
+  pub readonly blocs: Blocs,
   // For each rule, the rules that clash with it and are declared to beat it.
-  pub readonly beaten_by: List<List<Size>>,
+  pub readonly beaten_by: ProofOnly<List<List<Size>>>,
   // The rules' conclusions, in groups that depend only on themselves and on earlier groups.
   pub readonly groups: Groups,
   by_conclusion: Index,
   by_premise: Index,
-  by_winner: List<List<Size>>,
   pub readonly ranks: ProofOnly<List<Int>>,
 }
   claim indexes_conclusions(@by_conclusion, @rules, @rules.size)
   claim indexes_premises(@by_premise, @rules, @rules.size)
-  claim indexes_losers(@by_winner, @beaten_by, @rules.size)
   claim @groups.are_in_order(@rules)
-  // A rule is only beaten by one that clashes with it and ranks higher, so never in a circle.
+  claim @blocs.suit(@rules, @ranks)
   claim @beaten_by.size == @rules.size and @ranks.size == @rules.size
   claim every loser in 0..@rules.size {
-    0 <= @ranks[loser] < @rules.size and every winner in @beaten_by[loser] {
+    every winner: Size { @beaten_by[loser].has(winner) == @blocs.beats(winner, loser) }
+  }
+  // A rule is only beaten by one that clashes with it and has an earlier rank, so never in a
+  // circle.
+  claim every loser in 0..@rules.size {
+    @ranks[loser] >= 0 and every winner in @beaten_by[loser] {
       winner < @rules.size
         and clash(@rules[winner], @rules[loser])
-        and @ranks[winner] > @ranks[loser]
+        and @ranks[winner] < @ranks[loser]
     }
   }
 
@@ -65,18 +69,28 @@ pub fn Theory.new(rules: [Rule], priorities: [Priority]) -> Theory fails Invalid
 
   pairs = resolve_names(rules, priorities)
   ranks = rank(rules, pairs)
+  Theory.of_blocs(rules, lone_winners(rules, pairs), ranks)
+}
+
+pub fn Theory.of_blocs(
+  take rules: List<Rule>,
+  take blocs: Blocs,
+  ranks: ProofOnly<List<Int>>,
+) -> Theory {
+  proved require blocs.suit(rules, ranks)
+  claim result.rules == rules and identical(result.blocs, blocs)
+
   by_conclusion = index_conclusions(rules)
-  beaten_by = clashing_winners(rules, pairs)
-  by_winner = index_losers(beaten_by)
-  Theory {
-    rules,
-    beaten_by,
-    groups: Groups(rules, by_conclusion.keys()),
-    by_conclusion,
-    by_premise: index_premises(rules),
-    by_winner,
-    ranks,
-  }
+  by_premise = index_premises(rules)
+  groups = Groups(rules, by_conclusion.keys())
+  spec winners = range_list(0, rules.size).map(loser => winners_over(blocs, loser))
+  Theory { rules, blocs, beaten_by: proof_only(winners), groups, by_conclusion, by_premise, ranks }
+}
+
+spec fn winners_over(blocs: Blocs, loser: Int) -> List<Size> {
+  claim every winner: Size { result.has(winner) == blocs.beats(winner, loser) }
+
+  range_list(0, blocs.joined.size).filter(winner => blocs.beats(winner, loser)).map(id => Size(id))
 }
 
 // The rules that take a statement's side, including the objections to its opposite.
@@ -101,12 +115,9 @@ pub fn Theory.rules_needing(self, statement: Statement) -> [Size] {
   @by_premise.get(statement) else []
 }
 
-// The rules that clash with this one, and that it's declared to beat.
-pub fn Theory.rules_beaten_by(self, winner: Size) -> [Size] {
-  proved require winner < @rules.size
-  claim every id in 0..@rules.size { result.has(id) == @beaten_by[id].has(winner) }
-
-  @by_winner[winner]
+// Whether any of these blocs beats a rule.
+pub fn Theory.is_beaten(self, id: Size, rivals: Set<Size>) -> Bool {
+  @blocs.over[id].any(bloc => rivals.has(bloc))
 }
 
 // It has these rules, and one beats another exactly when they clash and a priority says so.
@@ -205,8 +216,8 @@ fn rank(rules: [Rule], pairs: [(Size, Size)]) -> ProofOnly<List<Int>> fails Inva
   proved require every pair in pairs { pair.0 < rules.size and pair.1 < rules.size }
   claim if succeeds {
     result.size == rules.size
-      and (every place in result { 0 <= place < rules.size })
-      and every pair in pairs { result[pair.0] > result[pair.1] }
+      and (every place in result { place >= 0 })
+      and every pair in pairs { result[pair.0] < result[pair.1] }
   }
 
   edges: List<(Int, Int)> = pairs.map(((winner, loser)) => (Int(winner), Int(loser)))
@@ -215,7 +226,7 @@ fn rank(rules: [Rule], pairs: [(Size, Size)]) -> ProofOnly<List<Int>> fails Inva
     fail :circular_priorities(circle.nodes.map(id => rules[id].name))
   }
 
-  proof_only(range_list(0, rules.size).map(id => place_of(order, id)))
+  proof_only(range_list(0, rules.size).map(id => order.size - place_of(order, id)))
 }
 
 spec fn place_of(order: [u32], id: Int) -> Int {
@@ -226,29 +237,42 @@ spec fn place_of(order: [u32], id: Int) -> Int {
   order.find_where(each => each == id) else order.size
 }
 
-fn clashing_winners(rules: [Rule], pairs: [(Size, Size)]) -> List<List<Size>> {
-  claim lists_winners(result, rules, pairs)
+// Gives each rule that beats any other a bloc of its own, with the same id.
+fn lone_winners(rules: [Rule], pairs: [(Size, Size)]) -> Blocs {
+  claim lists_winners(result.joined, result.over, rules, pairs)
 
-  var beaten_by = List.filled(rules.size, List<Size>())
+  var joined = List.filled(rules.size, List<Size>()), over = List.filled(rules.size, List<Size>())
   for (winner, loser) in pairs {
-    if clash(rules[winner], rules[loser]) { beaten_by[loser].push(winner) }
+    if not clash(rules[winner], rules[loser]) { continue }
+    joined[winner].push_unique(winner)
+    over[loser].push(winner)
   }
 
-  beaten_by
+  Blocs(rules.size, joined, over)
 }
 
-spec fn lists_winners(lists: [List<Size>], rules: [Rule], pairs: [(Size, Size)]) -> Bool {
-  lists.size == rules.size
+spec fn lists_winners(
+  joined: [List<Size>],
+  over: [List<Size>],
+  rules: [Rule],
+  pairs: [(Size, Size)],
+) -> Bool {
+  joined.size == rules.size
+    and over.size == rules.size
+    and (every id in 0..rules.size {
+      every bloc in joined[id] { bloc == id }
+    })
     and (every loser in 0..rules.size {
-      every winner in lists[loser] {
+      every winner in over[loser] {
         winner < rules.size
+          and joined[winner].has(winner)
           and clash(rules[winner], rules[loser])
           and any pair in pairs { pair.0 == winner and pair.1 == loser }
       }
     })
     and every pair in pairs {
       if pair.0 < rules.size and pair.1 < rules.size and clash(rules[pair.0], rules[pair.1]) {
-        lists[pair.1].has(pair.0)
+        over[pair.1].has(pair.0)
       }
     }
 }

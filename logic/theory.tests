@@ -21,8 +21,9 @@ test "rules are found by their conclusions and by their premises" {
 test "a priority counts only where it's declared, and only between rules that clash" {
   priorities = [beats("a", "b"), beats("b", "c"), beats("c", "d"), beats("a", "c")]
   theory = Theory(clashing_rules(), priorities)
-  expect theory.beaten_by == [[], [0], [1], [2]]
-  expect theory.by_winner == [[1], [2], [3], []]
+  expect theory.blocs.over == [[], [0], [1], [2]]
+  expect theory.blocs.joined == [[0], [1], [2], []]
+  expect theory.blocs.losers == [[1], [2], [3], []]
 }
 
 test "two rules can't share a name" {

@@ -150,7 +150,7 @@ proof fn own_threats_stay_tracked(
   require every each in was_due { each == id or due.has(each) }
   require tracks_threats(theory, marks, outlook, theory.rules[id].conclusion, before, was_due)
   require every each: Size {
-    after.has(each) == (before.has(each) and not theory.rules_beaten_by(id).has(each))
+    after.has(each) == (before.has(each) and not theory.blocs.beats(id, each))
   }
 
   claim tracks_threats(theory, marks, outlook, theory.rules[id].conclusion, after, due)
@@ -169,7 +169,7 @@ proof fn last_answer_prevails(
   spec statement = theory.rules[id].conclusion
 
   require tracks_threats(theory, marks, outlook, statement, unanswered, due)
-  require every each in unanswered { theory.rules_beaten_by(id).has(each) }
+  require every each in unanswered { theory.blocs.beats(id, each) }
   require not is_certain(marks, statement.opposite())
 
   claim not falls_short(theory, marks, statement, outlook)

@@ -169,7 +169,7 @@ proof fn highest_argument_establishes(
   require strict_rules_hold(theory, marks), marks.get(statement) == :presumed(step)
   require is_won(theory, marks, statement, step), 0 <= id < theory.rules.size
   require theory.rules[id].conclusion == statement, argues(marks, theory.rules[id], step)
-  decreases theory.rules.size - theory.ranks[id]
+  decreases theory.ranks[id]
   claim is_established(theory, marks, statement)
 
   if theory.beaten_by[id].first_where(each => is_met(marks, theory.rules[each])) is some(rival) {
