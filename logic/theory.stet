@@ -170,7 +170,7 @@ spec fn is_shared(rules: [Rule], name: Text) -> Bool {
 fn clash(a: Rule, b: Rule) -> Bool { a.conclusion == b.conclusion.opposite() }
 
 // Returns the ids of each priority's winner and loser.
-fn resolve_names(rules: [Rule], priorities: [Priority]) -> List<(Size, Size)> fails Invalid {
+pub fn resolve_names(rules: [Rule], priorities: [Priority]) -> List<(Size, Size)> fails Invalid {
   claim if succeeds {
     every a in 0..rules.size {
       every b in 0..rules.size {
@@ -212,7 +212,7 @@ spec fn resolves(rules: [Rule], priority: Priority, pair: (Size, Size)) -> Bool 
 }
 
 // Refuses a circle of priorities. The ranks are the proof that there isn't one.
-fn rank(rules: [Rule], pairs: [(Size, Size)]) -> ProofOnly<List<Int>> fails Invalid {
+pub fn rank(rules: [Rule], pairs: [(Size, Size)]) -> ProofOnly<List<Int>> fails Invalid {
   proved require every pair in pairs { pair.0 < rules.size and pair.1 < rules.size }
   claim if succeeds {
     result.size == rules.size

@@ -1,0 +1,69 @@
+// Checks rules that have variables, and their priorities. A rule's id is its position in the list.
+
+import ./pattern { Pattern }
+import ./rules { Rule }
+import ./theory { Invalid, rank, resolve_names }
+
+// Each copy of the winner beats each copy of the loser that it clashes with, so long as the two
+// give the same word to each variable in `agree`, such as "?drug".
+pub data Priority { winner: Text, loser: Text, agree: List<Text> = [] }
+
+pub type InvalidVariable =
+  // The rule's statement has this variable and none of its premises does, so there'd be a copy in
+  // reach for every word that there is.
+  | not_in_premises(rule: Text, variable: Text)
+  // A priority lists this variable, and one of its two rules lacks it.
+  | not_in_rule(rule: Text, variable: Text)
+
+pub InvalidVariable is Shown {
+  fn text(self) -> Text {
+    match self {
+      :not_in_premises(rule, variable) =>
+        "the statement of \"{rule}\" has \"{variable}\", but none of its premises does"
+      :not_in_rule(rule, variable) =>
+        "a priority lists \"{variable}\", but \"{rule}\" has no such variable"
+    }
+  }
+}
+
+// A rule as it was written, ready to be filled in.
+pub data Template { rule: Rule, variables: Set<Text>, premises: List<Pattern>, conclusion: Pattern }
+
+fn Template.new(rule: Rule) -> Template fails InvalidVariable {
+  var variables = Set<Text>()
+  premises = rule.premises.map(premise => Pattern(premise, edit variables))
+  count = variables.size
+  conclusion = Pattern(rule.conclusion, edit variables)
+  if variables.size > count { fail :not_in_premises(rule.name, variables.key_at(count)) }
+  Template { rule, variables, premises, conclusion }
+}
+
+pub type Templates {
+  pub readonly all: List<Template>,
+  pub readonly priorities: List<Priority>,
+  // The ids of each priority's winner and loser.
+  pub readonly pairs: List<(Size, Size)>,
+  pub readonly ranks: ProofOnly<List<Int>>,
+}
+
+pub fn Templates.new(written: [Rule], priorities: [Priority]) -> Templates
+    fails Invalid | InvalidVariable {
+  pairs = resolve_names(written, priorities.map(without_variables))
+  ranks = rank(written, pairs)
+  all = written.map(rule => Template(rule))
+  for at, (winner, loser) in pairs {
+    for variable in priorities[at].agree {
+      for id in [winner, loser] {
+        if not all[id].variables.has(variable) {
+          fail InvalidVariable.not_in_rule(written[id].name, variable)
+        }
+      }
+    }
+  }
+
+  Templates { all, priorities, pairs, ranks }
+}
+
+fn without_variables(priority: Priority) -> rules.Priority {
+  rules.Priority { winner: priority.winner, loser: priority.loser }
+}
