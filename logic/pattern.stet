@@ -29,7 +29,7 @@ fn is_variable(word: Str) -> Bool {
 }
 
 // Whether a variable can stand for this. What lies between two spaces in a row isn't a word.
-pub fn can_fill(word: Str) -> Bool { not word.is_empty() and word != "not" }
+fn can_fill(word: Str) -> Bool { not word.is_empty() and word != "not" }
 
 // Whether filling in the variables can give this statement, keeping the words that are known. If so
 // the binding gains the others. If not, it may have gained some of them.

@@ -1,5 +1,6 @@
 // Checks rules that have variables, and their priorities. A rule's id is its position in the list.
 
+import ./outlines { Outlines }
 import ./pattern { Pattern }
 import ./rules { Rule }
 import ./theory { Invalid, rank, resolve_names }
@@ -27,19 +28,28 @@ pub InvalidVariable is Shown {
 }
 
 // A rule as it was written, ready to be filled in.
-pub data Template { rule: Rule, variables: Set<Text>, premises: List<Pattern>, conclusion: Pattern }
+pub data Template {
+  rule: Rule,
+  variables: Set<Text>,
+  premises: List<Pattern>,
+  // The id of each premise's outline.
+  outlines: List<Size>,
+  conclusion: Pattern,
+}
 
-fn Template.new(rule: Rule) -> Template fails InvalidVariable {
+fn Template.new(id: Size, rule: Rule, edit index: Outlines) -> Template fails InvalidVariable {
   var variables = Set<Text>()
   premises = rule.premises.map(premise => Pattern(premise, edit variables))
   count = variables.size
   conclusion = Pattern(rule.conclusion, edit variables)
   if variables.size > count { fail :not_in_premises(rule.name, variables.key_at(count)) }
-  Template { rule, variables, premises, conclusion }
+  outlines = premises.map(premise => index.add(premise, id))
+  Template { rule, variables, premises, outlines, conclusion }
 }
 
 pub type Templates {
   pub readonly all: List<Template>,
+  pub readonly premises: Outlines,
   pub readonly priorities: List<Priority>,
   // The ids of each priority's winner and loser.
   pub readonly pairs: List<(Size, Size)>,
@@ -50,7 +60,9 @@ pub fn Templates.new(written: [Rule], priorities: [Priority]) -> Templates
     fails Invalid | InvalidVariable {
   pairs = resolve_names(written, priorities.map(without_variables))
   ranks = rank(written, pairs)
-  all = written.map(rule => Template(rule))
+  var all = List<Template>(), premises = Outlines()
+  for id, rule in written { all.push(Template(id, rule, edit premises)) }
+
   for at, (winner, loser) in pairs {
     for variable in priorities[at].agree {
       for id in [winner, loser] {
@@ -61,7 +73,7 @@ pub fn Templates.new(written: [Rule], priorities: [Priority]) -> Templates
     }
   }
 
-  Templates { all, priorities, pairs, ranks }
+  Templates { all, premises, priorities, pairs, ranks }
 }
 
 fn without_variables(priority: Priority) -> rules.Priority {
