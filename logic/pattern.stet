@@ -28,6 +28,10 @@ fn is_variable(word: Str) -> Bool {
     and name.bytes.all(byte => byte.is_letter() or byte.is_digit())
 }
 
+pub fn Pattern.variables(self) -> List<Size> {
+  @parts.filter_map(part => if part is :variable(variable) { variable } else { none })
+}
+
 // Whether a variable can stand for this. What lies between two spaces in a row isn't a word.
 fn can_fill(word: Str) -> Bool { not word.is_empty() and word != "not" }
 

@@ -74,6 +74,8 @@ pub fn Reached.candidates(
   binding: Binding,
   age: Age,
 ) -> [Size] {
+  from self
+
   table = @tables[template.outlines[premise]]
   var fewest = @of_age(table.all, age)
   for at, part in template.premises[premise].parts {

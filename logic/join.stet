@@ -1,0 +1,108 @@
+// Finds the ways to fill in a rule so that all of its premises are among the reached statements.
+//
+// At each step it takes the premise with the fewest candidates, so the order that they're written
+// in doesn't matter. It keeps its own stack of choices, since a rule may have any number of them.
+
+import ./pattern { Binding }
+import ./reached { Age, Reached }
+import ./templates { Template }
+
+// Returns the copies that the latest round brought in reach, or none if there are more than `room`.
+pub fn new_copies(template: Template, reached: Reached, room: Size) -> List<Binding>? {
+  var found = List<Binding>()
+  for first_new, outline in template.outlines {
+    if reached.matches(outline, :new_only) {
+      join = Join { template, reached, first_new }
+      if not join.add_copies(edit found, room) { return none }
+    }
+
+    // The later joins all need an old statement here.
+    if not reached.matches(outline, :old_only) { break }
+  }
+
+  found
+}
+
+// A search for the copies whose first new premise is this one. So no copy is found twice.
+type Join { template: read Template, reached: read Reached, first_new: Size }
+
+// A premise that's being tried against each of its candidates in turn.
+type Choice {
+  premise: Size,
+  untried: [Size],
+  // The variables that it gives words to.
+  unknown: List<Size>,
+  // The premises that are left to meet after it.
+  rest: List<Size> = [],
+}
+
+// Returns false if `found` would have more than `room`.
+fn Join.add_copies(self, edit found: List<Binding>, room: Size) -> Bool {
+  Template { variables, premises, .. } = @template
+  var binding = Binding.filled(variables.size, none)
+
+  // Whether each variable's word has played a part in anything since it was chosen.
+  var mattered = List.filled(variables.size, true)
+  var choices = List<Choice>(), pending = List<Size>.filled_by(premises.size, at => at)
+  loop {
+    if @choose(pending, binding) is some(choice) {
+      for variable in premises[choice.premise].variables() { mattered[variable] = true }
+      choices.push(choice)
+    } else {
+      if found.size == room { return false }
+      found.push(binding)
+      mattered.fill(true)
+    }
+
+    loop {
+      edit choice = choices.last() else return true
+      if @advance(edit choice, edit binding, edit mattered) {
+        pending = choice.rest
+        break
+      }
+
+      _ = choices.pop()
+    }
+  }
+}
+
+// Picks the premise with the fewest candidates, or returns none if they're all met.
+fn Join.choose(self, pending: [Size], binding: Binding) -> Choice? {
+  from self
+
+  var open = List<Choice>()
+  for premise in pending {
+    pattern = @template.premises[premise]
+    unknown = pattern.variables().filter(variable => binding[variable] is none)
+    if not unknown.is_empty() {
+      untried = @reached.candidates(@template, premise, binding, @age(premise))
+      open.push(Choice { premise, untried, unknown })
+    } else if not @reached.has(pattern.fill(@template.variables, binding), @age(premise)) {
+      return Choice { premise, untried: [], unknown }
+    }
+  }
+
+  var choice = open.remove(try open.find_min_by(each => each.untried.size))
+  choice.rest = open.map(each => each.premise)
+  choice
+}
+
+// Moves on to the next candidate that fits. If there's none, it forgets the choice's words.
+fn Join.advance(self, edit choice: Choice, edit binding: Binding, edit mattered: [Bool]) -> Bool {
+  // If the later premises failed whatever these words were, they'd fail again with any others.
+  if not choice.unknown.any(variable => mattered[variable]) { choice.untried = [] }
+
+  loop {
+    for variable in choice.unknown { binding[variable] = none }
+    id = choice.untried.first() else return false
+    choice.untried = choice.untried[1..]
+    if @template.premises[choice.premise].bind(@reached.statements.key_at(id), edit binding) {
+      for variable in choice.unknown { mattered[variable] = false }
+      return true
+    }
+  }
+}
+
+fn Join.age(self, premise: Size) -> Age {
+  if premise < @first_new { :old_only } else if premise == @first_new { :new_only } else { :either }
+}

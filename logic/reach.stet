@@ -1,0 +1,66 @@
+// Finds the copies that are in reach: those whose premises follow from the facts by strict and
+// usual rules, ignoring all clashes and objections.
+//
+// Any other copy has a premise that nothing could establish, so it can't affect a status.
+
+import ./join { new_copies }
+import ./pattern { Binding }
+import ./reached { Reached }
+import ./rules { Statement }
+import ./templates { Template, Templates }
+
+// More than `limit` copies of rules with variables are in reach.
+pub data TooManyCopies { limit: Size }
+
+pub TooManyCopies is Shown {
+  fn text(self) -> Text {
+    "more than {@limit.with_commas()} copies of rules with variables are in reach"
+  }
+}
+
+// Lists each rule's copies. A rule without variables is its own one copy, in reach or not.
+pub fn copies_in_reach(templates: Templates, facts: [Statement], limit: Size) -> List<List<Binding>>
+    fails TooManyCopies {
+  Templates { all, premises, .. } = templates
+  var copies: List<List<Binding>> =
+    all.map(each => if each.variables.is_empty() { [[]] } else { [] })
+  var reached = Reached(facts, premises), room = limit
+  for template in all {
+    if template.premises.is_empty() { follow(template, [[]], edit reached) }
+  }
+
+  // For each rule, how many of its premises nothing has matched yet.
+  var unmatched = all.map(template => template.premises.size)
+  loop {
+    var due = Set<Size>()
+    for outline in reached.next_round(premises) {
+      is_first = not reached.matches(outline, :old_only)
+      for id in premises.rules[outline] {
+        if is_first { unmatched[id] -= 1 }
+        if unmatched[id] == 0 { due.add(id) }
+      }
+    }
+
+    if due.is_empty() { return copies }
+    for id in due {
+      template = all[id]
+      if template.variables.is_empty() {
+        follow(template, [[]], edit reached)
+        continue
+      }
+
+      found = new_copies(template, reached, room) else fail TooManyCopies { limit }
+      room -= found.size
+      follow(template, found, edit reached)
+      copies[id].append(found)
+    }
+  }
+}
+
+// Brings the statements of these copies in reach.
+fn follow(template: Template, copies: [Binding], edit reached: Reached) {
+  if template.rule.kind == :objection { return }
+  for binding in copies {
+    reached.add(template.conclusion.fill(template.variables, binding))
+  }
+}
