@@ -52,6 +52,10 @@ pub fn Rulebook.new(rules: [Rule], priorities: [Priority] = []) -> Rulebook fail
   Rulebook { theory: Frozen.of(Theory(rules, priorities)) }
 }
 
+internal fn Rulebook.of_theory(take theory: Theory) -> Rulebook {
+  Rulebook { theory: Frozen.of(theory) }
+}
+
 // Draws every conclusion that follows from these facts.
 pub fn Rulebook.conclude(self, facts: [Str]) -> Conclusions fails Conflict {
   claim if succeeds { result.is_about(self, facts) }

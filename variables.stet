@@ -9,6 +9,9 @@
 pub module
 
 import ./defeasible
+import ./logic/copies { write_out }
+import ./logic/reach { copies_in_reach }
+import ./logic/rules { statements }
 import ./logic/templates { Templates }
 
 pub type Statement = defeasible.Statement
@@ -17,6 +20,13 @@ pub type Rule = defeasible.Rule
 pub type Invalid = defeasible.Invalid
 pub type Priority = templates.Priority
 pub type InvalidVariable = templates.InvalidVariable
+pub type Conflict = defeasible.Conflict
+pub type TooManyCopies = reach.TooManyCopies
+pub type Status = defeasible.Status
+pub type Found = defeasible.Found
+
+// The most copies of rules with variables that may be in reach in one case.
+pub const max_copies = 1_000_000
 
 // Rules and priorities that have been checked. It's cheap to copy.
 pub type Rulebook { templates: Frozen<Templates> }
@@ -25,3 +35,38 @@ pub fn Rulebook.new(rules: [Rule], priorities: [Priority] = []) -> Rulebook
     fails Invalid | InvalidVariable {
   Rulebook { templates: Frozen.of(Templates(rules, priorities)) }
 }
+
+// Draws every conclusion that follows from these facts, in which "?x" is plain text.
+pub fn Rulebook.conclude(self, facts: [Str]) -> Conclusions fails Conflict | TooManyCopies {
+  conclusions = @conclude_despite_conflicts(facts)
+  conflicts = conclusions.conflicts()
+  if not conflicts.is_empty() { fail Conflict { statements: conflicts } }
+  conclusions
+}
+
+// Like `conclude`, but both sides of a conflict are certain, and rules that need either one apply.
+pub fn Rulebook.conclude_despite_conflicts(self, facts: [Str]) -> Conclusions fails TooManyCopies {
+  origins = copies_in_reach(@templates.value, statements(facts), max_copies)
+  written_out = defeasible.Rulebook.of_theory(write_out(@templates.value, origins))
+  Conclusions { plain: written_out.conclude_despite_conflicts(facts) }
+}
+
+// What follows in one case.
+pub type Conclusions {
+  // What follows from the copies in reach and the rules without variables.
+  plain: defeasible.Conclusions,
+}
+
+// The statement is plain text, even if it has a word such as "?x".
+pub fn Conclusions.status(self, statement: Str) -> Status { @plain.status(statement) }
+
+// Gives the status of both sides of whatever is mentioned by a fact, a rule without variables or a
+// copy in reach.
+pub fn Conclusions.statuses(self) -> Map<Statement, Status> { @plain.statuses() }
+
+// Finds each statement that fits a pattern, such as "avoid ?drug for ?patient", and isn't
+// unsupported. They're sorted by the bytes of their text. Only a denial finds denials.
+pub fn Conclusions.search(self, pattern: Str) -> List<Found> { @plain.search(pattern) }
+
+// Returns the side without "not" of each pair of opposites that are both certain.
+pub fn Conclusions.conflicts(self) -> List<Statement> { @plain.conflicts() }

@@ -3,6 +3,7 @@
 //
 // Any other copy has a premise that nothing could establish, so it can't affect a status.
 
+import ./copies { Origin }
 import ./join { new_copies }
 import ./pattern { Binding }
 import ./reached { Reached }
@@ -18,8 +19,9 @@ pub TooManyCopies is Shown {
   }
 }
 
-// Lists each rule's copies. A rule without variables is its own one copy, in reach or not.
-pub fn copies_in_reach(templates: Templates, facts: [Statement], limit: Size) -> List<List<Binding>>
+// Lists the copies in the order of their rules. A rule without variables is its own one copy, and
+// is listed whether it's in reach or not.
+pub fn copies_in_reach(templates: Templates, facts: [Statement], limit: Size) -> List<Origin>
     fails TooManyCopies {
   Templates { all, premises, .. } = templates
   var copies: List<List<Binding>> =
@@ -41,7 +43,7 @@ pub fn copies_in_reach(templates: Templates, facts: [Statement], limit: Size) ->
       }
     }
 
-    if due.is_empty() { return copies }
+    if due.is_empty() { break }
     for id in due {
       template = all[id]
       if template.variables.is_empty() {
@@ -55,6 +57,13 @@ pub fn copies_in_reach(templates: Templates, facts: [Statement], limit: Size) ->
       copies[id].append(found)
     }
   }
+
+  var origins = List<Origin>()
+  for template, bindings in take copies {
+    for binding in take bindings { origins.push(Origin { template, binding }) }
+  }
+
+  origins
 }
 
 // Brings the statements of these copies in reach.

@@ -3,7 +3,10 @@ import ./rules { Rule, statements }
 // Each rule's copies, as their words.
 fn copies(rules: [Rule], facts: [Str], limit: Size = 100) -> List<List<Text>> {
   found = copies_in_reach(Templates(rules, []), statements(facts), limit)
-  found.map(each => each.map(binding => binding.map(word => word else "?").join(" ")).sorted())
+  List.filled_by(rules.size, id => {
+    own = found.filter(origin => origin.template == id)
+    own.map(origin => origin.binding.map(word => word else "?").join(" ")).sorted()
+  })
 }
 
 test "premises share their variables' words, in whatever order they're written" {

@@ -1,7 +1,7 @@
 // Checks rules that have variables, and their priorities. A rule's id is its position in the list.
 
 import ./outlines { Outlines }
-import ./pattern { Pattern }
+import ./pattern { Binding, Pattern }
 import ./rules { Rule }
 import ./theory { Invalid, rank, resolve_names }
 
@@ -47,12 +47,25 @@ fn Template.new(id: Size, rule: Rule, edit index: Outlines) -> Template fails In
   Template { rule, variables, premises, outlines, conclusion }
 }
 
+// The copy that has these words, under this name.
+pub fn Template.fill(self, name: Str, binding: Binding) -> Rule {
+  premises = @premises.map(premise => premise.fill(@variables, binding))
+  Rule { name, kind: @rule.kind, premises, conclusion: @conclusion.fill(@variables, binding) }
+}
+
+pub fn Template.word_for(self, variable: Str, binding: Binding) -> Text? {
+  binding[try @variables.position(variable)]
+}
+
+// A priority, apart from its loser.
+pub data Terms { winner: Size, agree: List<Text> }
+
 pub type Templates {
   pub readonly all: List<Template>,
   pub readonly premises: Outlines,
-  pub readonly priorities: List<Priority>,
-  // The ids of each priority's winner and loser.
-  pub readonly pairs: List<(Size, Size)>,
+  // For each rule, the priorities that it wins, and those that it loses.
+  pub readonly wins: List<Set<Terms>>,
+  pub readonly losses: List<List<Terms>>,
   pub readonly ranks: ProofOnly<List<Int>>,
 }
 
@@ -63,17 +76,22 @@ pub fn Templates.new(written: [Rule], priorities: [Priority]) -> Templates
   var all = List<Template>(), premises = Outlines()
   for id, rule in written { all.push(Template(id, rule, edit premises)) }
 
+  var wins = List.filled(all.size, Set<Terms>()), losses = List.filled(all.size, List<Terms>())
   for at, (winner, loser) in pairs {
-    for variable in priorities[at].agree {
+    terms = Terms { winner, agree: priorities[at].agree }
+    for variable in terms.agree {
       for id in [winner, loser] {
         if not all[id].variables.has(variable) {
           fail InvalidVariable.not_in_rule(written[id].name, variable)
         }
       }
     }
+
+    wins[winner].add(terms)
+    losses[loser].push(terms)
   }
 
-  Templates { all, premises, priorities, pairs, ranks }
+  Templates { all, premises, wins, losses, ranks }
 }
 
 fn without_variables(priority: Priority) -> rules.Priority {
