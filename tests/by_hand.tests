@@ -1,0 +1,155 @@
+// Small random cases with variables, and every copy of their rules written out by hand.
+// This shares no code with the package's own way of finding copies.
+
+import random
+
+import defeasible
+import defeasible/variables { Conclusions, Kind, Priority, Rule, Rulebook, Statement }
+
+import ./cases { Case }
+
+// All that a variable can stand for in these cases. Only a fact can give the last.
+const vocabulary: List<Text> = ["a", "b", "?x"]
+const variable_names: List<Text> = ["?x", "?y", "?z"]
+
+pub data VariableCase { facts: List<Statement>, rules: List<Rule>, priorities: List<Priority> }
+
+// `filled` has a name of its own.
+pub data HandCopy { name: Text, words: Map<Text, Text>, filled: Rule }
+
+pub fn VariableCase.conclude(self) -> Conclusions {
+  facts = @facts.map(fact => "{fact}")
+  Rulebook(@rules, @priorities).conclude_despite_conflicts(facts)
+}
+
+pub fn variables_in(statements: [Statement]) -> List<Text> {
+  variable_names.filter(name => statements.any(each => each.subject.split(' ').has(name)))
+}
+
+pub fn filled_in(statement: Statement, words: Map<Text, Text>) -> Statement {
+  Statement("{statement}".split(' ').map(word => Text(words.get(word) else word)).join(" "))
+}
+
+pub fn rule_filled_in(rule: Rule, words: Map<Text, Text>) -> Rule {
+  premises = rule.premises.map(premise => filled_in(premise, words))
+  Rule { ..rule, premises, conclusion: filled_in(rule.conclusion, words) }
+}
+
+// Every way to give each of these variables a word.
+pub fn fillings(names: [Text]) -> List<Map<Text, Text>> {
+  var all: List<Map<Text, Text>> = [Map()]
+  for name in names {
+    all = all.flat_map(words => vocabulary.map(word => {
+      var more = copy words
+      more[name] = word
+      more
+    }))
+  }
+
+  all
+}
+
+pub fn VariableCase.copies(self) -> List<HandCopy> {
+  @rules.flat_map(rule => fillings(variables_in(rule.premises)).map(words => {
+    filled = Rule { ..rule_filled_in(rule, words), name: "{rule.name} {words}" }
+    HandCopy { name: rule.name, words, filled }
+  }))
+}
+
+// The copies in reach, and the rules without variables.
+pub fn VariableCase.copies_in_reach(self) -> List<HandCopy> {
+  copies = @copies()
+  var reached = Set.of(@facts)
+  loop {
+    in_reach = copies.filter(each => each.filled.premises.all(premise => reached.has(premise)))
+    before = reached.size
+    for each in in_reach {
+      if each.filled.kind != :objection { reached.add(each.filled.conclusion) }
+    }
+
+    if reached.size == before {
+      return copies.filter(each => each.words.is_empty() or in_reach.has(each))
+    }
+  }
+}
+
+// The case without variables that has these copies, and their priorities.
+pub fn VariableCase.written_out(self, copies: [HandCopy]) -> Case {
+  var priorities = List<defeasible.Priority>()
+  for priority in @priorities {
+    losers = copies.filter(each => each.name == priority.loser)
+    for high in copies.filter(each => each.name == priority.winner) {
+      for low in losers {
+        if high.filled.conclusion == low.filled.conclusion.opposite()
+            and priority.agree.all(name => high.words[name] == low.words[name]) {
+          priorities.push(defeasible.Priority { winner: high.filled.name, loser: low.filled.name })
+        }
+      }
+    }
+  }
+
+  rules = copies.map(each => each.filled)
+  mentioned = @facts + rules.flat_map(rule => rule.premises + [rule.conclusion])
+  statements = Set.of(mentioned + mentioned.map(each => each.opposite())).into_list()
+  Case { statements, facts: @facts, rules, priorities }
+}
+
+pub fn random_variable_case(edit rng: random.Rng) -> VariableCase {
+  kinds: List<Kind> = [:strict, :usual, :usual, :usual, :usual, :objection]
+  var rules = List<Rule>()
+  for n in 0..1 + rng.below(7) {
+    var premises =
+      List.filled_by(one_of(edit rng, [0, 1, 1, 1, 2, 2, 3]), _ => random_pattern(edit rng))
+    var conclusion = random_statement(edit rng, variables_in(premises) + ["a", "b"])
+
+    // The facts settle most short statements, so many rules are about a longer one.
+    if rng.below(2) == 0 { conclusion = Statement("{conclusion} a b") }
+
+    // Half of the rules take on an earlier one, with other conditions on the same variables.
+    if rng.below(2) == 0 and rng.choice(rules) is some(rival) {
+      premises = variables_in(rival.premises).map(name => {
+        Statement(one_of(edit rng, [name, name, "{name} a", "b {name}"]))
+      })
+
+      conclusion = rival.conclusion.opposite()
+    }
+
+    rules.push(Rule { name: "r{n}", kind: one_of(edit rng, kinds), premises, conclusion })
+  }
+
+  // Only an earlier rule beats a later one, so there's no circle of priorities.
+  rng.shuffle(edit rules)
+  var priorities = List<Priority>()
+  for at, loser in rules {
+    for winner in rules[..at] {
+      shared = variables_in(winner.premises).filter(name => variables_in(loser.premises).has(name))
+      for _ in 0..one_of(edit rng, [0, 1, 1, 2]) {
+        agree = shared.filter(_ => rng.below(3) > 0)
+        priorities.push(Priority { winner: winner.name, loser: loser.name, agree })
+      }
+    }
+  }
+
+  rng.shuffle(edit rules)
+  facts = List.filled_by(rng.below(12), _ => random_statement(edit rng, vocabulary))
+  VariableCase { facts, rules, priorities }
+}
+
+pub fn random_pattern(edit rng: random.Rng) -> Statement {
+  random_statement(edit rng, variable_names + ["?x", "?y", "a", "b"])
+}
+
+// Now and then it has a "not" or an extra space, which no variable can stand for.
+fn random_statement(edit rng: random.Rng, words: [Text]) -> Statement {
+  oddities: List<Text> = ["not", ""]
+  parts = List.filled_by(one_of(edit rng, [1, 1, 1, 2, 2, 2, 2, 3]), _ => {
+    one_of(edit rng, if rng.below(30) == 0 { oddities[..] } else { words })
+  })
+
+  statement = Statement(parts.join(" "))
+  if rng.below(5) == 0 { statement.opposite() } else { statement }
+}
+
+fn one_of<T: Copy + Owned>(edit rng: random.Rng, choices: [T]) -> T {
+  choices[rng.below(choices.size)]
+}
