@@ -105,6 +105,8 @@ pub type Conclusions { theory: Frozen<Theory>, facts: Set<Statement>, marks: Mar
   // A dispute that could go either way is left open.
   claim caution.conclusions_are_forced(@theory.value, @marks)
 
+internal fn Conclusions.found(self) -> read Marks { @marks }
+
 spec fn Conclusions.is_about(self, rulebook: Rulebook, facts: [Str]) -> Bool {
   identical(@theory, rulebook.theory)
     and every statement: Statement { @facts.has(statement) == statements(facts).has(statement) }

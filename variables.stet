@@ -8,8 +8,11 @@
 
 pub module
 
+import graph
+
 import ./defeasible
-import ./logic/copies { write_out }
+import ./logic/copies { Origin, write_out }
+import ./logic/explain_copies { Copies }
 import ./logic/reach { copies_in_reach }
 import ./logic/rules { statements }
 import ./logic/templates { Templates }
@@ -24,6 +27,10 @@ pub type Conflict = defeasible.Conflict
 pub type TooManyCopies = reach.TooManyCopies
 pub type Status = defeasible.Status
 pub type Found = defeasible.Found
+pub type Explanation = explain_copies.Explanation
+pub type Argument = explain_copies.Argument
+pub type RuleCopy = explain_copies.RuleCopy
+pub type Outcome = explain_copies.Outcome
 
 // The most copies of rules with variables that may be in reach in one case.
 pub const max_copies = 1_000_000
@@ -48,12 +55,18 @@ pub fn Rulebook.conclude(self, facts: [Str]) -> Conclusions fails Conflict | Too
 pub fn Rulebook.conclude_despite_conflicts(self, facts: [Str]) -> Conclusions fails TooManyCopies {
   origins = copies_in_reach(@templates.value, statements(facts), max_copies)
   written_out = defeasible.Rulebook.of_theory(write_out(@templates.value, origins))
-  Conclusions { plain: written_out.conclude_despite_conflicts(facts) }
+  Conclusions {
+    templates: @templates,
+    origins,
+    plain: written_out.conclude_despite_conflicts(facts),
+  }
 }
 
 // What follows in one case.
 pub type Conclusions {
-  // What follows from the copies in reach and the rules without variables.
+  templates: Frozen<Templates>,
+  // The copies in reach and the rules without variables, and what follows from them.
+  origins: List<Origin>,
   plain: defeasible.Conclusions,
 }
 
@@ -67,6 +80,18 @@ pub fn Conclusions.statuses(self) -> Map<Statement, Status> { @plain.statuses() 
 // Finds each statement that fits a pattern, such as "avoid ?drug for ?patient", and isn't
 // unsupported. They're sorted by the bytes of their text. Only a denial finds denials.
 pub fn Conclusions.search(self, pattern: Str) -> List<Found> { @plain.search(pattern) }
+
+// Gives the argument for a statement, and what became of every argument against it.
+pub fn Conclusions.explain(self, statement: Str) -> Explanation {
+  copies = Copies { templates: @templates.value, origins: @origins, marks: @plain.found() }
+  copies.restate(@plain.explain(statement))
+}
+
+// Explains a statement, then those that its explanation relies on, and so on, each of them once.
+pub fn Conclusions.explain_fully(self, statement: Str) -> List<Explanation> {
+  needed = graph.reachable([Statement(statement)], each => @explain("{each}").relies_on())
+  needed.map(each => @explain("{each}"))
+}
 
 // Returns the side without "not" of each pair of opposites that are both certain.
 pub fn Conclusions.conflicts(self) -> List<Statement> { @plain.conflicts() }

@@ -19,6 +19,10 @@ pub fn write_out(templates: Templates, origins: [Origin]) -> Theory {
   Theory.of_blocs(rules, blocs, proof_only(origins.map(origin => templates.ranks[origin.template])))
 }
 
+pub fn id_of(written_out: Rule) -> Size {
+  Size(written_out.name.to_int() else panic("a copy is named by its id"))
+}
+
 // The copies of one winner that have this conclusion, and these words for the variables that have
 // to agree. They all beat the same copies.
 data Bloc { terms: Terms, conclusion: Statement, words: List<Text?> }

@@ -256,12 +256,16 @@ pub fn Explanation.relies_on(self) -> List<Statement> {
 
 pub Explanation is Shown {
   fn text(self) -> Text {
-    var text = "\"{@statement}\" is {@status.name}"
-    if @arguments_for.is_empty() { text.add("\n  for: nothing") }
-    for argument in @arguments_for { text.add("\n  for: {argument}") }
-    for argument in @arguments_against { text.add("\n  against: {argument}") }
-    text
+    lay_out(@statement, @status, @arguments_for, @arguments_against)
   }
+}
+
+pub fn lay_out<A: Shown>(statement: Statement, status: Status, own: [A], against: [A]) -> Text {
+  var text = "\"{statement}\" is {status.name}"
+  if own.is_empty() { text.add("\n  for: nothing") }
+  for argument in own { text.add("\n  for: {argument}") }
+  for argument in against { text.add("\n  against: {argument}") }
+  text
 }
 
 pub Argument is Shown {

@@ -2,7 +2,7 @@
 
 import ./outlines { Outlines }
 import ./pattern { Binding, Pattern }
-import ./rules { Rule }
+import ./rules { Rule, Statement }
 import ./theory { Invalid, rank, resolve_names }
 
 // Each copy of the winner beats each copy of the loser that it clashes with, so long as the two
@@ -63,6 +63,8 @@ pub data Terms { winner: Size, agree: List<Text> }
 pub type Templates {
   pub readonly all: List<Template>,
   pub readonly premises: Outlines,
+  // The conclusions of the rules that have variables.
+  conclusions: Outlines,
   // For each rule, the priorities that it wins, and those that it loses.
   pub readonly wins: List<Set<Terms>>,
   pub readonly losses: List<List<Terms>>,
@@ -73,8 +75,12 @@ pub fn Templates.new(written: [Rule], priorities: [Priority]) -> Templates
     fails Invalid | InvalidVariable {
   pairs = resolve_names(written, priorities.map(without_variables))
   ranks = rank(written, pairs)
-  var all = List<Template>(), premises = Outlines()
-  for id, rule in written { all.push(Template(id, rule, edit premises)) }
+  var all = List<Template>(), premises = Outlines(), conclusions = Outlines()
+  for id, rule in written {
+    template = Template(id, rule, edit premises)
+    if not template.variables.is_empty() { _ = conclusions.add(template.conclusion, id) }
+    all.push(template)
+  }
 
   var wins = List.filled(all.size, Set<Terms>()), losses = List.filled(all.size, List<Terms>())
   for at, (winner, loser) in pairs {
@@ -91,7 +97,13 @@ pub fn Templates.new(written: [Rule], priorities: [Priority]) -> Templates
     losses[loser].push(terms)
   }
 
-  Templates { all, premises, wins, losses, ranks }
+  Templates { all, premises, conclusions, wins, losses, ranks }
+}
+
+// The rules with variables that could be filled in to take this statement's side.
+pub fn Templates.fitting(self, side: Statement) -> List<Size> {
+  ids = @conclusions.matching(side).flat_map(outline => @conclusions.rules[outline])
+  ids.filter(id => @all[id].conclusion.fit(side, @all[id].variables) is not none)
 }
 
 fn without_variables(priority: Priority) -> rules.Priority {

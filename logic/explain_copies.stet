@@ -1,0 +1,175 @@
+// Restates an explanation of the written-out copies in terms of the rules that they came from.
+
+import ./copies { Origin, id_of }
+import ./explain
+import ./marks { Marks }
+import ./pattern { Binding, words_by_name }
+import ./rules { Rule, Statement }
+import ./status { Status }
+import ./templates { Template, Templates }
+
+// A rule that's filled in, under its own name, and the word that each of its variables stands for.
+// If no copy applies, some variables have no word, and are left as they were written.
+pub data RuleCopy { rule: Rule, words: Map<Text, Text> }
+
+pub data Explanation {
+  statement: Statement,
+  status: Status,
+  // For a certain or presumed statement, the one argument that establishes it. For any other, each
+  // copy in reach that argues for it, and each rule that fits but has none. No objection is here.
+  arguments_for: List<Argument>,
+  // The opposite statement if that's a fact, and then the same for the rules and objections
+  // against.
+  arguments_against: List<Argument>,
+}
+
+pub type Argument = fact | rule(RuleCopy, Outcome)
+
+// What became of a copy. All but the last mean what they do in explain.stet.
+pub type Outcome =
+  | stands
+  | lacks(Statement)
+  | overridden
+  | beaten_by(Frozen<RuleCopy>)
+  | blocked_by(Frozen<RuleCopy>)
+  | hangs_on(Statement)
+  // The statement leaves some of the rule's variables open, and no words for them are in reach.
+  | no_copy_applies
+
+// One case's copies, and what was concluded from them.
+pub data Copies { templates: read Templates, origins: [Origin], marks: read Marks }
+
+pub fn Copies.restate(self, plain: explain.Explanation) -> Explanation {
+  explain.Explanation { statement, status, arguments_for, arguments_against } = plain
+  supporters = if status is :certain | :presumed {
+    List<Size>()
+  } else {
+    @templates.fitting(statement).filter(id => @templates.all[id].rule.kind != :objection)
+  }
+
+  opposite = statement.opposite()
+  Explanation {
+    statement,
+    status,
+    arguments_for: @arguments(statement, arguments_for, supporters),
+    arguments_against: @arguments(opposite, arguments_against, @templates.fitting(opposite)),
+  }
+}
+
+// Restates the arguments for one side, and adds each of the fitting rules that isn't among them.
+fn Copies.arguments(
+  self,
+  side: Statement,
+  plain: [explain.Argument],
+  fitting: [Size],
+) -> List<Argument> {
+  var listed = List<(Size, RuleCopy, Outcome)>(), winners = Winners()
+  for argument in plain {
+    :rule(rule, outcome) = argument else continue
+    template = @origins[id_of(rule)].template
+    listed.push((template, @rule_copy(rule), @outcome(outcome, edit winners)))
+  }
+
+  in_reach = Set.of(listed.map(each => each.0))
+  for id in fitting {
+    if in_reach.has(id) { continue }
+    (rule_copy, outcome) = @out_of_reach(@templates.all[id], side)
+    listed.push((id, rule_copy, outcome))
+  }
+
+  listed.sort_by(each => (each.0, each.1.words.values()))
+  var arguments: List<Argument> = if plain.first() is some(:fact) { [:fact] } else { [] }
+  for (_, rule_copy, outcome) in take listed { arguments.push(:rule(rule_copy, outcome)) }
+  arguments
+}
+
+fn Copies.rule_copy(self, written_out: Rule) -> RuleCopy {
+  origin = @origins[id_of(written_out)]
+  copy_of(@templates.all[origin.template], origin.binding)
+}
+
+fn copy_of(template: Template, binding: Binding) -> RuleCopy {
+  RuleCopy {
+    rule: template.fill(template.rule.name, binding),
+    words: words_by_name(template.variables, binding),
+  }
+}
+
+// The copies that have been named as winners, by id, for outcomes to share.
+type Winners = Map<Size, Frozen<RuleCopy>>
+
+fn Copies.outcome(self, plain: explain.Outcome, edit winners: Winners) -> Outcome {
+  match plain {
+    :stands => :stands
+    :lacks(premise) => :lacks(premise)
+    :overridden => :overridden
+    :beaten_by(winner) => :beaten_by(@winner(winner, edit winners))
+    :blocked_by(winner) => :blocked_by(@winner(winner, edit winners))
+    :hangs_on(premise) => :hangs_on(premise)
+  }
+}
+
+fn Copies.winner(self, written_out: Rule, edit winners: Winners) -> Frozen<RuleCopy> {
+  winners.get_or_insert_by(id_of(written_out), () => Frozen.of(@rule_copy(written_out)))
+}
+
+// Fills in a rule as far as its statement allows, and says why it doesn't apply.
+fn Copies.out_of_reach(self, template: Template, side: Statement) -> (RuleCopy, Outcome) {
+  binding =
+    template.conclusion.fit(side, template.variables) else panic("the rule was found to fit")
+  rule_copy = copy_of(template, binding)
+  if binding.has(none) { return (rule_copy, :no_copy_applies) }
+
+  ruled_out = rule_copy.rule.premises.first_where(premise => not @marks.has(premise))
+    else panic("a copy whose premises are all possible is in reach")
+  (rule_copy, :lacks(ruled_out))
+}
+
+// The statements whose own explanations this one relies on.
+pub fn Explanation.relies_on(self) -> List<Statement> {
+  var needed = List<Statement>(), winners = Set<(Text, List<Text>)>()
+  for argument in @arguments_for + @arguments_against {
+    :rule(RuleCopy { rule, words: _ }, result) = argument else continue
+    match result {
+      :stands => needed.extend(rule.premises)
+      :lacks(premise) | :hangs_on(premise) => needed.push(premise)
+      :overridden => needed.push(rule.conclusion.opposite())
+      // A winner's premises are listed once. Copies share a name, so their words tell them apart.
+      :beaten_by(winner) | :blocked_by(winner) => {
+        if winners.put((winner.rule.name, winner.words.values())) {
+          needed.extend(winner.rule.premises)
+        }
+      }
+      :no_copy_applies => {}
+    }
+  }
+
+  needed
+}
+
+pub RuleCopy is Shown {
+  fn text(self) -> Text { "{@rule}" }
+}
+
+pub Explanation is Shown {
+  fn text(self) -> Text {
+    explain.lay_out(@statement, @status, @arguments_for, @arguments_against)
+  }
+}
+
+pub Argument is Shown {
+  fn text(self) -> Text {
+    :rule(RuleCopy { rule, words: _ }, result) = self else return "{explain.Argument.fact}"
+    plain: explain.Outcome = match result {
+      :stands => :stands
+      :lacks(premise) => :lacks(premise)
+      :overridden => :overridden
+      :beaten_by(winner) => :beaten_by(Frozen.of(winner.rule))
+      :blocked_by(winner) => :blocked_by(Frozen.of(winner.rule))
+      :hangs_on(premise) => :hangs_on(premise)
+      :no_copy_applies => return "{rule}, of which no copy applies"
+    }
+
+    "{explain.Argument.rule(rule, plain)}"
+  }
+}
