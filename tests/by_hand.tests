@@ -8,8 +8,8 @@ import defeasible/variables { Conclusions, Kind, Priority, Rule, Rulebook, State
 
 import ./cases { Case }
 
-// All that a variable can stand for in these cases. Only a fact can give the last.
-const vocabulary: List<Text> = ["a", "b", "?x"]
+// All that a variable can stand for in these cases. Only a fact can give the first.
+const vocabulary: List<Text> = ["?x", "a", "b"]
 const variable_names: List<Text> = ["?x", "?y", "?z"]
 
 pub data VariableCase { facts: List<Statement>, rules: List<Rule>, priorities: List<Priority> }
@@ -22,8 +22,10 @@ pub fn VariableCase.conclude(self) -> Conclusions {
   Rulebook(@rules, @priorities).conclude_despite_conflicts(facts)
 }
 
+// In the order that they're first written.
 pub fn variables_in(statements: [Statement]) -> List<Text> {
-  variable_names.filter(name => statements.any(each => each.subject.split(' ').has(name)))
+  words = statements.flat_map(each => each.subject.split(' ').map(word => Text(word)))
+  Set.of(words.filter(word => variable_names.has(word))).into_list()
 }
 
 pub fn filled_in(statement: Statement, words: Map<Text, Text>) -> Statement {
@@ -49,10 +51,13 @@ pub fn fillings(names: [Text]) -> List<Map<Text, Text>> {
   all
 }
 
+pub fn renamed(filled: Rule, words: Map<Text, Text>) -> Rule {
+  Rule { ..filled, name: "{filled.name} {words}" }
+}
+
 pub fn VariableCase.copies(self) -> List<HandCopy> {
   @rules.flat_map(rule => fillings(variables_in(rule.premises)).map(words => {
-    filled = Rule { ..rule_filled_in(rule, words), name: "{rule.name} {words}" }
-    HandCopy { name: rule.name, words, filled }
+    HandCopy { name: rule.name, words, filled: renamed(rule_filled_in(rule, words), words) }
   }))
 }
 

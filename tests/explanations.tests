@@ -100,8 +100,13 @@ fn grounds(explanation: Explanation) -> List<Statement> {
 }
 
 fn audit(case: Case) {
+  conclusions = case.conclude()
+  audit_all(case, case.statements.map(statement => conclusions.explain("{statement}")))
+}
+
+// There's an explanation for each of the case's statements.
+pub fn audit_all(case: Case, explanations: [Explanation]) {
   auditor = Audit { case, conclusions: case.conclude() }
-  explanations = case.statements.map(statement => auditor.conclusions.explain("{statement}"))
   for explanation in explanations { auditor.check(explanation) }
 
   // Each conclusion can be accepted after its grounds, so none of the explanations is circular.
@@ -128,7 +133,7 @@ test "so are those of ten thousand fixed cases" {
 }
 
 // The statements that a reader has to take on trust, to accept what's said of this argument.
-fn taken_on_trust(argument: Argument) -> List<Statement> {
+pub fn taken_on_trust(argument: Argument) -> List<Statement> {
   match argument {
     :fact => []
     :rule(rule, :stands) => rule.premises

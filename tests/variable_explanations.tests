@@ -1,0 +1,130 @@
+// Audits the explanations of random cases with variables, as those of the copies written by hand.
+
+import random
+
+import defeasible
+import defeasible/variables { Argument, Explanation, Rule, RuleCopy, Statement }
+
+import ./by_hand {
+  HandCopy, VariableCase, filled_in, fillings, random_variable_case, renamed, rule_filled_in,
+  variables_in,
+}
+import ./explanations { audit_all, taken_on_trust }
+
+// What's listed of a rule: its name and words, and whether no copy is said to apply.
+type Entry = (Text, Map<Text, Text>, Bool)
+
+// Each copy in reach that takes this side, and each rule that fits and has none.
+fn expected_entries(rules: [Rule], in_reach: [HandCopy], side: Statement) -> List<Entry> {
+  rules.flat_map(rule => {
+    copies = in_reach.filter(each => each.name == rule.name and each.filled.conclusion == side)
+    if not copies.is_empty() { return copies.map(each => (rule.name, each.words, false)) }
+
+    fits = fillings(variables_in([rule.conclusion]))
+      .filter(words => filled_in(rule.conclusion, words) == side)
+    fits.map(words => (rule.name, words, words.size < variables_in(rule.premises).size))
+  })
+}
+
+fn entries(arguments: [Argument]) -> List<Entry> {
+  arguments.filter_map(argument => {
+    :rule(listed, outcome) = argument else return none
+    (listed.rule.name, listed.words, outcome is :no_copy_applies)
+  })
+}
+
+// The rule that stands for a copy in the case that's written out by hand.
+fn by_hand(case: VariableCase, listed: RuleCopy) -> Rule {
+  written = case.rules.first_where(rule => rule.name == listed.rule.name) else panic("no such rule")
+  expect listed.rule == rule_filled_in(written, listed.words)
+  renamed(listed.rule, listed.words)
+}
+
+fn all_by_hand(case: VariableCase, arguments: [Argument]) -> List<defeasible.Argument> {
+  arguments.filter_map(argument => {
+    :rule(listed, outcome) = argument else return defeasible.Argument.fact
+    rule = by_hand(case, listed)
+    plain: defeasible.Outcome = match outcome {
+      :stands => :stands
+      :lacks(premise) => :lacks(premise)
+      :overridden => :overridden
+      :beaten_by(winner) => :beaten_by(Frozen.of(by_hand(case, winner)))
+      :blocked_by(winner) => :blocked_by(Frozen.of(by_hand(case, winner)))
+      :hangs_on(premise) => :hangs_on(premise)
+      :no_copy_applies => return none
+    }
+
+    defeasible.Argument.rule(rule, plain)
+  })
+}
+
+fn audit(case: VariableCase) {
+  conclusions = case.conclude()
+  in_reach = case.copies_in_reach()
+  written_out = case.written_out(in_reach)
+  everything = case.written_out(case.copies())
+  reference = everything.conclude()
+
+  explanations = everything.statements.map(statement => {
+    Explanation { statement: explained, status, arguments_for, arguments_against } =
+      conclusions.explain("{statement}")
+    expect explained == statement
+    expect entries(arguments_against)
+      == expected_entries(case.rules, in_reach, statement.opposite())
+    if status is :disputed | :unsupported {
+      supporters = case.rules.filter(rule => rule.kind != :objection)
+      expect entries(arguments_for) == expected_entries(supporters, in_reach, statement)
+    }
+
+    // A copy that's out of reach lacks the same premise as it would if it were written out.
+    full = reference.explain("{statement}")
+    var (own, against) = (all_by_hand(case, arguments_for), all_by_hand(case, arguments_against))
+    for argument in own + against {
+      if is_out_of(written_out.rules, argument) {
+        expect argument is :rule(_, :lacks(_))
+        expect (full.arguments_for + full.arguments_against).has(argument)
+      }
+    }
+
+    own.retain(argument => not is_out_of(written_out.rules, argument))
+    against.retain(argument => not is_out_of(written_out.rules, argument))
+    defeasible.Explanation { statement, status, arguments_for: own, arguments_against: against }
+  })
+
+  audit_all(written_out, explanations)
+}
+
+fn is_out_of(rules: [Rule], argument: defeasible.Argument) -> Bool {
+  argument is :rule(rule, _) and not rules.has(rule)
+}
+
+test "any case's explanations are true, complete and free of circles" (seed: Int) {
+  var rng = random.new(seed)
+  audit(random_variable_case(edit rng))
+}
+
+test "so are those of two thousand fixed cases" {
+  set_time_limit(120s)
+  var rng = random.new(6)
+  for _ in 0..2000 { audit(random_variable_case(edit rng)) }
+}
+
+test "a full explanation leaves nothing to trust, and has nothing twice or unasked for" {
+  set_time_limit(120s)
+  var rng = random.new(7)
+  for _ in 0..1000 {
+    case = random_variable_case(edit rng)
+    conclusions = case.conclude()
+    for statement, _ in conclusions.statuses() {
+      var asked = Set.of([statement]), answered = Set<Statement>()
+      for explanation in conclusions.explain_fully("{statement}") {
+        expect asked.has(explanation.statement) and answered.add(explanation.statement)
+        expect explanation == conclusions.explain("{explanation.statement}")
+        arguments = explanation.arguments_for + explanation.arguments_against
+        asked.extend(all_by_hand(case, arguments).flat_map(taken_on_trust))
+      }
+
+      expect answered == asked
+    }
+  }
+}
