@@ -1,0 +1,170 @@
+// Checks and times rulebooks with variables on large cases of awkward shapes. A search that tried
+// every pair would take many minutes, so each is stopped at a limit that's far above what it needs.
+
+import random
+import tasks
+
+import defeasible/variables { Priority, Rule, Rulebook, TooManyCopies }
+
+// A case, and how many statements that fit the pattern should be presumed. No other should be
+// found.
+data Trial {
+  rules: List<Rule>,
+  priorities: List<Priority> = [],
+  facts: List<Text>,
+  pattern: Text,
+  expected: Int,
+}
+
+data WrongAnswer { title: Text }
+
+// The facts that these words make with each number below `count`, as in "p7 is here".
+fn numbered(count: Int, before: Str, after: Str) -> List<Text> {
+  List.filled_by(count, n => "{before}{n}{after}")
+}
+
+// 10,000 patients are on five drugs each, of which one is always d0, and 1,000 pairs interact.
+fn interactions(drug_count: Int, premises: [Str]) -> Trial {
+  var rng = random.new(1), pairs = Set<(Int, Int)>()
+  while pairs.size < 1000 {
+    first = if rng.below(2) == 0 { 0 } else { rng.below(drug_count) }
+    pairs.add((first, rng.below(drug_count)))
+  }
+
+  var facts = pairs.map(((a, b)) => "d{a} interacts with d{b}"), expected = 0
+  for patient in 0..10_000 {
+    var drugs = Set.of([0])
+    while drugs.size < 5 { drugs.add(rng.below(drug_count)) }
+    for drug in drugs { facts.push("p{patient} takes d{drug}") }
+    expected += drugs.count(a => drugs.any(b => pairs.has((a, b))))
+  }
+
+  rules = [Rule.usual("interaction", premises, "avoid ?a for ?p")]
+  Trial { rules, facts, pattern: "avoid ?drug for ?patient", expected }
+}
+
+fn meetings(count: Int) -> Trial {
+  rules = [Rule.usual("meeting", ["?a is here", "?b is here"], "?a meets ?b")]
+  Trial { rules, facts: numbered(count, "p", " is here"), pattern: "p7 meets p7", expected: 1 }
+}
+
+// Each of many copies beats each of as many others.
+fn crowds() -> Trial {
+  Trial {
+    rules: [
+      Rule.usual("for", ["?p is for"], "motion"),
+      Rule.usual("against", ["?p is against"], "not motion"),
+    ],
+    priorities: [Priority { winner: "for", loser: "against" }],
+    facts: numbered(100_000, "p", " is for") + numbered(100_000, "q", " is against"),
+    pattern: "motion",
+    expected: 1,
+  }
+}
+
+// A rule feeds itself one statement at a time.
+fn chain() -> Trial {
+  Trial {
+    rules: [Rule.usual("trust", ["?a reports to ?b", "?b is trusted"], "?a is trusted")],
+    facts: List.filled_by(100_000, n => "p{n + 1} reports to p{n}") + ["p0 is trusted"],
+    pattern: "p100000 is trusted",
+    expected: 1,
+  }
+}
+
+// Many rules share a premise, and each is an exception to one rule with many copies.
+fn exceptions() -> Trial {
+  var rules: List<Rule> = [Rule.usual("default", ["?p is a patient"], "treat ?p")]
+  var priorities = List<Priority>()
+  for n in 0..5000 {
+    rules.push(Rule.usual("r{n}", ["?p is a patient", "?p has c{n}"], "not treat ?p"))
+    priorities.push(Priority { winner: "r{n}", loser: "default", agree: ["?p"] })
+  }
+
+  facts =
+    numbered(20_000, "p", " is a patient") + List.filled_by(20_000, n => "p{n} has c{n % 5000}")
+  Trial { rules, priorities, facts, pattern: "not treat ?p", expected: 20_000 }
+}
+
+// The last two premises are never met, whichever words the first three are given.
+fn dead_end() -> Trial {
+  premises = ["?a is here", "?b is here", "?c is here", "?d is red", "?d is blue"]
+  Trial {
+    rules: [Rule.usual("r", premises, "alarm")],
+    facts: numbered(10_000, "p", " is here")
+      + numbered(20_000, "r", " is red")
+      + numbered(20_000, "b", " is blue"),
+    pattern: "alarm",
+    expected: 0,
+  }
+}
+
+// One copy has many premises, and beats as many copies.
+fn champion() -> Trial {
+  premises = numbered(100_000, "?p passed t", "")
+  Trial {
+    rules: [
+      Rule.usual("top", premises, "?p wins"),
+      Rule.usual("doubt", ["?p passed ?t"], "not ?p wins"),
+    ],
+    priorities: [Priority { winner: "top", loser: "doubt" }],
+    facts: numbered(100_000, "ann passed t", ""),
+    pattern: "?p wins",
+    expected: 1,
+  }
+}
+
+fn run(title: Str, trial: Trial) {
+  start = Clock.monotonic()
+  conclusions = Rulebook(trial.rules, trial.priorities).conclude(trial.facts)
+  found = conclusions.search(trial.pattern)
+  concluded = Clock.monotonic()
+  if found.size != trial.expected or found.any(each => each.status != :presumed) {
+    fail WrongAnswer { title }
+  }
+
+  for each in found {
+    if conclusions.explain_fully("{each.statement}")[0].status != :presumed {
+      fail WrongAnswer { title }
+    }
+  }
+
+  explained = Clock.monotonic()
+  Console.print("{title}: concluded in {(concluded - start).ms()} ms")
+  Console.print("  explained in {(explained - concluded).ms()} ms")
+}
+
+fn expect_too_many(count: Int) {
+  start = Clock.monotonic()
+  run("too many", meetings(count)) catch TooManyCopies { limit: 1_000_000 } {
+    Console.print("{count} meetings: refused in {(Clock.monotonic() - start).ms()} ms")
+    return
+  }
+
+  fail WrongAnswer { title: "{count} meetings" }
+}
+
+fn main() {
+  // The order of the premises mustn't matter, and nor must how many drugs there are to choose from.
+  (takes, also_takes, interacts) = ("?p takes ?a", "?p takes ?b", "?a interacts with ?b")
+  for (one, other) in [(takes, also_takes), (also_takes, takes)] {
+    for premises in [[interacts, one, other], [one, interacts, other], [one, other, interacts]] {
+      for drug_count in [40, 1000] {
+        title = "{drug_count} drugs, {premises.join(", ")}"
+        tasks.isolated(
+          limits: tasks.Limits { cpu: :total(20s) },
+          () => run(title, interactions(drug_count, premises)),
+        )
+      }
+    }
+  }
+
+  limits = tasks.Limits { cpu: :total(60s), memory: 4 << 30 }
+  tasks.isolated(limits: limits, () => run("1000 meetings", meetings(1000)))
+  for count in [1001, 100_000] { tasks.isolated(limits: limits, () => expect_too_many(count)) }
+  tasks.isolated(limits: limits, () => run("crowds", crowds()))
+  tasks.isolated(limits: limits, () => run("chain", chain()))
+  tasks.isolated(limits: limits, () => run("exceptions", exceptions()))
+  tasks.isolated(limits: limits, () => run("dead end", dead_end()))
+  tasks.isolated(limits: limits, () => run("champion", champion()))
+}
