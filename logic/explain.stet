@@ -2,7 +2,7 @@
 
 import ./marks { Marks, applies, applies_before, is_certain, is_concluded, step_of }
 import ./rules { Rule, Statement }
-import ./standards { is_unbeaten, meets_standards }
+import ./standards { is_met, is_unbeaten, meets_standards }
 import ./status { Status, applying, rightful_status, status_of }
 import ./strict { certainties_are_founded, has_all_certainties, strict_rules_hold }
 import ./theory { Theory }
@@ -119,12 +119,22 @@ type Rivals = Map<Size, Frozen<Rule>>
 fn able_to_answer(theory: Theory, marks: Marks, statement: Statement) -> Rivals {
   claim are_able_to_answer(theory, marks, statement, result)
 
+  ids = theory.rules_for(statement)
   var rivals = Rivals()
-  for id in theory.rules_for(statement) {
+  for at, id in ids {
+    invariant speak_for_blocs(theory, marks, rivals)
+    invariant every done in 0..at { is_spoken_for(theory, marks, ids[done], rivals) }
+
     blocs = theory.blocs.joined[id]
     if blocs.all(bloc => rivals.has(bloc)) or not can_answer(marks, theory.rules[id]) { continue }
     shared = Frozen.of(theory.rules[id])
-    for bloc in blocs {
+    spec before = rivals
+    for next, bloc in blocs {
+      invariant speak_for_blocs(theory, marks, rivals)
+      invariant every each: Size {
+        rivals.has(each) == (before.has(each) or blocs[..next].has(each))
+      }
+
       if not rivals.has(bloc) { rivals[bloc] = shared }
     }
   }
@@ -146,18 +156,27 @@ spec fn are_able_to_answer(
   statement: Statement,
   rivals: Rivals,
 ) -> Bool {
-  (every id, rule in theory.rules {
-    if rule.conclusion == statement and can_answer(marks, rule) {
-      every bloc in theory.blocs.joined[id] { rivals.has(bloc) }
-    }
-  })
-    and every bloc: Size {
-      if rivals.get(bloc) is some(shared) {
-        can_answer(marks, shared.value) and any id, rule in theory.rules {
-          rule == shared.value and theory.blocs.joined[id].has(bloc)
-        }
+  speak_for_blocs(theory, marks, rivals) and every id, rule in theory.rules {
+    if rule.conclusion == statement { is_spoken_for(theory, marks, id, rivals) }
+  }
+}
+
+// Each rival can answer, and is in the bloc that it's under.
+spec fn speak_for_blocs(theory: Theory, marks: Marks, rivals: Rivals) -> Bool {
+  every bloc: Size {
+    if rivals.get(bloc) is some(shared) {
+      any id, rule in theory.rules {
+        rule == shared.value and can_answer(marks, rule) and theory.blocs.joined[id].has(bloc)
       }
     }
+  }
+}
+
+// If this rule can answer, each of its blocs has a rival.
+spec fn is_spoken_for(theory: Theory, marks: Marks, id: Int, rivals: Rivals) -> Bool {
+  if theory.rules.get(id) is some(rule) and can_answer(marks, rule) {
+    every bloc in theory.blocs.joined[id] { rivals.has(bloc) }
+  }
 }
 
 // Says what became of each of these rules, which all take one side.
@@ -203,14 +222,27 @@ fn outcome(theory: Theory, marks: Marks, id: Size, rivals: Rivals) -> Outcome {
   }
 
   rule = theory.rules[id]
+  prove every each in theory.beaten_by[id] { theory.rules[each].conclusion == opposed }
   if rule.premises.first_where(premise => not marks.has(premise)) is some(ruled_out) {
     return :lacks(ruled_out)
   }
 
   if is_conclusive(marks, rule) { return :stands }
   if is_certain(marks, rule.conclusion.opposite()) { return :overridden }
-  if not is_certain(marks, rule.conclusion) and defeat(theory, id, rivals) is some(lost) {
+  if not is_certain(marks, rule.conclusion) and defeat(theory, marks, id, rivals) is some(lost) {
     return lost
+  }
+
+  // If the other side were presumed, a rule that can answer would have beaten this one.
+  prove if marks.get(opposed) is some(:presumed(_)) {
+    any each in theory.beaten_by[id] {
+      can_answer(marks, theory.rules[each]) and theory.rules[each].kind != :objection
+    }
+  }
+
+  prove not is_concluded(marks, opposed)
+  prove every each in theory.beaten_by[id] {
+    can_answer(marks, theory.rules[each]) == is_met(marks, theory.rules[each])
   }
 
   match rule.premises.first_where(premise => not is_concluded(marks, premise)) {
@@ -225,7 +257,36 @@ fn is_conclusive(marks: Marks, rule: Rule) -> Bool {
 }
 
 // Looks among the rivals for a rule that beats this one, and failing that, for an objection.
-fn defeat(theory: Theory, id: Size, rivals: Rivals) -> Outcome? {
+fn defeat(theory: Theory, marks: Marks, id: Size, rivals: Rivals) -> Outcome? {
+  proved require id < theory.rules.size
+    and are_able_to_answer(theory, marks, theory.rules[id].conclusion.opposite(), rivals)
+  spec is_objection = theory.rules[id].kind == :objection
+  spec no_rule_answers = every each in theory.beaten_by[id] {
+    not can_answer(marks, theory.rules[each]) or theory.rules[each].kind == :objection
+  }
+
+  claim match result {
+    some(:beaten_by(winner)) => winner.kind != :objection and answers(theory, marks, winner, id)
+    some(:blocked_by(winner)) =>
+      not is_objection and no_rule_answers and answers(theory, marks, winner, id)
+    some(_) => false
+    none => no_rule_answers
+      and (is_objection
+        or every each in theory.beaten_by[id] { not can_answer(marks, theory.rules[each]) })
+  }
+
+  prove every each in theory.beaten_by[id] {
+    if can_answer(marks, theory.rules[each]) {
+      any bloc in theory.blocs.over[id] {
+        rivals.get(bloc) is some(rival) and rival.kind == theory.rules[each].kind
+      }
+    }
+  }
+
+  prove every bloc in theory.blocs.over[id] {
+    if rivals.get(bloc) is some(rival) { answers(theory, marks, rival, id) }
+  }
+
   winners = theory.blocs.over[id].filter(each => rivals.has(each))
   if winners.first_where(each => rivals[each].kind != :objection) is some(winner) {
     return :beaten_by(rivals[winner])
@@ -233,6 +294,12 @@ fn defeat(theory: Theory, id: Size, rivals: Rivals) -> Outcome? {
 
   if theory.rules[id].kind == :objection { return none }
   :blocked_by(rivals[try winners.first()])
+}
+
+spec fn answers(theory: Theory, marks: Marks, winner: Rule, loser: Int) -> Bool {
+  0 <= loser < theory.rules.size and any each in theory.beaten_by[loser] {
+    theory.rules[each] == winner and can_answer(marks, theory.rules[each])
+  }
 }
 
 // The statements whose own explanations this one relies on.

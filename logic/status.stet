@@ -4,7 +4,7 @@ import ./laws
 import ./marks { Marks, applies, is_certain, is_concluded, is_undecided, may_apply }
 import ./rules { Statement }
 import ./standards {
-  has_hope, has_unbeaten_argument, is_unbeaten, may_argue, meets_standards, wins,
+  has_hope, has_unbeaten_argument, is_met, is_unbeaten, may_argue, meets_standards, wins,
 }
 import ./theory { Theory }
 
@@ -55,15 +55,28 @@ pub fn status_of(theory: Theory, marks: Marks, statement: Statement) -> Status {
 // The blocs on a statement's side in which some rule applies. One rule may beat many others, and
 // with this its premises aren't read again for each.
 pub fn applying(theory: Theory, marks: Marks, statement: Statement) -> Set<Size> {
-  claim every bloc: Size {
-    result.has(bloc) == any id, rule in theory.rules {
-      rule.conclusion == statement and applies(marks, rule) and theory.blocs.joined[id].has(bloc)
+  claim every id, rule in theory.rules {
+    if rule.conclusion == statement.opposite() {
+      theory.is_beaten(id, result) != is_unbeaten(theory, marks, id)
     }
   }
 
+  ids = theory.rules_for(statement).filter(id => applies(marks, theory.rules[id]))
   var blocs = Set<Size>()
-  for id in theory.rules_for(statement) {
-    if applies(marks, theory.rules[id]) { blocs.extend(theory.blocs.joined[id]) }
+  for at, id in ids {
+    invariant every bloc: Size {
+      blocs.has(bloc) == any done in 0..at { theory.blocs.joined[ids[done]].has(bloc) }
+    }
+
+    blocs.extend(theory.blocs.joined[id])
+  }
+
+  prove every id, rule in theory.rules {
+    if rule.conclusion == statement.opposite() {
+      every winner in theory.beaten_by[id] {
+        if is_met(marks, theory.rules[winner]) { ids.has(winner) and theory.is_beaten(id, blocs) }
+      }
+    }
   }
 
   blocs

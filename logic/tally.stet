@@ -127,15 +127,40 @@ pub fn credit(
 
   statement = theory.rules[id].conclusion
   edit unanswered = waiting.get(statement) else return false
-  for bloc in theory.blocs.joined[id] {
+  cross_off_blocs(theory, id, edit unanswered, edit spent)
+  if not unanswered.is_empty() or is_certain(marks, statement.opposite()) { return false }
+  waiting.swap_remove(statement)
+  true
+}
+
+fn cross_off_blocs(theory: Theory, id: Size, edit unanswered: Set<Size>, edit spent: Set<Size>) {
+  proved require id < theory.rules.size and none_is_beaten(theory, unanswered, spent)
+  claim none_is_beaten(theory, unanswered, spent)
+  claim every each: Size {
+    unanswered.has(each) == ((old unanswered).has(each) and not theory.blocs.beats(id, each))
+  }
+
+  claim every bloc: Size {
+    if spent.has(bloc) { (old spent).has(bloc) or theory.blocs.joined[id].has(bloc) }
+  }
+
+  blocs = theory.blocs.joined[id]
+  for at, bloc in blocs {
+    invariant none_is_beaten(theory, unanswered, spent)
+    invariant every each: Size {
+      unanswered.has(each)
+        == ((old unanswered).has(each)
+          and every done in 0..at { not theory.blocs.over[each].has(blocs[done]) })
+    }
+
+    invariant every each: Size {
+      if spent.has(each) { (old spent).has(each) or blocs.has(each) }
+    }
+
     if not unanswered.is_empty() and spent.add(bloc) {
       cross_off(theory.blocs.losers[bloc], edit unanswered)
     }
   }
-
-  if not unanswered.is_empty() or is_certain(marks, statement.opposite()) { return false }
-  waiting.swap_remove(statement)
-  true
 }
 
 fn cross_off(losers: [Size], edit unanswered: Set<Size>) {
@@ -156,12 +181,15 @@ fn cross_off(losers: [Size], edit unanswered: Set<Size>) {
 pub spec fn are_spent(theory: Theory, waiting: Waiting, spent: Set<Size>) -> Bool {
   every statement: Statement {
     if waiting.get(statement) is some(unanswered) {
-      every id in unanswered {
-        id < theory.rules.size
-          and theory.rules[id].conclusion == statement.opposite()
-          and every bloc in theory.blocs.over[id] { not spent.has(bloc) }
-      }
+      none_is_beaten(theory, unanswered, spent)
+        and every id in unanswered { theory.rules[id].conclusion == statement.opposite() }
     }
+  }
+}
+
+spec fn none_is_beaten(theory: Theory, ids: Set<Size>, blocs: Set<Size>) -> Bool {
+  every id in ids {
+    id < theory.rules.size and every bloc in theory.blocs.over[id] { not blocs.has(bloc) }
   }
 }
 

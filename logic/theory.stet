@@ -78,7 +78,10 @@ pub fn Theory.of_blocs(
   ranks: ProofOnly<List<Int>>,
 ) -> Theory {
   proved require blocs.suit(rules, ranks)
-  claim result.rules == rules and identical(result.blocs, blocs)
+  claim result.rules == rules
+  claim every winner in 0..rules.size {
+    every loser in 0..rules.size { result.beats(winner, loser) == blocs.beats(winner, loser) }
+  }
 
   by_conclusion = index_conclusions(rules)
   by_premise = index_premises(rules)
@@ -117,6 +120,9 @@ pub fn Theory.rules_needing(self, statement: Statement) -> [Size] {
 
 // Whether any of these blocs beats a rule.
 pub fn Theory.is_beaten(self, id: Size, rivals: Set<Size>) -> Bool {
+  proved require id < @rules.size
+  claim never panics
+
   @blocs.over[id].any(bloc => rivals.has(bloc))
 }
 
@@ -130,7 +136,7 @@ pub spec fn Theory.follows(self, rules: [Rule], priorities: [Priority]) -> Bool 
   }
 }
 
-spec fn Theory.beats(self, winner: Int, loser: Int) -> Bool {
+pub spec fn Theory.beats(self, winner: Int, loser: Int) -> Bool {
   0 <= loser < @beaten_by.size and any id in @beaten_by[loser] { id == winner }
 }
 
@@ -226,6 +232,8 @@ pub fn rank(rules: [Rule], pairs: [(Size, Size)]) -> ProofOnly<List<Int>> fails 
     fail :circular_priorities(circle.nodes.map(id => rules[id].name))
   }
 
+  prove every id in 0..rules.size { place_of(order, id) < order.size }
+  prove every pair in pairs { place_of(order, pair.0) > place_of(order, pair.1) }
   proof_only(range_list(0, rules.size).map(id => order.size - place_of(order, id)))
 }
 
@@ -240,6 +248,12 @@ spec fn place_of(order: [u32], id: Int) -> Int {
 // Gives each rule that beats any other a bloc of its own, with the same id.
 fn lone_winners(rules: [Rule], pairs: [(Size, Size)]) -> Blocs {
   claim lists_winners(result.joined, result.over, rules, pairs)
+  claim every winner, high in rules {
+    every loser, low in rules {
+      result.beats(winner, loser)
+        == (clash(high, low) and any pair in pairs { pair.0 == winner and pair.1 == loser })
+    }
+  }
 
   var joined = List.filled(rules.size, List<Size>()), over = List.filled(rules.size, List<Size>())
   for (winner, loser) in pairs {
