@@ -107,9 +107,14 @@ pub type Conclusions { theory: Frozen<Theory>, facts: Set<Statement>, marks: Mar
 
 internal fn Conclusions.found(self) -> read Marks { @marks }
 
+internal spec fn Conclusions.book(self) -> Theory { @theory.value }
+
 spec fn Conclusions.is_about(self, rulebook: Rulebook, facts: [Str]) -> Bool {
-  identical(@theory, rulebook.theory)
-    and every statement: Statement { @facts.has(statement) == statements(facts).has(statement) }
+  identical(@theory, rulebook.theory) and @has_facts(facts)
+}
+
+internal spec fn Conclusions.has_facts(self, facts: [Str]) -> Bool {
+  every statement: Statement { @facts.has(statement) == statements(facts).has(statement) }
 }
 
 spec fn Conclusions.rightful_status(self, statement: Statement) -> Status {

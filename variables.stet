@@ -11,8 +11,9 @@ pub module
 import graph
 
 import ./defeasible
-import ./logic/copies { Origin, write_out }
+import ./logic/copies { Origin, is_written_out, write_out }
 import ./logic/explain_copies { Copies }
+import ./logic/marks { is_concluded }
 import ./logic/reach { copies_in_reach }
 import ./logic/rules { statements }
 import ./logic/templates { Templates }
@@ -40,11 +41,23 @@ pub type Rulebook { templates: Frozen<Templates> }
 
 pub fn Rulebook.new(rules: [Rule], priorities: [Priority] = []) -> Rulebook
     fails Invalid | InvalidVariable {
+  claim if succeeds { result.templates.value.follows(rules, priorities) }
+
   Rulebook { templates: Frozen.of(Templates(rules, priorities)) }
 }
 
 // Draws every conclusion that follows from these facts, in which "?x" is plain text.
 pub fn Rulebook.conclude(self, facts: [Str]) -> Conclusions fails Conflict | TooManyCopies {
+  claim if succeeds { result.is_about(self, facts) }
+
+  // A statement and its opposite are never both concluded.
+  claim if succeeds {
+    every statement: Statement {
+      not (is_concluded(result.plain.found(), statement)
+        and is_concluded(result.plain.found(), statement.opposite()))
+    }
+  }
+
   conclusions = @conclude_despite_conflicts(facts)
   conflicts = conclusions.conflicts()
   if not conflicts.is_empty() { fail Conflict { statements: conflicts } }
@@ -53,6 +66,8 @@ pub fn Rulebook.conclude(self, facts: [Str]) -> Conclusions fails Conflict | Too
 
 // Like `conclude`, but both sides of a conflict are certain, and rules that need either one apply.
 pub fn Rulebook.conclude_despite_conflicts(self, facts: [Str]) -> Conclusions fails TooManyCopies {
+  claim if succeeds { result.is_about(self, facts) }
+
   origins = copies_in_reach(@templates.value, statements(facts), max_copies)
   written_out = defeasible.Rulebook.of_theory(write_out(@templates.value, origins))
   Conclusions {
@@ -68,6 +83,11 @@ pub type Conclusions {
   // The copies in reach and the rules without variables, and what follows from them.
   origins: List<Origin>,
   plain: defeasible.Conclusions,
+}
+  claim is_written_out(@templates.value, @origins, @plain.book())
+
+spec fn Conclusions.is_about(self, rulebook: Rulebook, facts: [Str]) -> Bool {
+  identical(@templates, rulebook.templates) and @plain.has_facts(facts)
 }
 
 // The statement is plain text, even if it has a word such as "?x".

@@ -3,7 +3,7 @@
 //
 // Any other copy has a premise that nothing could establish, so it can't affect a status.
 
-import ./copies { Origin }
+import ./copies { Origin, are_known }
 import ./join { new_copies }
 import ./pattern { Binding }
 import ./reached { Reached }
@@ -23,6 +23,8 @@ pub TooManyCopies is Shown {
 // is listed whether it's in reach or not.
 pub fn copies_in_reach(templates: Templates, facts: [Statement], limit: Size) -> List<Origin>
     fails TooManyCopies {
+  claim if succeeds { are_known(templates, result) }
+
   Templates { all, premises, .. } = templates
   var copies: List<List<Binding>> =
     all.map(each => if each.variables.is_empty() { [[]] } else { [] })

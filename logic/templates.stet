@@ -38,6 +38,8 @@ pub data Template {
 }
 
 fn Template.new(id: Size, rule: Rule, edit index: Outlines) -> Template fails InvalidVariable {
+  claim if succeeds { result.rule == rule }
+
   var variables = Set<Text>()
   premises = rule.premises.map(premise => Pattern(premise, edit variables))
   count = variables.size
@@ -49,12 +51,10 @@ fn Template.new(id: Size, rule: Rule, edit index: Outlines) -> Template fails In
 
 // The copy that has these words, under this name.
 pub fn Template.fill(self, name: Str, binding: Binding) -> Rule {
+  claim result.kind == @rule.kind
+
   premises = @premises.map(premise => premise.fill(@variables, binding))
   Rule { name, kind: @rule.kind, premises, conclusion: @conclusion.fill(@variables, binding) }
-}
-
-pub fn Template.word_for(self, variable: Str, binding: Binding) -> Text? {
-  binding[try @variables.position(variable)]
 }
 
 // A priority, apart from its loser.
@@ -70,13 +70,44 @@ pub type Templates {
   pub readonly losses: List<List<Terms>>,
   pub readonly ranks: ProofOnly<List<Int>>,
 }
+  claim @ranks.size == @all.size and every place in @ranks { place >= 0 }
+  claim are_ranked(@wins, @losses, @ranks)
+
+// Each rule wins just its own priorities, and ranks before each rule that loses one of them.
+spec fn are_ranked(wins: [Set<Terms>], losses: [List<Terms>], ranks: [Int]) -> Bool {
+  wins.size == ranks.size and losses.size == ranks.size and every id in 0..ranks.size {
+    (every terms in wins[id] { terms.winner == id }) and every terms in losses[id] {
+      terms.winner < ranks.size
+        and wins[terms.winner].has(terms)
+        and ranks[terms.winner] < ranks[id]
+    }
+  }
+}
+
+// It has these rules, and each of them loses just the priorities that say so.
+pub spec fn Templates.follows(self, written: [Rule], priorities: [Priority]) -> Bool {
+  @all.size == written.size and every id, rule in written {
+    @all[id].rule == rule and every terms: Terms {
+      @losses[id].has(terms) == any priority in priorities {
+        written.get(terms.winner) is some(winner)
+          and priority.winner == winner.name
+          and priority.loser == rule.name
+          and priority.agree == terms.agree
+      }
+    }
+  }
+}
 
 pub fn Templates.new(written: [Rule], priorities: [Priority]) -> Templates
     fails Invalid | InvalidVariable {
+  claim if succeeds { result.follows(written, priorities) }
+
   pairs = resolve_names(written, priorities.map(without_variables))
   ranks = rank(written, pairs)
   var all = List<Template>(), premises = Outlines(), conclusions = Outlines()
   for id, rule in written {
+    invariant all.size == id and every done in 0..id { all[done].rule == written[done] }
+
     template = Template(id, rule, edit premises)
     if not template.variables.is_empty() { _ = conclusions.add(template.conclusion, id) }
     all.push(template)
@@ -84,6 +115,17 @@ pub fn Templates.new(written: [Rule], priorities: [Priority]) -> Templates
 
   var wins = List.filled(all.size, Set<Terms>()), losses = List.filled(all.size, List<Terms>())
   for at, (winner, loser) in pairs {
+    invariant are_ranked(wins, losses, ranks)
+    invariant every id in 0..written.size {
+      every each: Terms {
+        losses[id].has(each) == any done in 0..at {
+          pairs[done].0 == each.winner
+            and pairs[done].1 == id
+            and priorities[done].agree == each.agree
+        }
+      }
+    }
+
     terms = Terms { winner, agree: priorities[at].agree }
     for variable in terms.agree {
       for id in [winner, loser] {
