@@ -166,6 +166,12 @@ pub data Found { statement: Statement, status: Status, words: Map<Text, Text> }
 // Finds each statement that fits a pattern, such as "avoid ?drug for ?patient", and isn't
 // unsupported. They're sorted by the bytes of their text. Only a denial finds denials.
 pub fn Conclusions.search(self, pattern: Str) -> List<Found> {
+  claim every found in result {
+    found.status == @rightful_status(found.statement) and found.status != :unsupported
+  }
+
+  claim every found in result { found.statement.is_denied == Statement(pattern).is_denied }
+
   var variables = Set<Text>()
   wanted = Pattern(Statement(pattern), edit variables)
 

@@ -58,6 +58,11 @@ pub fn Rulebook.conclude(self, facts: [Str]) -> Conclusions fails Conflict | Too
     }
   }
 
+  claim if fails Conflict(conflict) {
+    not conflict.statements.is_empty()
+      and conflict.statements == @conclude_despite_conflicts(facts).conflicts()
+  }
+
   conclusions = @conclude_despite_conflicts(facts)
   conflicts = conclusions.conflicts()
   if not conflicts.is_empty() { fail Conflict { statements: conflicts } }

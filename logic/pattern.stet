@@ -38,11 +38,25 @@ fn can_fill(word: Str) -> Bool { not word.is_empty() and word != "not" }
 // Whether filling in the variables can give this statement, keeping the words that are known. If so
 // the binding gains the others. If not, it may have gained some of them.
 pub fn Pattern.bind(self, statement: Statement, edit binding: Binding) -> Bool {
+  claim keeps_words(old binding, binding)
+  claim if result { @gives(statement, binding) }
+  claim every other: Binding {
+    if keeps_words(old binding, other) and @gives(statement, other) { result }
+  }
+
   if statement.is_denied != @is_denied { return false }
   words = statement.subject.split(' ').list()
   if words.size != @parts.size { return false }
 
   for at, part in @parts {
+    invariant keeps_words(old binding, binding)
+    invariant every done in 0..at { @parts[done].gives(words[done].bytes, binding) }
+    invariant every other: Binding {
+      if keeps_words(old binding, other) and @gives(statement, other) {
+        keeps_words(binding, other)
+      }
+    }
+
     word = words[at]
     match part {
       :text(text) => if text != word { return false }
@@ -54,6 +68,29 @@ pub fn Pattern.bind(self, statement: Statement, edit binding: Binding) -> Bool {
   }
 
   true
+}
+
+// With these words for its variables, the pattern is this statement.
+pub spec fn Pattern.gives(self, statement: Statement, binding: Binding) -> Bool {
+  words = statement.subject.bytes.parts(' ')
+  statement.is_denied == @is_denied
+    and words.size == @parts.size
+    and every at, part in @parts { part.gives(words[at], binding) }
+}
+
+spec fn Part.gives(self, word: [u8], binding: Binding) -> Bool {
+  match self {
+    :text(text) => text.bytes == word
+    :variable(variable) => binding.get(variable) is some(some(known)) and known.bytes == word
+  }
+}
+
+// No word that was known has changed, and each new one is a word other than "not".
+pub spec fn keeps_words(before: Binding, after: Binding) -> Bool {
+  after.size == before.size and every at, known in before {
+    after[at] == known
+      or (known is none and after[at] is some(word) and word != "" and word != "not")
+  }
 }
 
 // The words that make this pattern the statement, if it fits.
