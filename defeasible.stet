@@ -175,22 +175,46 @@ pub fn Conclusions.search(self, pattern: Str) -> List<Found> {
   var variables = Set<Text>()
   wanted = Pattern(Statement(pattern), edit variables)
 
-  // Any other statement has no argument, and so is unsupported.
-  var fitting = @facts.filter(fact => wanted.fit(fact, variables) is not none)
-  for rule in @theory.rules {
+  // They're all on one side, so their subjects are in the same order as their texts.
+  fitting = @argued(wanted, variables).into_list().sorted_by(statement => statement.subject[..])
+  fitting.filter_map(statement => {
+    status = status_of(@theory.value, @marks, statement)
+    if status == :unsupported { return none }
+    binding = wanted.fit(statement, variables) else panic("it was found to fit")
+    Found { statement, status, words: words_by_name(variables, binding) }
+  })
+}
+
+// The facts and the rules' conclusions that fit a pattern.
+fn Conclusions.argued(self, wanted: Pattern, variables: Set<Text>) -> Set<Statement> {
+  claim every statement in result { wanted.fits(statement, variables) }
+
+  // Nothing is missed that fits and isn't unsupported.
+  claim every statement: Statement {
+    if wanted.fits(statement, variables) and @rightful_status(statement) != :unsupported {
+      result.has(statement)
+    }
+  }
+
+  var fitting = Set<Statement>()
+  for fact in @facts {
+    if wanted.fit(fact, variables) is not none { fitting.add(fact) }
+  }
+
+  for id, rule in @theory.rules {
+    invariant every statement in fitting { wanted.fits(statement, variables) }
+    invariant every fact in @facts {
+      if wanted.fits(fact, variables) { fitting.has(fact) }
+    }
+
+    invariant every done in @theory.rules[..id] {
+      if wanted.fits(done.conclusion, variables) { fitting.has(done.conclusion) }
+    }
+
     if wanted.fit(rule.conclusion, variables) is not none { fitting.add(rule.conclusion) }
   }
 
-  // They're all on one side, so their subjects are in the same order as their texts.
-  fitting.into_list().sorted_by(statement => statement.subject[..]).filter_map(statement => {
-    status = status_of(@theory.value, @marks, statement)
-    if status == :unsupported { return none }
-    Found {
-      statement,
-      status,
-      words: words_by_name(variables, try wanted.fit(statement, variables)),
-    }
-  })
+  fitting
 }
 
 // Gives the argument for a statement, and what became of every argument against it.

@@ -95,8 +95,19 @@ pub spec fn keeps_words(before: Binding, after: Binding) -> Bool {
 
 // The words that make this pattern the statement, if it fits.
 pub fn Pattern.fit(self, statement: Statement, variables: Set<Text>) -> Binding? {
+  claim (result is not none) == @fits(statement, variables)
+  claim if result is some(words) { @gives(statement, words) }
+
   var binding = Binding.filled(variables.size, none)
   if @bind(statement, edit binding) { binding } else { none }
+}
+
+pub spec fn Pattern.fits(self, statement: Statement, variables: Set<Text>) -> Bool {
+  any binding: Binding {
+    binding.size == variables.size
+      and (every known in binding { known != "" and known != "not" })
+      and @gives(statement, binding)
+  }
 }
 
 // A variable whose word isn't known stays as it was written.
