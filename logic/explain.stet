@@ -121,12 +121,13 @@ fn able_to_answer(theory: Theory, marks: Marks, statement: Statement) -> Rivals 
 
   ids = theory.rules_for(statement)
   var rivals = Rivals()
+  rivals.reserve(ids.size)
   for at, id in ids {
     invariant speak_for_blocs(theory, marks, rivals)
     invariant every done in 0..at { is_spoken_for(theory, marks, ids[done], rivals) }
 
     blocs = theory.blocs.joined[id]
-    if blocs.all(bloc => rivals.has(bloc)) or not can_answer(marks, theory.rules[id]) { continue }
+    if blocs.is_empty() or not can_answer(marks, theory.rules[id]) { continue }
     shared = Frozen.of(theory.rules[id])
     spec before = rivals
     for next, bloc in blocs {
@@ -135,7 +136,7 @@ fn able_to_answer(theory: Theory, marks: Marks, statement: Statement) -> Rivals 
         rivals.has(each) == (before.has(each) or blocs[..next].has(each))
       }
 
-      if not rivals.has(bloc) { rivals[bloc] = shared }
+      _ = rivals.get_or_insert(bloc, shared)
     }
   }
 

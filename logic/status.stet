@@ -63,6 +63,7 @@ pub fn applying(theory: Theory, marks: Marks, statement: Statement) -> Set<Size>
 
   ids = theory.rules_for(statement).filter(id => applies(marks, theory.rules[id]))
   var blocs = Set<Size>()
+  blocs.reserve(ids.size)
   for at, id in ids {
     invariant every bloc: Size {
       blocs.has(bloc) == any done in 0..at { theory.blocs.joined[ids[done]].has(bloc) }

@@ -157,9 +157,9 @@ fn cross_off_blocs(theory: Theory, id: Size, edit unanswered: Set<Size>, edit sp
       if spent.has(each) { (old spent).has(each) or blocs.has(each) }
     }
 
-    if not unanswered.is_empty() and spent.add(bloc) {
-      cross_off(theory.blocs.losers[bloc], edit unanswered)
-    }
+    // One loser is quicker to cross off again than to remember.
+    losers = theory.blocs.losers[bloc]
+    if losers.size == 1 or spent.add(bloc) { cross_off(losers, edit unanswered) }
   }
 }
 
