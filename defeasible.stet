@@ -117,7 +117,7 @@ internal spec fn Conclusions.has_facts(self, facts: [Str]) -> Bool {
   every statement: Statement { @facts.has(statement) == statements(facts).has(statement) }
 }
 
-spec fn Conclusions.rightful_status(self, statement: Statement) -> Status {
+internal spec fn Conclusions.rightful_status(self, statement: Statement) -> Status {
   rightful_status(@theory.value, @marks, statement)
 }
 

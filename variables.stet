@@ -96,11 +96,19 @@ spec fn Conclusions.is_about(self, rulebook: Rulebook, facts: [Str]) -> Bool {
 }
 
 // The statement is plain text, even if it has a word such as "?x".
-pub fn Conclusions.status(self, statement: Str) -> Status { @plain.status(statement) }
+pub fn Conclusions.status(self, statement: Str) -> Status {
+  claim result == @plain.rightful_status(Statement(statement))
+
+  @plain.status(statement)
+}
 
 // Gives the status of both sides of whatever is mentioned by a fact, a rule without variables or a
 // copy in reach.
-pub fn Conclusions.statuses(self) -> Map<Statement, Status> { @plain.statuses() }
+pub fn Conclusions.statuses(self) -> Map<Statement, Status> {
+  claim every statement, given in result { given == @plain.rightful_status(statement) }
+
+  @plain.statuses()
+}
 
 // Finds each statement that fits a pattern, such as "avoid ?drug for ?patient", and isn't
 // unsupported. They're sorted by the bytes of their text. Only a denial finds denials.
