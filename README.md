@@ -27,7 +27,7 @@ disputed
   for: penguins walk (if penguin, usually not flies), which stands
   against: birds fly (if bird, usually flies), which is beaten by penguins walk (if penguin, usually not flies)
 ```
-demo/main.stet is a longer example, which applies a shop's refund policy to five customers.
+demo/main.stet is a longer example, which applies a shop's refund policy to five customers. To write one rule for any patient or any drug, see [Rules with variables](#rules-with-variables).
 
 ## Writing rules
 A statement is any text, matched by its exact spelling, and `"not "` in front makes its opposite. Leaving out a fact doesn't deny it. Each rule has a name, a list of premises that all have to be certain or presumed, and a statement.
@@ -50,6 +50,7 @@ If you fill in a `Rule`'s fields yourself, make each statement by `Statement(tex
 |-|-|
 | `status(s)` | One of the statuses below. |
 | `statuses()` | A Map with the status of everything that's mentioned, and of its opposite. |
+| `search(pattern)` | Each statement that fits a pattern such as `"?who flies"` and isn't unsupported, with its `status` and each variable's word in `words`, sorted by the bytes of its text. Only a denial finds denials. |
 | `explain(s)` | An `Explanation`, with the argument for `s` and what became of every argument against it. Print it, or read its fields (see logic/explain.stet). A winning rule in it is a `Frozen<Rule>`, whose `.value` is the rule. |
 | `explain_fully(s)` | That explanation and all those that it relies on, back to the facts. |
 | `conflicts()` | The statements that are certain along with their opposites. |
@@ -65,8 +66,45 @@ A rule that needs a disputed statement doesn't apply. But if that dispute hangs 
 
 The logic is the ambiguity-blocking kind, with team defeat and well-founded semantics. NOTES.md says what those choices mean.
 
+**Printing escapes nothing, and quotes a winning rule in full each time.** A name or a statement with a line break or a quote in it can look like another line of an explanation. So if strangers write your rules or facts, read an explanation's fields, and don't trust its text.
+
+## Rules with variables
+To use variables, take `Rulebook` and `Priority` from `defeasible/variables`. In any other rulebook, `"?x"` is plain text.
+
+```stet
+import local/defeasible/variables { Priority, Rule, Rulebook }
+
+fn main() {
+  rules = [
+    Rule.usual("interaction", ["?p takes ?a", "?p takes ?b", "?a upsets ?b"], "avoid ?a for ?p"),
+    Rule.usual("review", ["?p takes ?a", "?b is cleared for ?p"], "not avoid ?a for ?p"),
+  ]
+
+  rulebook = Rulebook(rules, [Priority { winner: "review", loser: "interaction", agree: ["?b"] }])
+  conclusions = rulebook.conclude(["ann takes aspirin", "ann takes warfarin", "aspirin upsets warfarin"])
+  for found in conclusions.search("avoid ?drug for ?patient") {
+    Console.print("{found.words["?patient"]}: {conclusions.explain("{found.statement}")}")
+  }
+}
+```
+```
+ann: "avoid aspirin for ann" is presumed
+  for: interaction (if ann takes aspirin and ann takes warfarin and aspirin upsets warfarin, usually avoid aspirin for ann), which stands
+  against: review (if ann takes aspirin and ?b is cleared for ann, usually not avoid aspirin for ann), of which no copy applies
+```
+
+**Writing.** Words are separated by spaces. In a rule, a word made of `?` and one or more ASCII letters or digits is a variable. It stands for any one word except `not`, and for the same word throughout its rule. Two variables may stand for the same word. Each way of filling them in is a *copy* of the rule. In facts, and in the statements that you ask about, `"?x"` is plain text.
+
+**Priorities.** Each copy of the winner beats each copy of the loser that it clashes with. If the priority lists variables in `agree`, it only holds between copies that give each of them the same word.
+
+**Refusals.** `Rulebook` fails with `Invalid` as any other does, judged on the rules as they're written. It fails with `InvalidVariable`, which names the rule and the variable, if a rule's statement has a variable that none of its premises has, or if a priority lists one that either rule lacks.
+
+**Concluding.** All the calls above work, and give the statuses and conflicts that you'd get by writing out every copy by hand. A copy is *in reach* if its premises follow from the facts by strict and usual rules, ignoring all clashes and objections. `statuses()` has both sides of whatever is mentioned by the facts, the rules without variables and the copies in reach. If more than 1,000,000 copies of rules with variables are in reach, both ways of concluding fail with `TooManyCopies`.
+
+**Explaining.** An explanation lists the copies in reach. Each is a `RuleCopy`, whose `rule` is filled in under its own name, and whose `words` has each variable's word (see logic/explain_copies.stet). A rule that fits the statement but has no copy in reach for it is listed once, filled in as far as the statement allows. It then lacks a premise, or if a variable is left, its outcome is `:no_copy_applies`.
+
 ## What's proved
-These hold for every rulebook and set of facts, whenever the call returns. The claims are in defeasible.stet and logic/rules.stet, and their terms are defined in logic/standards.stet, logic/status.stet and logic/truth.stet.
+These hold for every rulebook without variables and every set of facts, whenever the call returns. The claims are in defeasible.stet and logic/rules.stet, and their terms are defined in logic/standards.stet, logic/status.stet and logic/truth.stet.
 
 **What you write**
 - `"not "` in front of a statement makes its opposite, and any statement reads back as it's printed. A rule has the name, kind, premises and statement that you gave it, and an objection is against the statement that it names.
@@ -83,6 +121,7 @@ These hold for every rulebook and set of facts, whenever the call returns. The c
 - A dispute that hangs on its own outcome isn't given to either side. Nothing is presumed unless every answer that meets these conditions presumes it too.
 - No status depends on the order of the rules, their premises, the priorities or the facts.
 - `statuses` has both sides of everything that's mentioned, each with its right status.
+- Whatever `search` finds has its right status, isn't unsupported, and is a denial just if the pattern is.
 
 **What's explained,** by `explain` and in each item of `explain_fully`
 - A concluded statement has one argument. It's the fact if you gave it, and otherwise a rule that rests only on earlier conclusions and that nothing answers. For a certain statement, that's a strict rule with certain premises. Any other statement has all of its rules listed, apart from objections.
@@ -90,6 +129,11 @@ These hold for every rulebook and set of facts, whenever the call returns. The c
 - What's said to have become of each rule is true. A rule for a certain statement is never called beaten, and one that's called blocked still counts against the other side. If the statement is concluded and its opposite isn't, each rule against it is answered, and a winning rule rests only on earlier conclusions.
 
 `conclude_despite_conflicts`, `status` and `explain` always end, and the last two never panic, short of running out of memory. That isn't proved of the other calls.
+
+**With variables,** the copies in reach are written out, and the same code draws the conclusions. These claims are in variables.stet, logic/templates.stet and logic/copies.stet.
+- Among the copies that were found, one beats another exactly when they clash, you declared a priority between their rules, and they give the same word to each variable that it lists. Each has its rule's kind.
+- A statement and its opposite are never both concluded when `conclude` succeeds, and its `Conflict` lists what `conflicts()` would, which is never nothing.
+- What `status` and `statuses` give meets the conditions above, over the copies that were found. Finding the copies and filling them in is only tested.
 
 ## What's checked as it runs
 Statements are settled in groups, in an order that comes from Stet's `graph` library, which doesn't prove that order. So building a rulebook checks it, and would panic if it were wrong. The proofs rely on that check.
@@ -99,6 +143,10 @@ A `Statement` that your own code fills in or edits is checked there for `"not "`
 ## What's only tested
 - That a rulebook is refused for a circle of priorities just when it has one, and that the circle shown is real. So it's only tested that a valid rulebook is accepted. Five thousand random ones are tried.
 - That `explain_fully` starts with the statement that you asked about, and has just the explanations that it relies on, each once, and that `statuses` lists nothing extra and keeps its order.
+- That `search` gives each statement that fits, once, in order and with the right words. Which words of a pattern or a rule are variables is tested too.
+- With variables, that just the copies in reach are found, and that every status and conflict is the one that you'd get from all the copies. Ten thousand random cases are compared with the same rules written out in full.
+- With variables, explanations. They're made from the proved ones, and those of two thousand random cases are audited.
+- With variables, the refusals and the limit on copies.
 - The printing of rules, explanations and failures.
 - That the proved conditions are those of the textbook's logic. Ten thousand random cases are compared with a slow model of it, and as many have their explanations audited.
 - Speed.
@@ -110,4 +158,8 @@ The exception is a long chain of exceptions inside a circle. Statements that all
 
 An explanation takes time and memory in proportion to the rules for and against its statement, and their priorities. But when it's printed, it quotes a winning rule in full for each rule that it beats. So if one rule with 10,000 premises beats 10,000 others, read the fields, since the text would have 100 million premises.
 
-test/large.stet times several shapes, each as it is and tied into one circle, and fails if one takes a minute.
+A search reads every fact and rule, or every copy in reach. So one search for all patients is much quicker than one for each.
+
+With variables, the copies are found anew for each case, and the order of a rule's premises doesn't matter. 10,000 patients on five drugs each, with 1,000 interacting pairs, take from a tenth of a second to about one. A million short copies take about four seconds and 1 GB, and a priority costs no more than its two rules' copies, however many pairs of them clash. The limit is on copies, and not on time: a rule can still be slow if some of its premises can be met together in very many ways that the others then rule out.
+
+test/large.stet times several shapes, each as it is and tied into one circle, and fails if one takes a minute. test/large_variables.stet does the like for rules with variables.
