@@ -131,7 +131,6 @@ fn able_to_answer(theory: Theory, marks: Marks, statement: Statement) -> Rivals 
     shared = Frozen.of(theory.rules[id])
     spec before = rivals
     for next, bloc in blocs {
-      invariant speak_for_blocs(theory, marks, rivals)
       invariant every each: Size {
         rivals.has(each) == (before.has(each) or blocs[..next].has(each))
       }

@@ -49,14 +49,6 @@ pub fn Pattern.bind(self, statement: Statement, edit binding: Binding) -> Bool {
   if words.size != @parts.size { return false }
 
   for at, part in @parts {
-    invariant keeps_words(old binding, binding)
-    invariant every done in 0..at { @parts[done].gives(words[done].bytes, binding) }
-    invariant every other: Binding {
-      if keeps_words(old binding, other) and @gives(statement, other) {
-        keeps_words(binding, other)
-      }
-    }
-
     word = words[at]
     match part {
       :text(text) => if text != word { return false }

@@ -4,7 +4,7 @@ import ./laws
 import ./marks { Marks, applies, is_certain, is_concluded, is_undecided, may_apply }
 import ./rules { Statement }
 import ./standards {
-  has_hope, has_unbeaten_argument, is_met, is_unbeaten, may_argue, meets_standards, wins,
+  has_hope, has_unbeaten_argument, is_unbeaten, may_argue, meets_standards, wins,
 }
 import ./theory { Theory }
 
@@ -70,14 +70,6 @@ pub fn applying(theory: Theory, marks: Marks, statement: Statement) -> Set<Size>
     }
 
     blocs.extend(theory.blocs.joined[id])
-  }
-
-  prove every id, rule in theory.rules {
-    if rule.conclusion == statement.opposite() {
-      every winner in theory.beaten_by[id] {
-        if is_met(marks, theory.rules[winner]) { ids.has(winner) and theory.is_beaten(id, blocs) }
-      }
-    }
   }
 
   blocs

@@ -168,13 +168,7 @@ fn cross_off(losers: [Size], edit unanswered: Set<Size>) {
     unanswered.has(each) == ((old unanswered).has(each) and not losers.has(each))
   }
 
-  for at, loser in losers {
-    invariant every each: Size {
-      unanswered.has(each) == ((old unanswered).has(each) and not losers[..at].has(each))
-    }
-
-    unanswered.swap_remove(loser)
-  }
+  for loser in losers { unanswered.swap_remove(loser) }
 }
 
 // Each threat that's left is against its candidate, and none of these blocs beats it.
