@@ -1,7 +1,10 @@
 # Notes
 
 ## Open questions about the spec
-None.
+- How should a rule be listed if the statement itself gives one word to two variables that must
+  differ, no variable is left and no premise is lacking? An example is "p7 meets p7" under "if ?a is
+  here and ?b is here, usually ?a meets ?b". For now it's listed once, filled in, and says that no
+  copy applies. If it does lack a premise, it says that.
 
 ## Rules that must always hold
 1. I'm never told both a statement and its opposite, unless my facts and strict rules conflict, and
@@ -16,6 +19,9 @@ None.
    writing out every copy and its priorities by hand, in reach or not.
 8. A program that was written before there were variables runs unchanged, with the same answers and
    speed. So the types in defeasible.stet gain no field or case, and its calls no new failure.
+9. A copy never gives the same word to two variables that must differ, and every other way of
+   filling in the rule is still a copy.
+10. A rulebook with no such pairs has the answers and the speed that it had before there were any.
 
 ## Other rules
 The owner has settled these choices of logic.
@@ -43,7 +49,9 @@ In a rulebook with variables:
   word between them for a variable to stand for, and are matched as they're written.
 - A variable is a whole word, and its case matters. So "?x," and "?x's" are plain text, and "?X"
   isn't "?x".
-- The refusals that any rulebook can get come before those about variables.
+- The refusals that any rulebook can get come before those about variables, and those about pairs
+  that must differ come last. Of several bad pairs, the first is reported.
+- A pair that names no rule is refused too, with that name.
 - Two priorities between the same rules both count, so one that lists no variable covers the other.
 - Objections' copies count toward the limit of 1,000,000, and rules without variables don't. A case
   with too many copies fails for that, even if it has a conflict too.
