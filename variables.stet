@@ -23,6 +23,7 @@ pub type Kind = defeasible.Kind
 pub type Rule = defeasible.Rule
 pub type Invalid = defeasible.Invalid
 pub type Priority = templates.Priority
+pub type MustDiffer = templates.MustDiffer
 pub type InvalidVariable = templates.InvalidVariable
 pub type Conflict = defeasible.Conflict
 pub type TooManyCopies = reach.TooManyCopies
@@ -39,11 +40,14 @@ pub const max_copies = 1_000_000
 // Rules and priorities that have been checked. It's cheap to copy.
 pub type Rulebook { templates: Frozen<Templates> }
 
-pub fn Rulebook.new(rules: [Rule], priorities: [Priority] = []) -> Rulebook
-    fails Invalid | InvalidVariable {
+pub fn Rulebook.new(
+  rules: [Rule],
+  priorities: [Priority] = [],
+  differ: [MustDiffer] = [],
+) -> Rulebook fails Invalid | InvalidVariable {
   claim if succeeds { result.templates.value.follows(rules, priorities) }
 
-  Rulebook { templates: Frozen.of(Templates(rules, priorities)) }
+  Rulebook { templates: Frozen.of(Templates(rules, priorities, differ)) }
 }
 
 // Draws every conclusion that follows from these facts, in which "?x" is plain text.

@@ -1,4 +1,5 @@
-// Checks rules that have variables, and their priorities. A rule's id is its position in the list.
+// Checks rules that have variables, their priorities and the pairs that must differ. A rule's id is
+// its position in the list.
 
 import ./outlines { Outlines }
 import ./pattern { Binding, Pattern }
@@ -9,12 +10,21 @@ import ./theory { Invalid, rank, resolve_names }
 // give the same word to each variable in `agree`, such as "?drug".
 pub data Priority { winner: Text, loser: Text, agree: List<Text> = [] }
 
+// No copy of the rule with this name gives the same word to these two variables.
+pub data MustDiffer { rule: Text, one: Text, other: Text }
+
 pub type InvalidVariable =
   // The rule's statement has this variable and none of its premises does, so there'd be a copy in
   // reach for every word that there is.
   | not_in_premises(rule: Text, variable: Text)
   // A priority lists this variable, and one of its two rules lacks it.
   | not_in_rule(rule: Text, variable: Text)
+  // A pair that must differ has this variable, and its rule lacks it.
+  | paired_but_missing(rule: Text, variable: Text)
+  // A pair has this variable twice, so its rule could have no copy.
+  | paired_with_itself(rule: Text, variable: Text)
+  // A pair has this name, and no rule does. To ignore it would silently keep unwanted copies.
+  | paired_in_unknown_rule(rule: Text)
 
 pub InvalidVariable is Shown {
   fn text(self) -> Text {
@@ -23,6 +33,11 @@ pub InvalidVariable is Shown {
         "the statement of \"{rule}\" has \"{variable}\", but none of its premises does"
       :not_in_rule(rule, variable) =>
         "a priority lists \"{variable}\", but \"{rule}\" has no such variable"
+      :paired_but_missing(rule, variable) =>
+        "a pair that must differ has \"{variable}\", but \"{rule}\" has no such variable"
+      :paired_with_itself(rule, variable) => "\"{variable}\" can't differ from itself in \"{rule}\""
+      :paired_in_unknown_rule(rule) =>
+        "a pair that must differ names \"{rule}\", but no rule has that name"
     }
   }
 }
@@ -35,6 +50,8 @@ pub data Template {
   // The id of each premise's outline.
   outlines: List<Size>,
   conclusion: Pattern,
+  // The pairs of variables that must differ, each with its earlier variable first.
+  differ: Set<(Size, Size)> = Set(),
 }
 
 fn Template.new(id: Size, rule: Rule, edit index: Outlines) -> Template fails InvalidVariable {
@@ -98,8 +115,11 @@ pub spec fn Templates.follows(self, written: [Rule], priorities: [Priority]) -> 
   }
 }
 
-pub fn Templates.new(written: [Rule], priorities: [Priority]) -> Templates
-    fails Invalid | InvalidVariable {
+pub fn Templates.new(
+  written: [Rule],
+  priorities: [Priority],
+  differ: [MustDiffer] = [],
+) -> Templates fails Invalid | InvalidVariable {
   claim if succeeds { result.follows(written, priorities) }
 
   pairs = resolve_names(written, priorities.map(without_variables))
@@ -139,7 +159,27 @@ pub fn Templates.new(written: [Rule], priorities: [Priority]) -> Templates
     losses[loser].push(terms)
   }
 
+  add_pairs(edit all, differ)
   Templates { all, premises, conclusions, wins, losses, ranks }
+}
+
+// Gives each rule its pairs of variables that must differ.
+fn add_pairs(edit all: [Template], differ: [MustDiffer]) fails InvalidVariable {
+  if differ.is_empty() { return }
+  var ids = Map<Text, Size>()
+  for id, template in all { ids[template.rule.name] = id }
+
+  for pair in differ {
+    id = ids.get(pair.rule) else fail :paired_in_unknown_rule(pair.rule)
+    all[id].differ.add(pair.positions(all[id].variables))
+  }
+}
+
+fn MustDiffer.positions(self, variables: Set<Text>) -> (Size, Size) fails InvalidVariable {
+  one = variables.position(@one) else fail :paired_but_missing(@rule, @one)
+  other = variables.position(@other) else fail :paired_but_missing(@rule, @other)
+  if one == other { fail :paired_with_itself(@rule, @one) }
+  (min(one, other), max(one, other))
 }
 
 // The rules with variables that could be filled in to take this statement's side.

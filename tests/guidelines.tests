@@ -1,9 +1,18 @@
 // Rules with variables that several tests use.
 
-import defeasible/variables { Conclusions, Priority, Rule, Rulebook }
+import defeasible/variables { Conclusions, MustDiffer, Priority, Rule, Rulebook }
 
 pub fn beats_where(winner: Str, loser: Str, agree: List<Text>) -> Priority {
   Priority { winner, loser, agree }
+}
+
+pub fn must_differ(rule: Str, one: Str, other: Str) -> MustDiffer {
+  MustDiffer { rule, one, other }
+}
+
+pub fn duplicate_rule() -> Rule {
+  premises = ["?p takes ?a", "?p takes ?b", "?a is in ?c", "?b is in ?c"]
+  Rule.usual("duplicate", premises, "review ?p")
 }
 
 pub fn anticoagulation_rules() -> List<Rule> {
