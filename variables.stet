@@ -1,7 +1,8 @@
 // Rulebooks whose rules have variables, as in "if ?x is a bird, usually ?x flies".
 //
 // A variable is a word made of "?" and ASCII letters or digits. It stands for any one word except
-// "not", and each way of filling in a rule's variables is a copy of that rule.
+// "not", and each way of filling in a rule's variables is a copy of that rule, unless it gives the
+// same word to two that must differ.
 //
 // These are types of their own, since a new field, case or failure in those of defeasible.stet
 // would break the programs that use them.

@@ -9,7 +9,7 @@ import ./status { Status }
 import ./templates { Template, Templates }
 
 // A rule that's filled in, under its own name, and the word that each of its variables stands for.
-// If no copy applies, some variables have no word, and are left as they were written.
+// If no copy applies, a variable may have no word, and is then left as it was written.
 pub data RuleCopy { rule: Rule, words: Map<Text, Text> }
 
 pub data Explanation {
@@ -33,7 +33,8 @@ pub type Outcome =
   | beaten_by(Frozen<RuleCopy>)
   | blocked_by(Frozen<RuleCopy>)
   | hangs_on(Statement)
-  // The statement leaves some of the rule's variables open, and no words for them are in reach.
+  // The statement leaves some of the rule's variables open, and no words for them are in reach. Or
+  // no premise is lacking, but the statement gives one word to two variables that must differ.
   | no_copy_applies
 
 // One case's copies, and what was concluded from them.
@@ -120,9 +121,15 @@ fn Copies.out_of_reach(self, template: Template, side: Statement) -> (RuleCopy, 
   rule_copy = copy_of(template, binding)
   if binding.has(none) { return (rule_copy, :no_copy_applies) }
 
-  ruled_out = rule_copy.rule.premises.first_where(premise => not @marks.has(premise))
-    else panic("a copy whose premises are all possible is in reach")
-  (rule_copy, :lacks(ruled_out))
+  if rule_copy.rule.premises.first_where(premise => not @marks.has(premise)) is some(ruled_out) {
+    return (rule_copy, :lacks(ruled_out))
+  }
+
+  if template.broken_pair(binding) is none {
+    panic("a copy whose premises are all possible is in reach")
+  }
+
+  (rule_copy, :no_copy_applies)
 }
 
 // The statements whose own explanations this one relies on.

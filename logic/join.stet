@@ -1,4 +1,5 @@
-// Finds the ways to fill in a rule so that all of its premises are among the reached statements.
+// Finds the ways to fill in a rule so that all of its premises are among the reached statements,
+// and the variables that must differ do.
 //
 // At each step it takes the premise with the fewest candidates, so the order that they're written
 // in doesn't matter. It keeps its own stack of choices, since a rule may have any number of them.
@@ -96,10 +97,17 @@ fn Join.advance(self, edit choice: Choice, edit binding: Binding, edit mattered:
     for variable in choice.unknown { binding[variable] = none }
     id = choice.untried.first() else return false
     choice.untried = choice.untried[1..]
-    if @template.premises[choice.premise].bind(@reached.statements.key_at(id), edit binding) {
-      for variable in choice.unknown { mattered[variable] = false }
-      return true
+    statement = @reached.statements.key_at(id)
+    if not @template.premises[choice.premise].bind(statement, edit binding) { continue }
+
+    if @template.broken_pair(binding) is some((one, other)) {
+      // This candidate may do once an earlier choice has another word.
+      for variable in [one, other] { mattered[variable] = true }
+      continue
     }
+
+    for variable in choice.unknown { mattered[variable] = false }
+    return true
   }
 }
 

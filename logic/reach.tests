@@ -1,4 +1,5 @@
 import ./rules { Rule, statements }
+import ./templates { MustDiffer }
 
 // Each rule's copies, as their words.
 fn copies(rules: [Rule], facts: [Str], limit: Size = 100) -> List<List<Text>> {
@@ -57,4 +58,12 @@ test "the limit counts the copies of all rules and rounds together" {
   expect copies(rules, facts, limit: each(0..6)) fails TooManyCopies { .. }
   expect "{TooManyCopies { limit: 1_000_000 }}"
     == "more than 1,000,000 copies of rules with variables are in reach"
+}
+
+test "what breaks a pair doesn't count toward the limit" {
+  rule = Rule.usual("a", ["?a is here", "?b is here"], "?a meets ?b")
+  book = Templates([rule], [], [MustDiffer { rule: "a", one: "?a", other: "?b" }])
+  facts = statements(["x is here", "y is here", "z is here"])
+  expect copies_in_reach(book, facts, 6).size == 6
+  expect copies_in_reach(book, facts, 5) fails TooManyCopies { .. }
 }

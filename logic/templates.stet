@@ -74,6 +74,15 @@ pub fn Template.fill(self, name: Str, binding: Binding) -> Rule {
   Rule { name, kind: @rule.kind, premises, conclusion: @conclusion.fill(@variables, binding) }
 }
 
+// Finds two variables that must differ and have the same word. Such words can't be part of a copy.
+pub fn Template.broken_pair(self, binding: Binding) -> (Size, Size)? {
+  for (one, other) in @differ {
+    if binding[one] is not none and binding[one] == binding[other] { return (one, other) }
+  }
+
+  none
+}
+
 // A priority, apart from its loser.
 pub data Terms { winner: Size, agree: List<Text> }
 
