@@ -4,7 +4,7 @@
 import random
 
 import defeasible
-import defeasible/variables { Conclusions, Kind, Priority, Rule, Rulebook, Statement }
+import defeasible/variables { Conclusions, Kind, MustDiffer, Priority, Rule, Rulebook, Statement }
 
 import ./cases { Case }
 
@@ -12,14 +12,19 @@ import ./cases { Case }
 const vocabulary: List<Text> = ["?x", "a", "b"]
 const variable_names: List<Text> = ["?x", "?y", "?z"]
 
-pub data VariableCase { facts: List<Statement>, rules: List<Rule>, priorities: List<Priority> }
+pub data VariableCase {
+  facts: List<Statement>,
+  rules: List<Rule>,
+  priorities: List<Priority>,
+  differ: List<MustDiffer> = [],
+}
 
 // `filled` has a name of its own.
 pub data HandCopy { name: Text, words: Map<Text, Text>, filled: Rule }
 
 pub fn VariableCase.conclude(self) -> Conclusions {
   facts = @facts.map(fact => "{fact}")
-  Rulebook(@rules, @priorities).conclude_despite_conflicts(facts)
+  Rulebook(@rules, @priorities, @differ).conclude_despite_conflicts(facts)
 }
 
 // In the order that they're first written.
@@ -55,8 +60,13 @@ pub fn renamed(filled: Rule, words: Map<Text, Text>) -> Rule {
   Rule { ..filled, name: "{filled.name} {words}" }
 }
 
+pub fn VariableCase.is_copy(self, name: Str, words: Map<Text, Text>) -> Bool {
+  @differ.all(pair => pair.rule != name or words[pair.one] != words[pair.other])
+}
+
 pub fn VariableCase.copies(self) -> List<HandCopy> {
-  @rules.flat_map(rule => fillings(variables_in(rule.premises)).map(words => {
+  @rules.flat_map(rule => fillings(variables_in(rule.premises)).filter_map(words => {
+    if not @is_copy(rule.name, words) { return none }
     HandCopy { name: rule.name, words, filled: renamed(rule_filled_in(rule, words), words) }
   }))
 }
@@ -138,6 +148,34 @@ pub fn random_variable_case(edit rng: random.Rng) -> VariableCase {
   rng.shuffle(edit rules)
   facts = List.filled_by(rng.below(12), _ => random_statement(edit rng, vocabulary))
   VariableCase { facts, rules, priorities }
+}
+
+// A pair may come either way round, and more than once.
+pub fn VariableCase.with_random_pairs(self, edit rng: random.Rng) -> VariableCase {
+  var differ = List<MustDiffer>()
+  for rule in @rules {
+    var names = variables_in(rule.premises)
+    if names.size < 2 { continue }
+    for _ in 0..rng.below(4) {
+      rng.shuffle(edit names)
+      differ.push(MustDiffer { rule: rule.name, one: names[0], other: names[1] })
+    }
+  }
+
+  rng.shuffle(edit differ)
+  VariableCase { ..self, differ }
+}
+
+// One rule with up to three variables, many facts to fill it in from, and pairs. It may feed
+// itself.
+pub fn random_crowded_case(edit rng: random.Rng) -> VariableCase {
+  premises =
+    List.filled_by(2 + rng.below(3), _ => { random_statement(edit rng, variable_names + ["a"]) })
+
+  conclusion = Statement(variables_in(premises).join(" "))
+  rule = Rule { name: "r", kind: :usual, premises, conclusion }
+  facts = List.filled_by(rng.below(30), _ => random_statement(edit rng, vocabulary))
+  VariableCase { facts, rules: [rule], priorities: [] }.with_random_pairs(edit rng)
 }
 
 pub fn random_pattern(edit rng: random.Rng) -> Statement {

@@ -15,15 +15,33 @@ import ./explanations { audit_all, taken_on_trust }
 type Entry = (Text, Map<Text, Text>, Bool)
 
 // Each copy in reach that takes this side, and each rule that fits and has none.
-fn expected_entries(rules: [Rule], in_reach: [HandCopy], side: Statement) -> List<Entry> {
+fn expected_entries(
+  case: VariableCase,
+  rules: [Rule],
+  in_reach: [HandCopy],
+  side: Statement,
+) -> List<Entry> {
   rules.flat_map(rule => {
     copies = in_reach.filter(each => each.name == rule.name and each.filled.conclusion == side)
     if not copies.is_empty() { return copies.map(each => (rule.name, each.words, false)) }
 
     fits = fillings(variables_in([rule.conclusion]))
       .filter(words => filled_in(rule.conclusion, words) == side)
-    fits.map(words => (rule.name, words, words.size < variables_in(rule.premises).size))
+    fits.map(words => {
+      has_no_copy = words.size < variables_in(rule.premises).size
+        or (not case.is_copy(rule.name, words)
+          and lacking(case, rule_filled_in(rule, words)) is none)
+      (rule.name, words, has_no_copy)
+    })
   })
+}
+
+// What a rule with these premises would lack, if it were added to the copies and affected nothing.
+fn lacking(case: VariableCase, filled: Rule) -> Statement? {
+  var probed = case.written_out(case.copies())
+  probed.rules.push(Rule { ..Rule.usual("probe", [], "probe"), premises: filled.premises })
+  [:rule(_, :lacks(premise))] = probed.conclude().explain("probe").arguments_for else return none
+  premise
 }
 
 fn entries(arguments: [Argument]) -> List<Entry> {
@@ -65,22 +83,26 @@ fn audit(case: VariableCase) {
   everything = case.written_out(case.copies())
   reference = everything.conclude()
 
-  explanations = everything.statements.map(statement => {
+  // What only a broken pair would mention is asked about too.
+  asked = case.written_out(VariableCase { ..case, differ: [] }.copies()).statements
+  explanations = asked.map(statement => {
     Explanation { statement: explained, status, arguments_for, arguments_against } =
       conclusions.explain("{statement}")
     expect explained == statement
     expect entries(arguments_against)
-      == expected_entries(case.rules, in_reach, statement.opposite())
+      == expected_entries(case, case.rules, in_reach, statement.opposite())
     if status is :disputed | :unsupported {
       supporters = case.rules.filter(rule => rule.kind != :objection)
-      expect entries(arguments_for) == expected_entries(supporters, in_reach, statement)
+      expect entries(arguments_for) == expected_entries(case, supporters, in_reach, statement)
     }
 
     // A copy that's out of reach lacks the same premise as it would if it were written out.
     full = reference.explain("{statement}")
     var (own, against) = (all_by_hand(case, arguments_for), all_by_hand(case, arguments_against))
     for argument in own + against {
-      if is_out_of(written_out.rules, argument) {
+      if is_out_of(everything.rules, argument) {
+        expect argument is :rule(broken, :lacks(premise)) and lacking(case, broken) == premise
+      } else if is_out_of(written_out.rules, argument) {
         expect argument is :rule(_, :lacks(_))
         expect (full.arguments_for + full.arguments_against).has(argument)
       }
@@ -107,6 +129,14 @@ test "so are those of two thousand fixed cases" {
   set_time_limit(120s)
   var rng = random.new(6)
   for _ in 0..2000 { audit(random_variable_case(edit rng)) }
+}
+
+test "so are those of two thousand fixed cases with pairs that must differ" {
+  set_time_limit(120s)
+  var rng = random.new(9)
+  for _ in 0..2000 {
+    audit(random_variable_case(edit rng).with_random_pairs(edit rng))
+  }
 }
 
 test "a full explanation leaves nothing to trust, and has nothing twice or unasked for" {

@@ -5,7 +5,8 @@ import random
 import defeasible/variables { Found, Status }
 
 import ./by_hand {
-  VariableCase, filled_in, fillings, random_pattern, random_variable_case, variables_in,
+  VariableCase, filled_in, fillings, random_crowded_case, random_pattern, random_variable_case,
+  variables_in,
 }
 
 // Returns the statuses of the case with every copy written out, in reach or not.
@@ -56,4 +57,25 @@ test "so do ten thousand fixed cases, in which priorities and their variables of
 
   expect Status.all.all(status => seen[status] > 1000)
   expect by_priority > 1000 and by_agreement > 50
+}
+
+test "so does any case with pairs that must differ" (seed: Int) {
+  var rng = random.new(seed)
+  _ = compare(random_variable_case(edit rng).with_random_pairs(edit rng), edit rng)
+}
+
+test "so do ten thousand fixed cases with pairs, which often matter" {
+  set_time_limit(120s)
+  var rng = random.new(8), by_pairs = 0
+  for _ in 0..5000 {
+    mixed = random_variable_case(edit rng).with_random_pairs(edit rng)
+    for case in [mixed, random_crowded_case(edit rng)] {
+      _ = compare(case, edit rng)
+      if VariableCase { ..case, differ: [] }.conclude().statuses() != case.conclude().statuses() {
+        by_pairs += 1
+      }
+    }
+  }
+
+  expect by_pairs > 1000
 }
