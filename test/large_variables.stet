@@ -4,13 +4,14 @@
 import random
 import tasks
 
-import defeasible/variables { Priority, Rule, Rulebook, TooManyCopies }
+import defeasible/variables { MustDiffer, Priority, Rule, Rulebook, TooManyCopies }
 
 // A case, and how many statements that fit the pattern should be presumed. No other should be
 // found.
 data Trial {
   rules: List<Rule>,
   priorities: List<Priority> = [],
+  differ: List<MustDiffer> = [],
   facts: List<Text>,
   pattern: Text,
   expected: Int,
@@ -43,9 +44,53 @@ fn interactions(drug_count: Int, premises: [Str]) -> Trial {
   Trial { rules, facts, pattern: "avoid ?drug for ?patient", expected }
 }
 
+// 10,000 patients are on five drugs each, all among the first `popular` of 1,000 drugs. Of the 50
+// classes, the first has the first `class_size` drugs, and the others share the rest.
+fn duplicates(popular: Int, class_size: Int, premises: [Str]) -> Trial {
+  classes = List.filled_by(1000, drug => if drug < class_size { 0 } else { 1 + drug % 49 })
+  var facts = List.filled_by(1000, drug => "d{drug} is in c{classes[drug]}")
+  var rng = random.new(2), expected = 0
+  for patient in 0..10_000 {
+    var drugs = Set<Int>()
+    while drugs.size < 5 { drugs.add(rng.below(popular)) }
+    for drug in drugs { facts.push("p{patient} takes d{drug}") }
+    if Set.of(drugs.map(drug => classes[drug])).size < 5 { expected += 1 }
+  }
+
+  Trial {
+    rules: [Rule.usual("duplicate", premises, "review ?p")],
+    differ: [MustDiffer { rule: "duplicate", one: "?a", other: "?b" }],
+    facts,
+    pattern: "review ?p",
+    expected,
+  }
+}
+
+// Every order that these premises can be written in.
+fn orders(premises: [Str]) -> List<List<Text>> {
+  var all: List<List<Text>> = [[]]
+  for premise in premises {
+    all = all.flat_map(order => List.filled_by(order.size + 1, at => {
+      var longer = copy order
+      longer.insert(at, premise)
+      longer
+    }))
+  }
+
+  all
+}
+
 fn meetings(count: Int) -> Trial {
   rules = [Rule.usual("meeting", ["?a is here", "?b is here"], "?a meets ?b")]
   Trial { rules, facts: numbered(count, "p", " is here"), pattern: "p7 meets p7", expected: 1 }
+}
+
+// With the pair just 1,000,000 copies are in reach, and without it there are too many.
+fn counted_meetings() -> Trial {
+  var trial = meetings(1000)
+  trial.rules.push(Rule.usual("count", ["?a is here"], "?a is counted"))
+  trial.differ.push(MustDiffer { rule: "meeting", one: "?a", other: "?b" })
+  Trial { ..trial, pattern: "p7 meets p8" }
 }
 
 // Each of many copies beats each of as many others.
@@ -99,6 +144,11 @@ fn dead_end() -> Trial {
   }
 }
 
+fn dead_end_with_pairs() -> Trial {
+  pairs = [("?a", "?b"), ("?a", "?c"), ("?b", "?c"), ("?c", "?d")]
+  Trial { ..dead_end(), differ: pairs.map(((one, other)) => MustDiffer { rule: "r", one, other }) }
+}
+
 // One copy has many premises, and beats as many copies.
 fn champion() -> Trial {
   premises = numbered(100_000, "?p passed t", "")
@@ -116,7 +166,7 @@ fn champion() -> Trial {
 
 fn run(title: Str, trial: Trial) {
   start = Clock.monotonic()
-  conclusions = Rulebook(trial.rules, trial.priorities).conclude(trial.facts)
+  conclusions = Rulebook(trial.rules, trial.priorities, trial.differ).conclude(trial.facts)
   found = conclusions.search(trial.pattern)
   concluded = Clock.monotonic()
   if found.size != trial.expected or found.any(each => each.status != :presumed) {
@@ -134,14 +184,14 @@ fn run(title: Str, trial: Trial) {
   Console.print("  explained in {(explained - concluded).ms()} ms")
 }
 
-fn expect_too_many(count: Int) {
+fn expect_too_many(title: Str, trial: Trial) {
   start = Clock.monotonic()
-  run("too many", meetings(count)) catch TooManyCopies { limit: 1_000_000 } {
-    Console.print("{count} meetings: refused in {(Clock.monotonic() - start).ms()} ms")
+  run(title, trial) catch TooManyCopies { limit: 1_000_000 } {
+    Console.print("{title}: refused in {(Clock.monotonic() - start).ms()} ms")
     return
   }
 
-  fail WrongAnswer { title: "{count} meetings" }
+  fail WrongAnswer { title }
 }
 
 fn main() {
@@ -159,12 +209,38 @@ fn main() {
     }
   }
 
+  in_one_class = [takes, also_takes, "?a is in ?c", "?b is in ?c"]
+  for premises in orders(in_one_class) {
+    tasks.isolated(
+      limits: tasks.Limits { cpu: :total(20s) },
+      () => run(premises.join(", "), duplicates(1000, 20, premises)),
+    )
+  }
+
+  // Nor must it matter much if the patients crowd onto a few drugs, or the drugs into one class.
+  for (popular, class_size) in [(5, 20), (220, 220), (1000, 951)] {
+    title = "{popular} popular drugs, {class_size} in one class"
+    tasks.isolated(
+      limits: tasks.Limits { cpu: :total(20s) },
+      () => run(title, duplicates(popular, class_size, in_one_class)),
+    )
+  }
+
   limits = tasks.Limits { cpu: :total(60s), memory: 4 << 30 }
   tasks.isolated(limits: limits, () => run("1000 meetings", meetings(1000)))
-  for count in [1001, 100_000] { tasks.isolated(limits: limits, () => expect_too_many(count)) }
+  for count in [1001, 100_000] {
+    tasks.isolated(limits: limits, () => expect_too_many("{count} meetings", meetings(count)))
+  }
+
+  tasks.isolated(limits: limits, () => run("counted meetings", counted_meetings()))
+  tasks.isolated(limits: limits, () => {
+    expect_too_many("counted meetings without the pair", Trial { ..counted_meetings(), differ: [] })
+  })
+
   tasks.isolated(limits: limits, () => run("crowds", crowds()))
   tasks.isolated(limits: limits, () => run("chain", chain()))
   tasks.isolated(limits: limits, () => run("exceptions", exceptions()))
   tasks.isolated(limits: limits, () => run("dead end", dead_end()))
+  tasks.isolated(limits: limits, () => run("dead end with pairs", dead_end_with_pairs()))
   tasks.isolated(limits: limits, () => run("champion", champion()))
 }
