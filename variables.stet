@@ -12,12 +12,12 @@ pub module
 import graph
 
 import ./defeasible
-import ./logic/copies { Origin, is_written_out, write_out }
+import ./logic/copies { Origin, is_written_out, word_in, write_out }
 import ./logic/explain_copies { Copies }
 import ./logic/marks { is_concluded }
-import ./logic/reach { copies_in_reach }
+import ./logic/reach { break_no_pair, copies_in_reach }
 import ./logic/rules { statements }
-import ./logic/templates { Templates }
+import ./logic/templates { Templates, have_pairs }
 
 pub type Statement = defeasible.Statement
 pub type Kind = defeasible.Kind
@@ -47,6 +47,7 @@ pub fn Rulebook.new(
   differ: [MustDiffer] = [],
 ) -> Rulebook fails Invalid | InvalidVariable {
   claim if succeeds { result.templates.value.follows(rules, priorities) }
+  claim if succeeds { have_pairs(result.templates.all, differ) }
 
   Rulebook { templates: Frozen.of(Templates(rules, priorities, differ)) }
 }
@@ -95,6 +96,7 @@ pub type Conclusions {
   plain: defeasible.Conclusions,
 }
   claim is_written_out(@templates.value, @origins, @plain.book())
+  claim break_no_pair(@templates.value, @origins)
 
 spec fn Conclusions.is_about(self, rulebook: Rulebook, facts: [Str]) -> Bool {
   identical(@templates, rulebook.templates) and @plain.has_facts(facts)
@@ -133,3 +135,28 @@ pub fn Conclusions.explain_fully(self, statement: Str) -> List<Explanation> {
 
 // Returns the side without "not" of each pair of opposites that are both certain.
 pub fn Conclusions.conflicts(self) -> List<Statement> { @plain.conflicts() }
+
+// No copy of a rule gives the same word to two variables that were said to differ in it.
+pub proof fn paired_variables_differ(
+  conclusions: Conclusions,
+  differ: [MustDiffer],
+  pair: MustDiffer,
+) {
+  spec book = conclusions.templates.value
+
+  require have_pairs(book.all, differ), differ.has(pair)
+
+  claim every origin in conclusions.origins {
+    if book.all[origin.template].rule.name == pair.rule
+        and word_in(book, origin, pair.one) is some(word) {
+      word_in(book, origin, pair.other) != word
+    }
+  } by {
+    template = book.all[origin.template]
+    if template.rule.name == pair.rule
+        and template.variables.position(pair.one) is some(one)
+        and template.variables.position(pair.other) is some(other) {
+      prove template.differ.has((Size(min(one, other)), Size(max(one, other))))
+    }
+  }
+}

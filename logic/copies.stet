@@ -51,7 +51,7 @@ spec fn has_priority(templates: Templates, high: Origin, low: Origin) -> Bool {
   }
 }
 
-spec fn word_in(templates: Templates, origin: Origin, variable: Text) -> Text? {
+pub spec fn word_in(templates: Templates, origin: Origin, variable: Text) -> Text? {
   template = try templates.all.get(origin.template)
   try origin.binding.get(try template.variables.position(variable))
 }

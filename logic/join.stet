@@ -10,8 +10,12 @@ import ./templates { Template }
 
 // Returns the copies that the latest round brought in reach, or none if there are more than `room`.
 pub fn new_copies(template: Template, reached: Reached, room: Size) -> List<Binding>? {
+  claim if result is some(copies) { are_kept_apart(template, copies) }
+
   var found = List<Binding>()
   for first_new, outline in template.outlines {
+    invariant are_kept_apart(template, found)
+
     if reached.matches(outline, :new_only) {
       join = Join { template, reached, first_new }
       if not join.add_copies(edit found, room) { return none }
@@ -22,6 +26,10 @@ pub fn new_copies(template: Template, reached: Reached, room: Size) -> List<Bind
   }
 
   found
+}
+
+pub spec fn are_kept_apart(template: Template, copies: [Binding]) -> Bool {
+  every binding in copies { template.keeps_apart(binding) }
 }
 
 // A search for the copies whose first new premise is this one. So no copy is found twice.
@@ -39,6 +47,9 @@ type Choice {
 
 // Returns false if `found` would have more than `room`.
 fn Join.add_copies(self, edit found: List<Binding>, room: Size) -> Bool {
+  proved require are_kept_apart(@template, found)
+  claim are_kept_apart(@template, found)
+
   Template { variables, premises, .. } = @template
   var binding = Binding.filled(variables.size, none)
 
@@ -46,6 +57,8 @@ fn Join.add_copies(self, edit found: List<Binding>, room: Size) -> Bool {
   var mattered = List.filled(variables.size, true)
   var choices = List<Choice>(), pending = List<Size>.filled_by(premises.size, at => at)
   loop {
+    invariant are_kept_apart(@template, found) and @template.keeps_apart(binding)
+
     if @choose(pending, binding) is some(choice) {
       for variable in premises[choice.premise].variables() { mattered[variable] = true }
       choices.push(choice)
@@ -90,6 +103,8 @@ fn Join.choose(self, pending: [Size], binding: Binding) -> Choice? {
 
 // Moves on to the next candidate that fits. If there's none, it forgets the choice's words.
 fn Join.advance(self, edit choice: Choice, edit binding: Binding, edit mattered: [Bool]) -> Bool {
+  claim if result { @template.keeps_apart(binding) }
+
   // If the later premises failed whatever these words were, they'd fail again with any others.
   if not choice.unknown.any(variable => mattered[variable]) { choice.untried = [] }
 

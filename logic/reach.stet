@@ -4,7 +4,7 @@
 // Any other copy has a premise that nothing could establish, so it can't affect a status.
 
 import ./copies { Origin, are_known }
-import ./join { new_copies }
+import ./join { are_kept_apart, new_copies }
 import ./pattern { Binding }
 import ./reached { Reached }
 import ./rules { Statement }
@@ -23,7 +23,9 @@ pub TooManyCopies is Shown {
 // is listed whether it's in reach or not.
 pub fn copies_in_reach(templates: Templates, facts: [Statement], limit: Size) -> List<Origin>
     fails TooManyCopies {
-  claim if succeeds { are_known(templates, result) }
+  claim if succeeds {
+    are_known(templates, result) and break_no_pair(templates, result)
+  }
 
   Templates { all, premises, .. } = templates
   var copies: List<List<Binding>> =
@@ -36,6 +38,8 @@ pub fn copies_in_reach(templates: Templates, facts: [Statement], limit: Size) ->
   // For each rule, how many of its premises nothing has matched yet.
   var unmatched = all.map(template => template.premises.size)
   loop {
+    invariant copies.size == all.size and every id, own in copies { are_kept_apart(all[id], own) }
+
     var due = Set<Size>()
     for outline in reached.next_round(premises) {
       is_first = not reached.matches(outline, :old_only)
@@ -47,6 +51,9 @@ pub fn copies_in_reach(templates: Templates, facts: [Statement], limit: Size) ->
 
     if due.is_empty() { break }
     for id in due {
+      invariant copies.size == all.size
+        and every each, own in copies { are_kept_apart(all[each], own) }
+
       template = all[id]
       if template.variables.is_empty() {
         follow(template, [[]], edit reached)
@@ -66,6 +73,13 @@ pub fn copies_in_reach(templates: Templates, facts: [Statement], limit: Size) ->
   }
 
   origins
+}
+
+// No copy gives the same word to two variables that must differ.
+pub spec fn break_no_pair(templates: Templates, origins: [Origin]) -> Bool {
+  every origin in origins {
+    templates.all.get(origin.template) is some(template) and template.keeps_apart(origin.binding)
+  }
 }
 
 // Brings the statements of these copies in reach.

@@ -55,7 +55,7 @@ pub data Template {
 }
 
 fn Template.new(id: Size, rule: Rule, edit index: Outlines) -> Template fails InvalidVariable {
-  claim if succeeds { result.rule == rule }
+  claim if succeeds { result.rule == rule and result.differ.is_empty() }
 
   var variables = Set<Text>()
   premises = rule.premises.map(premise => Pattern(premise, edit variables))
@@ -76,11 +76,22 @@ pub fn Template.fill(self, name: Str, binding: Binding) -> Rule {
 
 // Finds two variables that must differ and have the same word. Such words can't be part of a copy.
 pub fn Template.broken_pair(self, binding: Binding) -> (Size, Size)? {
+  claim (result is none) == @keeps_apart(binding)
+
   for (one, other) in @differ {
     if binding[one] is not none and binding[one] == binding[other] { return (one, other) }
   }
 
   none
+}
+
+// No two variables that must differ have the same word.
+pub spec fn Template.keeps_apart(self, binding: Binding) -> Bool {
+  every pair in @differ {
+    not (binding.get(pair.0) is some(some(one))
+      and binding.get(pair.1) is some(some(other))
+      and one == other)
+  }
 }
 
 // A priority, apart from its loser.
@@ -124,18 +135,38 @@ pub spec fn Templates.follows(self, written: [Rule], priorities: [Priority]) -> 
   }
 }
 
+// Each rule has just the pairs that name it.
+pub spec fn have_pairs(all: [Template], differ: [MustDiffer]) -> Bool {
+  every template in all {
+    every positions: (Size, Size) {
+      template.differ.has(positions) == any pair in differ {
+        pair.rule == template.rule.name and pair.is_at(template.variables, positions)
+      }
+    }
+  }
+}
+
+spec fn MustDiffer.is_at(self, variables: Set<Text>, positions: (Size, Size)) -> Bool {
+  variables.position(@one) is some(one)
+    and variables.position(@other) is some(other)
+    and positions.0 == min(one, other)
+    and positions.1 == max(one, other)
+}
+
 pub fn Templates.new(
   written: [Rule],
   priorities: [Priority],
   differ: [MustDiffer] = [],
 ) -> Templates fails Invalid | InvalidVariable {
   claim if succeeds { result.follows(written, priorities) }
+  claim if succeeds { have_pairs(result.all, differ) }
 
   pairs = resolve_names(written, priorities.map(without_variables))
   ranks = rank(written, pairs)
   var all = List<Template>(), premises = Outlines(), conclusions = Outlines()
   for id, rule in written {
     invariant all.size == id and every done in 0..id { all[done].rule == written[done] }
+    invariant every done in all { done.differ.is_empty() }
 
     template = Template(id, rule, edit premises)
     if not template.variables.is_empty() { _ = conclusions.add(template.conclusion, id) }
@@ -174,17 +205,38 @@ pub fn Templates.new(
 
 // Gives each rule its pairs of variables that must differ.
 fn add_pairs(edit all: [Template], differ: [MustDiffer]) fails InvalidVariable {
+  proved require every template in all { template.differ.is_empty() }
+  proved require every a, one in all {
+    every b, other in all {
+      if one.rule.name == other.rule.name { a == b }
+    }
+  }
+
+  claim every id, template in all { template.rule == (old all)[id].rule }
+  claim if succeeds { have_pairs(all, differ) }
+
   if differ.is_empty() { return }
   var ids = Map<Text, Size>()
-  for id, template in all { ids[template.rule.name] = id }
+  for id, template in all {
+    invariant every done in 0..id { ids.get(all[done].rule.name) == done }
+    invariant every name, done in ids { done < id and all[done].rule.name == name }
 
-  for pair in differ {
+    ids[template.rule.name] = id
+  }
+
+  for at, pair in differ {
+    invariant every each, template in all { template.rule == (old all)[each].rule }
+    invariant have_pairs(all, differ[..at])
+
     id = ids.get(pair.rule) else fail :paired_in_unknown_rule(pair.rule)
     all[id].differ.add(pair.positions(all[id].variables))
   }
 }
 
 fn MustDiffer.positions(self, variables: Set<Text>) -> (Size, Size) fails InvalidVariable {
+  claim succeeds == (variables.has(@one) and variables.has(@other) and @one != @other)
+  claim if succeeds { @is_at(variables, result) }
+
   one = variables.position(@one) else fail :paired_but_missing(@rule, @one)
   other = variables.position(@other) else fail :paired_but_missing(@rule, @other)
   if one == other { fail :paired_with_itself(@rule, @one) }
