@@ -93,15 +93,34 @@ ann: "avoid aspirin for ann" is presumed
   against: review (if ann takes aspirin and ?b is cleared for ann, usually not avoid aspirin for ann), of which no copy applies
 ```
 
-**Writing.** Words are separated by spaces. In a rule, a word made of `?` and one or more ASCII letters or digits is a variable. It stands for any one word except `not`, and for the same word throughout its rule. Two variables may stand for the same word. Each way of filling them in is a *copy* of the rule. In facts, and in the statements that you ask about, `"?x"` is plain text.
+**Writing.** Words are separated by spaces. In a rule, a word made of `?` and one or more ASCII letters or digits is a variable. It stands for any one word except `not`, and for the same word throughout its rule. Two variables may stand for the same word, unless you say that they must differ. Each way of filling them in is a *copy* of the rule. In facts, and in the statements that you ask about, `"?x"` is plain text.
 
 **Priorities.** Each copy of the winner beats each copy of the loser that it clashes with. If the priority lists variables in `agree`, it only holds between copies that give each of them the same word.
 
-**Refusals.** `Rulebook` fails with `Invalid` as any other does, judged on the rules as they're written. It fails with `InvalidVariable`, which names the rule and the variable, if a rule's statement has a variable that none of its premises has, or if a priority lists one that either rule lacks.
+**Variables that must differ.** Give `Rulebook` a `MustDiffer` for each pair, as its third argument. Without the pair, this rule would flag a patient who takes only aspirin.
+
+```stet
+import local/defeasible/variables { MustDiffer, Rule, Rulebook }
+
+fn main() {
+  premises = ["?p takes ?a", "?p takes ?b", "?a is in ?c", "?b is in ?c"]
+  rules = [Rule.usual("duplicate", premises, "review ?p")]
+  rulebook = Rulebook(rules, differ: [MustDiffer { rule: "duplicate", one: "?a", other: "?b" }])
+  conclusions = rulebook.conclude(["ann takes aspirin", "aspirin is in nsaids"])
+  Console.print(conclusions.status("review ann").name)
+}
+```
+```
+unsupported
+```
+
+A rule of any kind may have any number of pairs, and only those have to differ. The order within a pair doesn't matter, and nor does a repeated pair. Words are compared exactly, so `Ann` differs from `ann`. A way of filling in a rule that gives both variables of a pair the same word is no copy: it supports, blocks and beats nothing, adds nothing to `statuses()`, and doesn't count toward the limit on copies.
+
+**Refusals.** `Rulebook` fails with `Invalid` as any other does, judged on the rules as they're written. It fails with `InvalidVariable`, which names the rule and the variable, if a rule's statement has a variable that none of its premises has, or if a priority lists one that either rule lacks. After all of those, it fails with `InvalidVariable` if a pair has a variable that its rule lacks, has the same variable twice, or names no rule.
 
 **Concluding.** All the calls above work, and give the statuses and conflicts that you'd get by writing out every copy by hand. A copy is *in reach* if its premises follow from the facts by strict and usual rules, ignoring all clashes and objections. `statuses()` has both sides of whatever is mentioned by the facts, the rules without variables and the copies in reach. If more than 1,000,000 copies of rules with variables are in reach, both ways of concluding fail with `TooManyCopies`.
 
-**Explaining.** An explanation lists the copies in reach. Each is a `RuleCopy`, whose `rule` is filled in under its own name, and whose `words` has each variable's word (see logic/explain_copies.stet). A rule that fits the statement but has no copy in reach for it is listed once, filled in as far as the statement allows. It then lacks a premise, or if a variable is left, its outcome is `:no_copy_applies`.
+**Explaining.** An explanation lists the copies in reach. Each is a `RuleCopy`, whose `rule` is filled in under its own name, and whose `words` has each variable's word (see logic/explain_copies.stet). A rule that fits the statement but has no copy in reach for it is listed once, filled in as far as the statement allows. It then lacks a premise, or if a variable is left, its outcome is `:no_copy_applies`. That's also its outcome if it lacks no premise, but the statement gives the same word to two variables that must differ.
 
 ## What's proved
 These hold for every rulebook without variables and every set of facts, whenever the call returns. The claims are in defeasible.stet and logic/rules.stet, and their terms are defined in logic/standards.stet, logic/status.stet and logic/truth.stet.
@@ -130,7 +149,8 @@ These hold for every rulebook without variables and every set of facts, whenever
 
 `conclude_despite_conflicts`, `status` and `explain` always end, and the last two never panic, short of running out of memory. That isn't proved of the other calls.
 
-**With variables,** the copies in reach are written out, and the same code draws the conclusions. These claims are in variables.stet, logic/templates.stet and logic/copies.stet.
+**With variables,** the copies in reach are written out, and the same code draws the conclusions. These claims are in variables.stet, logic/templates.stet, logic/reach.stet and logic/copies.stet.
+- Each rule has just the pairs that you gave it, and no copy gives the same word to both variables of a pair. That every other way of filling in the rule is still a copy is only tested.
 - Among the copies that were found, one beats another exactly when they clash, you declared a priority between their rules, and they give the same word to each variable that it lists. Each has its rule's kind.
 - A statement and its opposite are never both concluded when `conclude` succeeds, and its `Conflict` lists what `conflicts()` would, which is never nothing.
 - What `status` and `statuses` give meets the conditions above, over the copies that were found. Finding the copies and filling them in is only tested.
@@ -144,8 +164,8 @@ A `Statement` that your own code fills in or edits is checked there for `"not "`
 - That a rulebook is refused for a circle of priorities just when it has one, and that the circle shown is real. So it's only tested that a valid rulebook is accepted. Five thousand random ones are tried.
 - That `explain_fully` starts with the statement that you asked about, and has just the explanations that it relies on, each once, and that `statuses` lists nothing extra and keeps its order.
 - That `search` gives each statement that fits, once, in order and with the right words. Which words of a pattern or a rule are variables is tested too.
-- With variables, that just the copies in reach are found, and that every status and conflict is the one that you'd get from all the copies. Ten thousand random cases are compared with the same rules written out in full.
-- With variables, explanations. They're made from the proved ones, and those of two thousand random cases are audited.
+- With variables, that just the copies in reach are found, and that every status and conflict is the one that you'd get from all the copies. Ten thousand random cases are compared with the same rules written out in full, and as many again with random pairs that must differ.
+- With variables, explanations. They're made from the proved ones, and those of four thousand random cases are audited, half of them with random pairs.
 - With variables, the refusals and the limit on copies.
 - The printing of rules, explanations and failures.
 - That the proved conditions are those of the textbook's logic. Ten thousand random cases are compared with a slow model of it, and as many have their explanations audited.
@@ -160,6 +180,6 @@ An explanation takes time and memory in proportion to the rules for and against 
 
 A search reads every fact and rule, or every copy in reach. So one search for all patients is much quicker than one for each.
 
-With variables, the copies are found anew for each case, and the order of a rule's premises doesn't matter. 10,000 patients on five drugs each, with 1,000 interacting pairs, take from a tenth of a second to about one. A million short copies take about four seconds and 1 GB, and a priority costs no more than its two rules' copies, however many pairs of them clash. The limit is on copies, and not on time: a rule can still be slow if some of its premises can be met together in very many ways that the others then rule out.
+With variables, the copies are found anew for each case, and the order of a rule's premises doesn't matter. 10,000 patients on five drugs each, with 1,000 interacting pairs, take from a tenth of a second to about one. So does the rule against two drugs of one class, with 1,000 drugs in 50 classes. A million short copies take about four seconds and 1 GB, and a priority costs no more than its two rules' copies, however many pairs of them clash. The limit is on copies, and not on time: a rule can still be slow if some of its premises can be met together in very many ways that the others, or its pairs, then rule out. A dozen variables that must all differ, with only eleven words to choose from, are such a case.
 
 test/large.stet times several shapes, each as it is and tied into one circle, and fails if one takes a minute. test/large_variables.stet does the like for rules with variables.
