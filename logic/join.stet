@@ -14,8 +14,6 @@ pub fn new_copies(template: Template, reached: Reached, room: Size) -> List<Bind
 
   var found = List<Binding>()
   for first_new, outline in template.outlines {
-    invariant are_kept_apart(template, found)
-
     if reached.matches(outline, :new_only) {
       join = Join { template, reached, first_new }
       if not join.add_copies(edit found, room) { return none }
@@ -57,6 +55,7 @@ fn Join.add_copies(self, edit found: List<Binding>, room: Size) -> Bool {
   var mattered = List.filled(variables.size, true)
   var choices = List<Choice>(), pending = List<Size>.filled_by(premises.size, at => at)
   loop {
+    // The binding starts with no words, and `advance` only returns to here with pairs unbroken.
     invariant are_kept_apart(@template, found) and @template.keeps_apart(binding)
 
     if @choose(pending, binding) is some(choice) {

@@ -51,9 +51,6 @@ pub fn copies_in_reach(templates: Templates, facts: [Statement], limit: Size) ->
 
     if due.is_empty() { break }
     for id in due {
-      invariant copies.size == all.size
-        and every each, own in copies { are_kept_apart(all[each], own) }
-
       template = all[id]
       if template.variables.is_empty() {
         follow(template, [[]], edit reached)

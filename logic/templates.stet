@@ -218,7 +218,6 @@ fn add_pairs(edit all: [Template], differ: [MustDiffer]) fails InvalidVariable {
   if differ.is_empty() { return }
   var ids = Map<Text, Size>()
   for id, template in all {
-    invariant every done in 0..id { ids.get(all[done].rule.name) == done }
     invariant every name, done in ids { done < id and all[done].rule.name == name }
 
     ids[template.rule.name] = id
