@@ -123,7 +123,9 @@ A rule of any kind may have any number of pairs, and only those have to differ. 
 **Explaining.** An explanation lists the copies in reach. Each is a `RuleCopy`, whose `rule` is filled in under its own name, and whose `words` has each variable's word (see logic/explain_copies.stet). A rule that fits the statement but has no copy in reach for it is listed once, filled in as far as the statement allows. It then lacks a premise, or if a variable is left, its outcome is `:no_copy_applies`. That's also its outcome if it lacks no premise, but the statement gives the same word to two variables that must differ.
 
 ## What's proved
-These hold for every rulebook without variables and every set of facts, whenever the call returns. The claims are in defeasible.stet and logic/rules.stet, and their terms are defined in logic/standards.stet, logic/status.stet and logic/truth.stet.
+The first three lists hold for every `Rulebook` from `defeasible` itself and every set of facts, whenever the call returns. Less is proved of one from `defeasible/variables`, which has its own list below. The claims are in defeasible.stet and logic/rules.stet, and their terms are defined in logic/standards.stet, logic/status.stet and logic/truth.stet.
+
+Here a statement is *concluded* if it's certain or presumed. Any other is *ruled out*, unless it's caught in a dispute that hangs on its own outcome. A rule *applies* if all of its premises are concluded.
 
 **What you write**
 - `"not "` in front of a statement makes its opposite, and any statement reads back as it's printed. A rule has the name, kind, premises and statement that you gave it, and an objection is against the statement that it names.
@@ -133,11 +135,11 @@ These hold for every rulebook without variables and every set of facts, whenever
 **What's concluded**
 - A statement and its opposite are never both concluded unless both are certain. `conclude` fails in just that case. Its `Conflict`, like `conflicts()`, lists each such pair once, and nothing else.
 - A statement is certain exactly when the facts and strict rules lead to it.
-- Any other is presumed exactly when its opposite isn't certain, a rule for it applies, and each rule against it either has a premise that lost its own case or is beaten by a rule for it that applies. An objection isn't a rule for anything. The argument and the winning rules rest only on what was concluded earlier.
-- A statement is disputed exactly when neither it nor its opposite is concluded, and it has an unbeaten argument. That's a rule, other than an objection, that has no premise that lost its case and that nothing that applies is declared to beat. All the rest are unsupported.
+- Any other is presumed exactly when its opposite isn't certain, a rule for it applies, and each rule against it either has a premise that's ruled out or is beaten by a rule for it that applies. An objection isn't a rule for anything. The argument and the winning rules rest only on what was concluded earlier.
+- A statement is disputed exactly when neither it nor its opposite is concluded, and it has an unbeaten argument. That's a strict or usual rule for it, with no premise ruled out, which isn't beaten by any rule or objection that applies. All the rest are unsupported.
 - Nothing is concluded that has only objections and circles behind it.
 - If two rules clash, both apply, neither is an objection and nothing that applies beats either, then both sides are disputed, unless one is certain.
-- A dispute that hangs on its own outcome isn't given to either side. Nothing is presumed unless every answer that meets these conditions presumes it too.
+- A dispute that hangs on its own outcome isn't given to either side. Where these conditions allow several answers, only what they all agree on is presumed.
 - No status depends on the order of the rules, their premises, the priorities or the facts.
 - `statuses` has both sides of everything that's mentioned, each with its right status.
 - Whatever `search` finds has its right status, isn't unsupported, and is a denial just if the pattern is.
@@ -147,24 +149,24 @@ These hold for every rulebook without variables and every set of facts, whenever
 - Against a statement are listed its opposite, if that's a fact, then each rule against it, once, and nothing else.
 - What's said to have become of each rule is true. A rule for a certain statement is never called beaten, and one that's called blocked still counts against the other side. If the statement is concluded and its opposite isn't, each rule against it is answered, and a winning rule rests only on earlier conclusions.
 
-`conclude_despite_conflicts`, `status` and `explain` always end, and the last two never panic, short of running out of memory. That isn't proved of the other calls.
+`conclude_despite_conflicts`, `status` and `explain` always end, and the last two never panic, short of running out of memory. That isn't proved of the other calls, or of any call in `defeasible/variables`.
 
-**With variables,** the copies in reach are written out, and the same code draws the conclusions. These claims are in variables.stet, logic/templates.stet, logic/reach.stet and logic/copies.stet.
-- Each rule has just the pairs that you gave it, and no copy gives the same word to both variables of a pair. That every other way of filling in the rule is still a copy is only tested.
-- Among the copies that were found, one beats another exactly when they clash, you declared a priority between their rules, and they give the same word to each variable that it lists. Each has its rule's kind.
-- A statement and its opposite are never both concluded when `conclude` succeeds, and its `Conflict` lists what `conflicts()` would, which is never nothing.
-- What `status` and `statuses` give meets the conditions above, over the copies that were found. Finding the copies and filling them in is only tested.
+**With variables,** the package finds the copies in reach, fills them in, and draws conclusions from them by the same code. Finding them and filling them in are only tested, even for a rule that has no variables. So nothing below proves that no copy is missing, extra or wrongly filled in. These claims are in variables.stet, logic/templates.stet, logic/reach.stet and logic/copies.stet.
+- Each rule has just the pairs that you gave it, and the words that are chosen for a copy differ for each pair.
+- Each copy has its rule's kind. One beats another exactly when they clash, you declared a priority between their rules, and they give the same word to each variable that it lists.
+- When `conclude` succeeds, a statement and its opposite are never both concluded. When it fails with a `Conflict`, that lists at least one statement, and the same ones as `conflicts()`.
+- Each status that `status` or `statuses` gives is the right one for those copies, as the four statuses are defined above.
 
 ## What's checked as it runs
-Statements are settled in groups, in an order that comes from Stet's `graph` library, which doesn't prove that order. So building a rulebook checks it, and would panic if it were wrong. The proofs rely on that check.
+Statements are settled in groups, in an order that comes from Stet's `graph` library, which doesn't prove that order. So it's checked when a rulebook is built, or with variables for each case, and a wrong order would panic. The proofs rely on that check.
 
 A `Statement` that your own code fills in or edits is checked there for `"not "` at the front of its subject.
 
 ## What's only tested
 - That a rulebook is refused for a circle of priorities just when it has one, and that the circle shown is real. So it's only tested that a valid rulebook is accepted. Five thousand random ones are tried.
 - That `explain_fully` starts with the statement that you asked about, and has just the explanations that it relies on, each once, and that `statuses` lists nothing extra and keeps its order.
-- That `search` gives each statement that fits, once, in order and with the right words. Which words of a pattern or a rule are variables is tested too.
-- With variables, that just the copies in reach are found, and that every status and conflict is the one that you'd get from all the copies. Ten thousand random cases are compared with the same rules written out in full, and as many again with random pairs that must differ.
+- That `search` gives just the statements that fit, each once, in order and with the right words. Which words of a pattern or a rule are variables is tested too.
+- With variables, that just the copies in reach are found, that a pair rules out only the ways of filling in that break it, and that every status and conflict is the one that you'd get from all the copies, in whatever order you wrote things. The same goes for what `statuses`, `search` and `conflicts` list. Ten thousand random cases are compared with the same rules written out in full, and as many again with random pairs that must differ.
 - With variables, explanations. They're made from the proved ones, and those of four thousand random cases are audited, half of them with random pairs.
 - With variables, the refusals and the limit on copies.
 - The printing of rules, explanations and failures.
