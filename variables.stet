@@ -17,7 +17,7 @@ import ./logic/explain_copies { Copies }
 import ./logic/marks { is_concluded }
 import ./logic/reach { break_no_pair, copies_in_reach }
 import ./logic/rules { statements }
-import ./logic/templates { Templates, have_pairs }
+import ./logic/templates { Templates, have_pairs, is_well_spelled }
 
 pub type Statement = defeasible.Statement
 pub type Kind = defeasible.Kind
@@ -48,6 +48,9 @@ pub fn Rulebook.new(
 ) -> Rulebook fails Invalid | InvalidVariable {
   claim if succeeds { result.templates.value.follows(rules, priorities) }
   claim if succeeds { have_pairs(result.templates.all, differ) }
+  claim if succeeds {
+    every rule in rules { is_well_spelled(rule) }
+  }
 
   Rulebook { templates: Frozen.of(Templates(rules, priorities, differ)) }
 }

@@ -135,6 +135,17 @@ pub spec fn Templates.follows(self, written: [Rule], priorities: [Priority]) -> 
   }
 }
 
+// Any word that starts with "?" has only ASCII letters and digits after that, if anything.
+pub spec fn is_well_spelled(rule: Rule) -> Bool {
+  every statement in rule.premises + [rule.conclusion] {
+    every word in statement.subject.bytes.parts(' ') {
+      every at in 1..word.size {
+        if word[0] == '?' { word[at] is 'a'..='z' | 'A'..='Z' | '0'..='9' }
+      }
+    }
+  }
+}
+
 // Each rule has just the pairs that name it.
 pub spec fn have_pairs(all: [Template], differ: [MustDiffer]) -> Bool {
   every template in all {
