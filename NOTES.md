@@ -21,7 +21,10 @@
    speed. So the types in defeasible.stet gain no field or case, and its calls no new failure.
 9. A copy never gives the same word to two variables that must differ, and every other way of
    filling in the rule is still a copy.
-10. A rulebook with no such pairs has the answers and the speed that it had before there were any.
+10. A rulebook with no such pairs has the answers and the speed that it had before there were any,
+    unless it has a mistyped variable.
+11. A rulebook with variables is never accepted with a mistyped variable in a rule, and no other
+    rulebook is refused for one.
 
 ## Other rules
 The owner has settled these choices of logic.
@@ -47,10 +50,9 @@ In any rulebook:
 In a rulebook with variables:
 - Only a space separates words, so a tab or a line break is part of one. Two spaces in a row have no
   word between them for a variable to stand for, and are matched as they're written.
-- A variable is a whole word, and its case matters. So "?x," and "?x's" are plain text, and "?X"
-  isn't "?x".
-- The refusals that any rulebook can get come before those about variables, and those about pairs
-  that must differ come last. Of several bad pairs, the first is reported.
+- A variable's case matters, so "?X" isn't "?x".
+- A word such as "?x," or "?x's" is plain text in a search pattern, though a rule is refused for it.
+- Of several bad pairs, the first is reported.
 - A pair that names no rule is refused too, with that name.
 - Two priorities between the same rules both count, so one that lists no variable covers the other.
 - Objections' copies count toward the limit of 1,000,000, and rules without variables don't. A case

@@ -116,7 +116,7 @@ unsupported
 
 A rule of any kind may have any number of pairs, and only those have to differ. The order within a pair doesn't matter, and nor does a repeated pair. Words are compared exactly, so `Ann` differs from `ann`. A way of filling in a rule that gives both variables of a pair the same word is no copy: it supports, blocks and beats nothing, adds nothing to `statuses()`, and doesn't count toward the limit on copies.
 
-**Refusals.** `Rulebook` fails with `Invalid` as any other does, judged on the rules as they're written. It fails with `InvalidVariable`, which names the rule and the variable, if a rule's statement has a variable that none of its premises has, or if a priority lists one that either rule lacks. After all of those, it fails with `InvalidVariable` if a pair has a variable that its rule lacks, has the same variable twice, or names no rule.
+**Refusals.** `Rulebook` fails with `Invalid` as any other does, judged on the rules as they're written. Next, it fails with `InvalidVariable.mistyped` if a word of a rule starts with `?`, has anything after that, and isn't a variable, such as `?other_drug`, `?d,` or `?p's`. That names the rule and the first such word, taking rules in order, and premises before the statement. Then it fails with `InvalidVariable`, which names the rule and the variable, if a rule's statement has a variable that none of its premises has, or if a priority lists one that either rule lacks. After all of those, it fails with `InvalidVariable` if a pair has a variable that its rule lacks, has the same variable twice, or names no rule.
 
 **Concluding.** All the calls above work, and give the statuses and conflicts that you'd get by writing out every copy by hand. A copy is *in reach* if its premises follow from the facts by strict and usual rules, ignoring all clashes and objections. `statuses()` has both sides of whatever is mentioned by the facts, the rules without variables and the copies in reach. If more than 1,000,000 copies of rules with variables are in reach, both ways of concluding fail with `TooManyCopies`.
 
@@ -152,6 +152,7 @@ Here a statement is *concluded* if it's certain or presumed. Any other is *ruled
 `conclude_despite_conflicts`, `status` and `explain` always end, and the last two never panic, short of running out of memory. That isn't proved of the other calls, or of any call in `defeasible/variables`.
 
 **With variables,** the package finds the copies in reach, fills them in, and draws conclusions from them by the same code. Finding them and filling them in are only tested, even for a rule that has no variables. So nothing below proves that no copy is missing, extra or wrongly filled in. These claims are in variables.stet, logic/templates.stet, logic/reach.stet and logic/copies.stet.
+- No accepted rule has a mistyped variable, and a rulebook that's refused for one really has one.
 - Each rule has just the pairs that you gave it, and the words that are chosen for a copy differ for each pair.
 - Each copy has its rule's kind. One beats another exactly when they clash, you declared a priority between their rules, and they give the same word to each variable that it lists.
 - When `conclude` succeeds, a statement and its opposite are never both concluded. When it fails with a `Conflict`, that lists at least one statement, and the same ones as `conflicts()`.
@@ -168,7 +169,7 @@ A `Statement` that your own code fills in or edits is checked there for `"not "`
 - That `search` gives just the statements that fit, each once, in order and with the right words. Which words of a pattern or a rule are variables is tested too.
 - With variables, that just the copies in reach are found, that a pair rules out only the ways of filling in that break it, and that every status and conflict is the one that you'd get from all the copies, in whatever order you wrote things. The same goes for what `statuses`, `search` and `conflicts` list. Ten thousand random cases are compared with the same rules written out in full, and as many again with random pairs that must differ.
 - With variables, explanations. They're made from the proved ones, and those of four thousand random cases are audited, half of them with random pairs.
-- With variables, the refusals and the limit on copies.
+- With variables, which mistyped word is reported, the other refusals and their order, and the limit on copies.
 - The printing of rules, explanations and failures.
 - That the proved conditions are those of the textbook's logic. Ten thousand random cases are compared with a slow model of it, and as many have their explanations audited.
 - Speed.

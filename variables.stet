@@ -17,7 +17,7 @@ import ./logic/explain_copies { Copies }
 import ./logic/marks { is_concluded }
 import ./logic/reach { break_no_pair, copies_in_reach }
 import ./logic/rules { statements }
-import ./logic/templates { Templates, have_pairs, is_well_spelled }
+import ./logic/templates { Templates, are_well_spelled, have_pairs }
 
 pub type Statement = defeasible.Statement
 pub type Kind = defeasible.Kind
@@ -48,9 +48,8 @@ pub fn Rulebook.new(
 ) -> Rulebook fails Invalid | InvalidVariable {
   claim if succeeds { result.templates.value.follows(rules, priorities) }
   claim if succeeds { have_pairs(result.templates.all, differ) }
-  claim if succeeds {
-    every rule in rules { is_well_spelled(rule) }
-  }
+  claim if succeeds { are_well_spelled(rules) }
+  claim if fails InvalidVariable.mistyped(_, _) { not are_well_spelled(rules) }
 
   Rulebook { templates: Frozen.of(Templates(rules, priorities, differ)) }
 }

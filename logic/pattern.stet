@@ -28,6 +28,26 @@ fn is_variable(word: Str) -> Bool {
     and name.bytes.all(byte => byte.is_letter() or byte.is_digit())
 }
 
+// The first word that starts as a variable does, and isn't one. A "?" by itself is just text.
+pub fn mistyped_word(statement: Statement) -> Str? {
+  claim (result is none) == is_well_spelled(statement)
+
+  for word in statement.subject.split(' ') {
+    if word.size > 1 and word.starts_with("?") and not is_variable(word) { return word }
+  }
+
+  none
+}
+
+// Any word that starts with "?" has only ASCII letters and digits after that, if anything.
+pub spec fn is_well_spelled(statement: Statement) -> Bool {
+  every word in statement.subject.bytes.parts(' ') {
+    every at in 1..word.size {
+      if word[0] == '?' { word[at] is 'a'..='z' | 'A'..='Z' | '0'..='9' }
+    }
+  }
+}
+
 pub fn Pattern.variables(self) -> List<Size> {
   @parts.filter_map(part => if part is :variable(variable) { variable } else { none })
 }

@@ -2,7 +2,7 @@
 // its position in the list.
 
 import ./outlines { Outlines }
-import ./pattern { Binding, Pattern }
+import ./pattern { Binding, Pattern, is_well_spelled, mistyped_word }
 import ./rules { Rule, Statement }
 import ./theory { Invalid, rank, resolve_names }
 
@@ -14,6 +14,9 @@ pub data Priority { winner: Text, loser: Text, agree: List<Text> = [] }
 pub data MustDiffer { rule: Text, one: Text, other: Text }
 
 pub type InvalidVariable =
+  // This word of the rule starts with "?" and isn't a variable, as in "?other_drug". To take it as
+  // plain text would silently keep the rule from applying.
+  | mistyped(rule: Text, word: Text)
   // The rule's statement has this variable and none of its premises does, so there'd be a copy in
   // reach for every word that there is.
   | not_in_premises(rule: Text, variable: Text)
@@ -29,6 +32,8 @@ pub type InvalidVariable =
 pub InvalidVariable is Shown {
   fn text(self) -> Text {
     match self {
+      :mistyped(rule, word) =>
+        "\"{rule}\" has \"{word}\", but only ASCII letters and digits can follow a variable's \"?\""
       :not_in_premises(rule, variable) =>
         "the statement of \"{rule}\" has \"{variable}\", but none of its premises does"
       :not_in_rule(rule, variable) =>
@@ -135,14 +140,9 @@ pub spec fn Templates.follows(self, written: [Rule], priorities: [Priority]) -> 
   }
 }
 
-// Any word that starts with "?" has only ASCII letters and digits after that, if anything.
-pub spec fn is_well_spelled(rule: Rule) -> Bool {
-  every statement in rule.premises + [rule.conclusion] {
-    every word in statement.subject.bytes.parts(' ') {
-      every at in 1..word.size {
-        if word[0] == '?' { word[at] is 'a'..='z' | 'A'..='Z' | '0'..='9' }
-      }
-    }
+pub spec fn are_well_spelled(written: [Rule]) -> Bool {
+  every rule in written {
+    is_well_spelled(rule.conclusion) and every premise in rule.premises { is_well_spelled(premise) }
   }
 }
 
@@ -171,9 +171,12 @@ pub fn Templates.new(
 ) -> Templates fails Invalid | InvalidVariable {
   claim if succeeds { result.follows(written, priorities) }
   claim if succeeds { have_pairs(result.all, differ) }
+  claim if succeeds { are_well_spelled(written) }
+  claim if fails InvalidVariable.mistyped(_, _) { not are_well_spelled(written) }
 
   pairs = resolve_names(written, priorities.map(without_variables))
   ranks = rank(written, pairs)
+  check_spelling(written)
   var all = List<Template>(), premises = Outlines(), conclusions = Outlines()
   for id, rule in written {
     invariant all.size == id and every done in 0..id { all[done].rule == written[done] }
@@ -212,6 +215,18 @@ pub fn Templates.new(
 
   add_pairs(edit all, differ)
   Templates { all, premises, conclusions, wins, losses, ranks }
+}
+
+fn check_spelling(written: [Rule]) fails InvalidVariable {
+  claim succeeds == are_well_spelled(written)
+
+  for rule in written {
+    for premise in rule.premises {
+      if mistyped_word(premise) is some(word) { fail :mistyped(rule.name, word) }
+    }
+
+    if mistyped_word(rule.conclusion) is some(word) { fail :mistyped(rule.name, word) }
+  }
 }
 
 // Gives each rule its pairs of variables that must differ.

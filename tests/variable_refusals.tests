@@ -13,7 +13,7 @@ test "a variable in a rule's statement has to be in one of its premises" {
 }
 
 test "a denied premise gives a variable its word too, and other words with ? need none" {
-  expect Rulebook([Rule.usual("r", ["not ?x sings", "?unused"], "?x asks ? ?y, ??z")]) succeeds
+  expect Rulebook([Rule.usual("r", ["not ?x sings", "?unused"], "?x asks ? y? a?z")]) succeeds
 }
 
 test "both rules of a priority have to have each variable that it lists" {
