@@ -4,25 +4,9 @@
 import random
 import tasks
 
-import defeasible/variables { MustDiffer, Priority, Rule, Rulebook, TooManyCopies }
+import defeasible/variables { MustDiffer, Priority, Rule, TooManyCopies }
 
-// A case, and how many statements that fit the pattern should be presumed. No other should be
-// found.
-data Trial {
-  rules: List<Rule>,
-  priorities: List<Priority> = [],
-  differ: List<MustDiffer> = [],
-  facts: List<Text>,
-  pattern: Text,
-  expected: Int,
-}
-
-data WrongAnswer { title: Text }
-
-// The facts that these words make with each number below `count`, as in "p7 is here".
-fn numbered(count: Int, before: Str, after: Str) -> List<Text> {
-  List.filled_by(count, n => "{before}{n}{after}")
-}
+import ./trials { Trial, WrongAnswer, numbered, run }
 
 // 10,000 patients are on five drugs each, of which one is always d0, and 1,000 pairs interact.
 fn interactions(drug_count: Int, premises: [Str]) -> Trial {
@@ -162,26 +146,6 @@ fn champion() -> Trial {
     pattern: "?p wins",
     expected: 1,
   }
-}
-
-fn run(title: Str, trial: Trial) {
-  start = Clock.monotonic()
-  conclusions = Rulebook(trial.rules, trial.priorities, trial.differ).conclude(trial.facts)
-  found = conclusions.search(trial.pattern)
-  concluded = Clock.monotonic()
-  if found.size != trial.expected or found.any(each => each.status != :presumed) {
-    fail WrongAnswer { title }
-  }
-
-  for each in found {
-    if conclusions.explain_fully("{each.statement}")[0].status != :presumed {
-      fail WrongAnswer { title }
-    }
-  }
-
-  explained = Clock.monotonic()
-  Console.print("{title}: concluded in {(concluded - start).ms()} ms")
-  Console.print("  explained in {(explained - concluded).ms()} ms")
 }
 
 fn expect_too_many(title: Str, trial: Trial) {
