@@ -1,0 +1,43 @@
+// Draws large cases of the kinds in ordinary_rules.stet, and counts their answers as it does. Each
+// has to give that answer within the time limit.
+
+import random
+
+import defeasible/variables { Rule }
+
+import ./trials { Trial, numbered, run_shuffled }
+
+// Each record has several columns, which are spread over a chain of tables. Each column has a
+// premise that says what kind of thing it holds, and which all but its last word meet.
+fn typed_records(edit rng: random.Rng) -> Trial {
+  var premises = List<Text>(), facts = List<Text>(), untyped = Set<Int>()
+  table_count = rng.between(1, 3)
+  for table in 0..table_count {
+    var premise = "?r{table} links{table} ?r{table + 1}"
+    var rows = List.filled_by(50_000, n => "r{n} links{table} r{n}")
+    for column in 0..rng.between(4, 7).ceil_div(table_count) {
+      (kind, size) = ("k{table}{column}", rng.between(20, 220))
+      premise.add(" ?{kind}")
+      premises.push("?{kind} is a {kind}")
+      facts.append(numbered(size, "w", " is a {kind}"))
+      for n, edit row in rows {
+        word = rng.between(0, size)
+        if word == size { untyped.add(n) }
+        row.add(" w{word}")
+      }
+    }
+
+    premises.push(premise)
+    facts.append(rows)
+  }
+
+  rules = [Rule.usual("r", premises, "?r0 is valid")]
+  Trial { rules, facts, pattern: "?r is valid", expected: 50_000 - untyped.size }
+}
+
+fn main() {
+  for seed in 0..10 {
+    var rng = random.new(seed)
+    run_shuffled("typed records {seed}", typed_records(edit rng), edit rng)
+  }
+}
