@@ -1,7 +1,7 @@
 // Finds the ways to fill in a rule so that all of its premises are among the reached statements,
 // and the variables that must differ do.
 //
-// At each step it takes the premise with the fewest candidates, so the order that they're written
+// At each step it prefers the premise with the fewest candidates, so the order that they're written
 // in doesn't matter. It keeps its own stack of choices, since a rule may have any number of them.
 
 import ./pattern { Binding }
@@ -9,14 +9,19 @@ import ./reached { Age, Reached }
 import ./templates { Template }
 
 // Returns the copies that the latest round brought in reach, or none if there are more than `room`.
-pub fn new_copies(template: Template, reached: Reached, room: Size) -> List<Binding>? {
+pub fn new_copies(
+  template: Template,
+  reached: Reached,
+  room: Size,
+  tolerance: Size,
+) -> List<Binding>? {
   claim if result is some(copies) { are_kept_apart(template, copies) }
 
   var found = List<Binding>()
   for first_new, outline in template.outlines {
     if reached.matches(outline, :new_only) {
-      join = Join { template, reached, first_new }
-      if not join.add_copies(edit found, room) { return none }
+      var join = Join { template, reached, first_new }
+      if not join.add_copies(edit found, room, tolerance) { return none }
     }
 
     // The later joins all need an old statement here.
@@ -31,7 +36,19 @@ pub spec fn are_kept_apart(template: Template, copies: [Binding]) -> Bool {
 }
 
 // A search for the copies whose first new premise is this one. So no copy is found twice.
-type Join { template: read Template, reached: read Reached, first_new: Size }
+type Join {
+  template: read Template,
+  reached: read Reached,
+  first_new: Size,
+  jumps: Jumps = :allowed,
+  // How many times it has come to words that can't be part of a copy.
+  wasted: Size = 0,
+}
+
+// A jump takes a premise that has no known word, ahead of those that have one. That can save
+// reading a long list, but several jumps try every combination of their words. So once a search
+// that jumps has wasted more than it could have saved, it starts again without them.
+type Jumps = allowed | taken | banned
 
 // A premise that's being tried against each of its candidates in turn.
 type Choice {
@@ -39,24 +56,37 @@ type Choice {
   untried: [Size],
   // The variables that it gives words to.
   unknown: List<Size>,
+  // It has several candidates, and no known word to narrow them.
+  is_unlinked: Bool = false,
   // The premises that are left to meet after it.
   rest: List<Size> = [],
 }
 
 // Returns false if `found` would have more than `room`.
-fn Join.add_copies(self, edit found: List<Binding>, room: Size) -> Bool {
+fn Join.add_copies(edit self, edit found: List<Binding>, room: Size, tolerance: Size) -> Bool {
   proved require are_kept_apart(@template, found)
   claim are_kept_apart(@template, found)
 
-  Template { variables, premises, .. } = @template
+  Template { variables, premises, outlines, .. } = @template
+  found_before = found.size
+  most_saved = outlines.sum(outline => @reached.count(outline))
   var binding = Binding.filled(variables.size, none)
 
   // Whether each variable's word has played a part in anything since it was chosen.
   var mattered = List.filled(variables.size, true)
-  var choices = List<Choice>(), pending = List<Size>.filled_by(premises.size, at => at)
+  all_premises = List<Size>.filled_by(premises.size, at => at)
+  var choices = List<Choice>(), pending = all_premises
   loop {
     // The binding starts with no words, and `advance` only returns to here with pairs unbroken.
     invariant are_kept_apart(@template, found) and @template.keeps_apart(binding)
+
+    if @jumps == :taken and @wasted > most_saved + tolerance {
+      @jumps = :banned
+      found.truncate(found_before)
+      binding.fill(none)
+      choices.clear()
+      pending = all_premises
+    }
 
     if @choose(pending, binding) is some(choice) {
       for variable in premises[choice.premise].variables() { mattered[variable] = true }
@@ -80,28 +110,39 @@ fn Join.add_copies(self, edit found: List<Binding>, room: Size) -> Bool {
 }
 
 // Picks the premise with the fewest candidates, or returns none if they're all met.
-fn Join.choose(self, pending: [Size], binding: Binding) -> Choice? {
+fn Join.choose(edit self, pending: [Size], binding: Binding) -> Choice? {
   from self
 
   var open = List<Choice>()
   for premise in pending {
     pattern = @template.premises[premise]
-    unknown = pattern.variables().filter(variable => binding[variable] is none)
+    variables = pattern.variables()
+    unknown = variables.filter(variable => binding[variable] is none)
     if not unknown.is_empty() {
       untried = @reached.candidates(@template, premise, binding, @age(premise))
-      open.push(Choice { premise, untried, unknown })
+      is_unlinked = untried.size > 1 and unknown.size == variables.size
+      open.push(Choice { premise, untried, unknown, is_unlinked })
     } else if not @reached.has(pattern.fill(@template.variables, binding), @age(premise)) {
+      @wasted += 1
       return Choice { premise, untried: [], unknown }
     }
   }
 
-  var choice = open.remove(try open.find_min_by(each => each.untried.size))
+  best = try open.find_min_by(each => (@jumps == :banned and each.is_unlinked, each.untried.size))
+  var choice = open.remove(best)
+  if choice.is_unlinked and not open.all(each => each.is_unlinked) { @jumps = :taken }
+  if choice.untried.is_empty() { @wasted += 1 }
   choice.rest = open.map(each => each.premise)
   choice
 }
 
 // Moves on to the next candidate that fits. If there's none, it forgets the choice's words.
-fn Join.advance(self, edit choice: Choice, edit binding: Binding, edit mattered: [Bool]) -> Bool {
+fn Join.advance(
+  edit self,
+  edit choice: Choice,
+  edit binding: Binding,
+  edit mattered: [Bool],
+) -> Bool {
   claim if result { @template.keeps_apart(binding) }
 
   // If the later premises failed whatever these words were, they'd fail again with any others.
@@ -112,11 +153,15 @@ fn Join.advance(self, edit choice: Choice, edit binding: Binding, edit mattered:
     id = choice.untried.first() else return false
     choice.untried = choice.untried[1..]
     statement = @reached.statements.key_at(id)
-    if not @template.premises[choice.premise].bind(statement, edit binding) { continue }
+    if not @template.premises[choice.premise].bind(statement, edit binding) {
+      @wasted += 1
+      continue
+    }
 
     if @template.broken_pair(binding) is some((one, other)) {
       // This candidate may do once an earlier choice has another word.
       for variable in [one, other] { mattered[variable] = true }
+      @wasted += 1
       continue
     }
 

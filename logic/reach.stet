@@ -21,8 +21,15 @@ pub TooManyCopies is Shown {
 
 // Lists the copies in the order of their rules. A rule without variables is its own one copy, and
 // is listed whether it's in reach or not.
-pub fn copies_in_reach(templates: Templates, facts: [Statement], limit: Size) -> List<Origin>
-    fails TooManyCopies {
+//
+// `tolerance` is how many wasted tries aren't worth doing anything about. It only affects speed,
+// and the order of one rule's copies.
+pub fn copies_in_reach(
+  templates: Templates,
+  facts: [Statement],
+  limit: Size,
+  tolerance: Size = 16,
+) -> List<Origin> fails TooManyCopies {
   claim if succeeds {
     are_known(templates, result) and break_no_pair(templates, result)
   }
@@ -57,7 +64,7 @@ pub fn copies_in_reach(templates: Templates, facts: [Statement], limit: Size) ->
         continue
       }
 
-      found = new_copies(template, reached, room) else fail TooManyCopies { limit }
+      found = new_copies(template, reached, room, tolerance) else fail TooManyCopies { limit }
       room -= found.size
       follow(template, found, edit reached)
       copies[id].append(found)

@@ -1,3 +1,5 @@
+import random
+
 import ./rules { Rule, statements }
 import ./templates { MustDiffer }
 
@@ -66,4 +68,97 @@ test "what breaks a pair doesn't count toward the limit" {
   facts = statements(["x is here", "y is here", "z is here"])
   expect copies_in_reach(book, facts, 6).size == 6
   expect copies_in_reach(book, facts, 5) fails TooManyCopies { .. }
+}
+
+// Rules with many premises over a few tables, which may feed each other, and facts to fill those.
+data Tangle { rules: List<Rule>, differ: List<MustDiffer>, facts: List<Text> }
+
+const tangle_words: List<Text> = ["1", "11", "2"]
+
+fn random_row(edit rng: random.Rng, words: [Text]) -> Text {
+  (table, width) =
+    [("e", 0), ("f", 1), ("g", 1), ("h", 2), ("i", 2), ("j", 3), ("k", 4)][rng.below(7)]
+  table + List.filled_by(width, _ => " {words[rng.below(words.size)]}").join("")
+}
+
+fn variables_of(premises: [Statement]) -> List<Text> {
+  words = premises.flat_map(premise => premise.subject.split(' ').map(word => Text(word)))
+  Set.of(words.filter(word => word.starts_with("?"))).into_list()
+}
+
+fn random_tangle(edit rng: random.Rng) -> Tangle {
+  names: List<Text> = ["?a", "?b", "?c", "?d", "?e"]
+  var rules = List<Rule>(), differ = List<MustDiffer>()
+  for n in 0..rng.between(1, 3) {
+    premises = List.filled_by(rng.between(1, 6), _ => random_row(edit rng, names + names + ["1"]))
+    variables = variables_of(statements(premises))
+    rules.push(Rule.usual("r{n}", premises, random_row(edit rng, variables + ["2"])))
+    for _ in 0..rng.below(4) {
+      if rng.sample(variables, min(2, variables.size)) is [one, other] {
+        differ.push(MustDiffer { rule: "r{n}", one, other })
+      }
+    }
+  }
+
+  facts = List.filled_by(rng.below(80), _ => random_row(edit rng, tangle_words))
+  Tangle { rules, differ, facts }
+}
+
+// Tries every word for every variable, until no more statements are reached.
+fn Tangle.copies_by_hand(self) -> Set<Origin> {
+  var filled = List<(Origin, Rule)>()
+  for template, rule in @rules {
+    names = variables_of(rule.premises)
+    for number in 0..3.pow(names.size) {
+      var words = Map<Text, Text>()
+      for at, name in names { words[name] = tangle_words[number / 3.pow(at) % 3] }
+      if @differ.any(pair => pair.rule == rule.name and words[pair.one] == words[pair.other]) {
+        continue
+      }
+
+      texts = ([rule.conclusion] + rule.premises).map(each => {
+        each.subject.split(' ').map(word => Text(words.get(word) else word)).join(" ")
+      })
+
+      binding: Binding = names.map(name => words[name])
+      filled.push((Origin { template, binding }, Rule.usual(rule.name, texts[1..], texts[0])))
+    }
+  }
+
+  var reached = Set.of(statements(@facts)), found = Set<Origin>()
+  loop {
+    before = reached.size
+    for (origin, rule) in filled {
+      is_in_reach = rule.premises.all(premise => reached.has(premise))
+      if is_in_reach { reached.add(rule.conclusion) }
+      if is_in_reach or origin.binding.is_empty() { found.add(origin) }
+    }
+
+    if reached.size == before { return found }
+  }
+}
+
+// With little tolerance, these small cases take all the short cuts that large ones do.
+fn compare(tangle: Tangle) {
+  (book, facts) = (Templates(tangle.rules, [], tangle.differ), statements(tangle.facts))
+  expected = tangle.copies_by_hand()
+  count = expected.count(origin => not origin.binding.is_empty())
+  for tolerance in [0, 2, 16] {
+    found = copies_in_reach(book, facts, count, tolerance)
+    expect found.size == expected.size and Set.of(found) == expected
+    if count > 0 {
+      expect copies_in_reach(book, facts, count - 1, tolerance) fails TooManyCopies { .. }
+    }
+  }
+}
+
+test "any tangle of rules has just the copies in reach, each once" (seed: Int) {
+  var rng = random.new(seed)
+  compare(random_tangle(edit rng))
+}
+
+test "so do five thousand fixed ones" {
+  set_time_limit(120s)
+  var rng = random.new(11)
+  for _ in 0..5000 { compare(random_tangle(edit rng)) }
 }

@@ -60,6 +60,9 @@ pub fn Reached.has(self, statement: Statement, age: Age) -> Bool {
   @statements.position(statement) is some(id) and start <= id < end
 }
 
+// How many statements of any age match an outline.
+pub fn Reached.count(self, outline: Size) -> Size { @tables[outline].all.size }
+
 // Whether any statement of this age matches an outline.
 pub fn Reached.matches(self, outline: Size, age: Age) -> Bool {
   not @of_age(@tables[outline].all, age).is_empty()
