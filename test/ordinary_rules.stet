@@ -1,7 +1,7 @@
 // Checks and times ordinary rules with few copies, whose premises can be partly met in very many
 // ways.
 
-import defeasible/variables { Rule }
+import defeasible/variables { MustDiffer, Rule }
 
 import ./trials { Trial, numbered, run_in_three_orders }
 
@@ -32,7 +32,30 @@ fn treatments(days: Int, expected: Int) -> Trial {
   }
 }
 
+// Every slot of 30 buildings, 30 rooms, 30 days and 12 hours is booked, and the first is twice.
+fn bookings() -> Trial {
+  premises = ["?p booked ?b ?r ?d ?h", "?q booked ?b ?r ?d ?h"]
+  facts = List.filled_by(324_000, n => {
+    "p{n} booked b{n / 10_800} r{n / 360 % 30} day{n / 12 % 30} h{n % 12}"
+  })
+
+  Trial {
+    rules: [Rule.usual("double", premises, "rebook ?p")],
+    differ: [MustDiffer { rule: "double", one: "?p", other: "?q" }],
+    facts: facts + ["ann booked b0 r0 day0 h0"],
+    pattern: "rebook ?p",
+    expected: 2,
+    among: ["rebook ann", "rebook p0"],
+  }
+}
+
 fn main() {
   run_in_three_orders("treatments", treatments(30, 10_000))
   run_in_three_orders("treatments on one day", treatments(1, 1667))
+  run_in_three_orders("bookings", bookings())
+  run_in_three_orders("bookings without the pair", Trial {
+    ..bookings(),
+    differ: [],
+    expected: 324_001,
+  })
 }

@@ -14,6 +14,8 @@ pub data Trial {
   facts: List<Text>,
   pattern: Text,
   expected: Int,
+  // Some of those statements.
+  among: List<Text> = [],
 }
 
 pub data WrongAnswer { title: Text }
@@ -28,7 +30,9 @@ pub fn run(title: Str, trial: Trial) {
   conclusions = Rulebook(trial.rules, trial.priorities, trial.differ).conclude(trial.facts)
   found = conclusions.search(trial.pattern)
   concluded = Clock.monotonic()
-  if found.size != trial.expected or found.any(each => each.status != :presumed) {
+  if found.size != trial.expected
+      or found.any(each => each.status != :presumed)
+      or trial.among.any(each => conclusions.status(each) != :presumed) {
     fail WrongAnswer { title }
   }
 
