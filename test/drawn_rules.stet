@@ -3,7 +3,7 @@
 
 import random
 
-import defeasible/variables { Rule }
+import defeasible/variables { MustDiffer, Rule }
 
 import ./trials { Trial, numbered, run_shuffled }
 
@@ -35,9 +35,39 @@ fn typed_records(edit rng: random.Rng) -> Trial {
   Trial { rules, facts, pattern: "?r is valid", expected: 50_000 - untyped.size }
 }
 
+// Two premises share a slot of several words, of which each is common. They're in one table or two.
+fn shared_slots(edit rng: random.Rng) -> Trial {
+  (width, size) = [(2, 700), (3, 80), (4, 26), (6, 9), (12, 3)][rng.below(5)]
+  is_one_table = rng.below(2) == 0
+  other_verb = if is_one_table { "booked" } else { "closed" }
+  slots = List.filled_by(300_000, _ => rng.below(size.pow(width)))
+  var facts = List<Text>(), others = Map<Int, Int>()
+  for n, slot in slots {
+    words = List.filled_by(width, at => "w{slot / size.pow(at) % size}").join(" ")
+    facts.push("p{n} {if n % 2 == 0 { "booked" } else { other_verb }} {words}")
+    if is_one_table or n % 2 == 1 { others.increment(slot) }
+  }
+
+  var expected = 0
+  for n, slot in slots {
+    if is_one_table and others[slot] > 1 { expected += 1 }
+    if not is_one_table and n % 2 == 0 and others.has(slot) { expected += 1 }
+  }
+
+  variables = numbered(width, "?v", "").join(" ")
+  Trial {
+    rules: [Rule.usual("r", ["?p booked {variables}", "?q {other_verb} {variables}"], "rebook ?p")],
+    differ: [MustDiffer { rule: "r", one: "?p", other: "?q" }],
+    facts,
+    pattern: "rebook ?p",
+    expected,
+  }
+}
+
 fn main() {
   for seed in 0..10 {
     var rng = random.new(seed)
     run_shuffled("typed records {seed}", typed_records(edit rng), edit rng)
+    run_shuffled("shared slots {seed}", shared_slots(edit rng), edit rng)
   }
 }
