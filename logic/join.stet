@@ -6,12 +6,13 @@
 
 import ./pattern { Binding }
 import ./reached { Age, Reached }
+import ./tables { Span }
 import ./templates { Template }
 
 // Returns the copies that the latest round brought in reach, or none if there are more than `room`.
 pub fn new_copies(
   template: Template,
-  reached: Reached,
+  edit reached: Reached,
   room: Size,
   tolerance: Size,
 ) -> List<Binding>? {
@@ -20,8 +21,8 @@ pub fn new_copies(
   var found = List<Binding>()
   for first_new, outline in template.outlines {
     if reached.matches(outline, :new_only) {
-      var join = Join { template, reached, first_new }
-      if not join.add_copies(edit found, room, tolerance) { return none }
+      var join = Join { template, first_new, tolerance }
+      if not join.add_copies(edit reached, edit found, room) { return none }
     }
 
     // The later joins all need an old statement here.
@@ -38,8 +39,8 @@ pub spec fn are_kept_apart(template: Template, copies: [Binding]) -> Bool {
 // A search for the copies whose first new premise is this one. So no copy is found twice.
 type Join {
   template: read Template,
-  reached: read Reached,
   first_new: Size,
+  tolerance: Size,
   jumps: Jumps = :allowed,
   // How many times it has come to words that can't be part of a copy.
   wasted: Size = 0,
@@ -53,7 +54,8 @@ type Jumps = allowed | taken | banned
 // A premise that's being tried against each of its candidates in turn.
 type Choice {
   premise: Size,
-  untried: [Size],
+  candidates: Span,
+  tried: Size = 0,
   // The variables that it gives words to.
   unknown: List<Size>,
   // It has several candidates, and no known word to narrow them.
@@ -63,13 +65,18 @@ type Choice {
 }
 
 // Returns false if `found` would have more than `room`.
-fn Join.add_copies(edit self, edit found: List<Binding>, room: Size, tolerance: Size) -> Bool {
+fn Join.add_copies(
+  edit self,
+  edit reached: Reached,
+  edit found: List<Binding>,
+  room: Size,
+) -> Bool {
   proved require are_kept_apart(@template, found)
   claim are_kept_apart(@template, found)
 
   Template { variables, premises, outlines, .. } = @template
   found_before = found.size
-  most_saved = outlines.sum(outline => @reached.count(outline))
+  most_saved = outlines.sum(outline => reached.tables[outline].all.size)
   var binding = Binding.filled(variables.size, none)
 
   // Whether each variable's word has played a part in anything since it was chosen.
@@ -80,7 +87,7 @@ fn Join.add_copies(edit self, edit found: List<Binding>, room: Size, tolerance: 
     // The binding starts with no words, and `advance` only returns to here with pairs unbroken.
     invariant are_kept_apart(@template, found) and @template.keeps_apart(binding)
 
-    if @jumps == :taken and @wasted > most_saved + tolerance {
+    if @jumps == :taken and @wasted > most_saved + @tolerance {
       @jumps = :banned
       found.truncate(found_before)
       binding.fill(none)
@@ -88,7 +95,7 @@ fn Join.add_copies(edit self, edit found: List<Binding>, room: Size, tolerance: 
       pending = all_premises
     }
 
-    if @choose(pending, binding) is some(choice) {
+    if @choose(edit reached, pending, binding) is some(choice) {
       for variable in premises[choice.premise].variables() { mattered[variable] = true }
       choices.push(choice)
     } else {
@@ -99,7 +106,7 @@ fn Join.add_copies(edit self, edit found: List<Binding>, room: Size, tolerance: 
 
     loop {
       edit choice = choices.last() else return true
-      if @advance(edit choice, edit binding, edit mattered) {
+      if @advance(reached, edit choice, edit binding, edit mattered) {
         pending = choice.rest
         break
       }
@@ -110,28 +117,27 @@ fn Join.add_copies(edit self, edit found: List<Binding>, room: Size, tolerance: 
 }
 
 // Picks the premise with the fewest candidates, or returns none if they're all met.
-fn Join.choose(edit self, pending: [Size], binding: Binding) -> Choice? {
-  from self
-
+fn Join.choose(edit self, edit reached: Reached, pending: [Size], binding: Binding) -> Choice? {
   var open = List<Choice>()
   for premise in pending {
     pattern = @template.premises[premise]
     variables = pattern.variables()
     unknown = variables.filter(variable => binding[variable] is none)
     if not unknown.is_empty() {
-      untried = @reached.candidates(@template, premise, binding, @age(premise))
-      is_unlinked = untried.size > 1 and unknown.size == variables.size
-      open.push(Choice { premise, untried, unknown, is_unlinked })
-    } else if not @reached.has(pattern.fill(@template.variables, binding), @age(premise)) {
+      candidates = reached.candidates(@template, premise, binding, @age(premise), @tolerance)
+      is_unlinked = candidates.size > 1 and unknown.size == variables.size
+      open.push(Choice { premise, candidates, unknown, is_unlinked })
+    } else if not reached.has(pattern.fill(@template.variables, binding), @age(premise)) {
       @wasted += 1
-      return Choice { premise, untried: [], unknown }
+      return Choice { premise, candidates: Span.empty(), unknown }
     }
   }
 
-  best = try open.find_min_by(each => (@jumps == :banned and each.is_unlinked, each.untried.size))
+  best =
+    try open.find_min_by(each => (@jumps == :banned and each.is_unlinked, each.candidates.size))
   var choice = open.remove(best)
   if choice.is_unlinked and not open.all(each => each.is_unlinked) { @jumps = :taken }
-  if choice.untried.is_empty() { @wasted += 1 }
+  if choice.candidates.size == 0 { @wasted += 1 }
   choice.rest = open.map(each => each.premise)
   choice
 }
@@ -139,6 +145,7 @@ fn Join.choose(edit self, pending: [Size], binding: Binding) -> Choice? {
 // Moves on to the next candidate that fits. If there's none, it forgets the choice's words.
 fn Join.advance(
   edit self,
+  reached: Reached,
   edit choice: Choice,
   edit binding: Binding,
   edit mattered: [Bool],
@@ -146,13 +153,16 @@ fn Join.advance(
   claim if result { @template.keeps_apart(binding) }
 
   // If the later premises failed whatever these words were, they'd fail again with any others.
-  if not choice.unknown.any(variable => mattered[variable]) { choice.untried = [] }
+  if not choice.unknown.any(variable => mattered[variable]) {
+    choice.tried = choice.candidates.size
+  }
 
+  ids = reached.tables[@template.outlines[choice.premise]].ids(choice.candidates)
   loop {
     for variable in choice.unknown { binding[variable] = none }
-    id = choice.untried.first() else return false
-    choice.untried = choice.untried[1..]
-    statement = @reached.statements.key_at(id)
+    id = ids.get(choice.tried) else return false
+    choice.tried += 1
+    statement = reached.statements.key_at(id)
     if not @template.premises[choice.premise].bind(statement, edit binding) {
       @wasted += 1
       continue

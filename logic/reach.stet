@@ -64,7 +64,8 @@ pub fn copies_in_reach(
         continue
       }
 
-      found = new_copies(template, reached, room, tolerance) else fail TooManyCopies { limit }
+      found = new_copies(template, edit reached, room, tolerance) else fail TooManyCopies { limit }
+      reached.trim(template)
       room -= found.size
       follow(template, found, edit reached)
       copies[id].append(found)

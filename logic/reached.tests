@@ -26,6 +26,11 @@ test "statements are filed under the outlines that they match, a round at a time
   expect reached.next_round(premises).is_empty()
 }
 
+fn Reached.ids(edit self, rule: Template, premise: Size, binding: Binding, age: Age) -> List<Size> {
+  span = @candidates(rule, premise, binding, age, 16)
+  @tables[rule.outlines[premise]].ids(span)
+}
+
 test "the candidates for a premise are those with its rarest known word" {
   templates = book()
   (rule, premises) = (templates.all[0], templates.premises)
@@ -34,10 +39,10 @@ test "the candidates for a premise are those with its rarest known word" {
   reached.add(Statement("cy takes x"))
   _ = reached.next_round(premises)
 
-  expect reached.candidates(rule, 0, [none, none], :either) == [0, 1, 2, 3]
-  expect reached.candidates(rule, 0, [none, "x"], :old_only) == [0, 2]
-  expect reached.candidates(rule, 0, [none, "x"], :new_only) == [3]
-  expect reached.candidates(rule, 0, ["ann", "x"], :either) == [0, 1]
-  expect reached.candidates(rule, 0, ["x", none], :either).is_empty()
-  expect reached.candidates(rule, 1, ["ann", none], :either).is_empty()
+  expect reached.ids(rule, 0, [none, none], :either) == [0, 1, 2, 3]
+  expect reached.ids(rule, 0, [none, "x"], :old_only) == [0, 2]
+  expect reached.ids(rule, 0, [none, "x"], :new_only) == [3]
+  expect reached.ids(rule, 0, ["ann", "x"], :either) == [0, 1]
+  expect reached.ids(rule, 0, ["x", none], :either).is_empty()
+  expect reached.ids(rule, 1, ["ann", none], :either).is_empty()
 }
