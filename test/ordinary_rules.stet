@@ -1,9 +1,9 @@
 // Checks and times ordinary rules with few copies, whose premises can be partly met in very many
 // ways.
 
-import defeasible/variables { MustDiffer, Rule }
+import defeasible/variables { MustDiffer, Rule, Rulebook }
 
-import ./trials { Trial, numbered, run_in_three_orders }
+import ./trials { Trial, WrongAnswer, numbered, run_in_three_orders }
 
 // Four premises only say what kind of thing each word is. Just the first `days` days are said to
 // be.
@@ -49,6 +49,54 @@ fn bookings() -> Trial {
   }
 }
 
+// Just these items are both stocked and recalled.
+fn warnings(items: [Str]) -> Trial {
+  premises = ["?p is a customer", "?d is stocked", "?d is recalled"]
+  Trial {
+    rules: [Rule.usual("warn", premises, "warn ?p about ?d")],
+    facts: numbered(40_000, "p", " is a customer")
+      + numbered(50_000, "s", " is stocked")
+      + numbered(50_000, "r", " is recalled")
+      + items.map(item => "{item} is {if item.starts_with("s") { "recalled" } else { "stocked" }}"),
+    pattern: "warn ?p about ?d",
+    expected: 40_000 * items.size,
+    among: items.flat_map(item => numbered(40_000, "warn p", " about {item}")),
+  }
+}
+
+fn self_approval() -> Trial {
+  Trial {
+    rules: [Rule.usual("tell", ["?a is a manager", "?x approved ?r for ?x"], "tell ?a about ?r")],
+    facts: numbered(5000, "m", " is a manager")
+      + List.filled_by(200_000, i => "x{i} approved r{i} for y{i}")
+      + ["eve approved trip for eve"],
+    pattern: "tell ?a about ?r",
+    expected: 5000,
+    among: numbered(5000, "tell m", " about trip"),
+  }
+}
+
+fn prices(are_mixed: Bool) -> Trial {
+  var facts = numbered(50_000, "i", " is priced in eur")
+  if are_mixed { facts.push("odd is priced in usd") }
+  premises = ["?a is priced in ?x", "?b is priced in ?y"]
+  Trial {
+    rules: [Rule.usual("mixed", premises, "currencies are mixed")],
+    differ: [MustDiffer { rule: "mixed", one: "?x", other: "?y" }],
+    facts,
+    pattern: "currencies are mixed",
+    expected: if are_mixed { 1 } else { 0 },
+  }
+}
+
+fn count_arguments_for_mixed_prices() {
+  trial = prices(true)
+  conclusions = Rulebook(trial.rules, differ: trial.differ).conclude(trial.facts)
+  if conclusions.explain("not currencies are mixed").arguments_against.size != 100_000 {
+    fail WrongAnswer { title: "the arguments for mixed prices" }
+  }
+}
+
 fn main() {
   run_in_three_orders("treatments", treatments(30, 10_000))
   run_in_three_orders("treatments on one day", treatments(1, 1667))
@@ -58,4 +106,11 @@ fn main() {
     differ: [],
     expected: 324_001,
   })
+
+  run_in_three_orders("one recall", warnings(["s0"]))
+  run_in_three_orders("two recalls", warnings(["s0", "r7"]))
+  run_in_three_orders("self-approval", self_approval())
+  run_in_three_orders("mixed prices", prices(true))
+  run_in_three_orders("unmixed prices", prices(false))
+  count_arguments_for_mixed_prices()
 }
