@@ -3,16 +3,23 @@
 //
 // At each step it prefers the premise with the fewest candidates, so the order that they're written
 // in doesn't matter. It keeps its own stack of choices, since a rule may have any number of them.
+//
+// Each dead end has a reason, which is the premises and pairs that couldn't all be met. The search
+// backs up past any choice that has no bearing on it, and remembers the candidates that it ruled
+// out, for when the same words come up again.
 
+import ./lessons { Lessons, Reason, Situation, variables_behind }
 import ./pattern { Binding }
 import ./reached { Age, Reached }
-import ./tables { Span }
+import ./scan { Scan }
+import ./tables { Span, Table }
 import ./templates { Template }
 
 // Returns the copies that the latest round brought in reach, or none if there are more than `room`.
 pub fn new_copies(
   template: Template,
   edit reached: Reached,
+  edit lessons: Lessons,
   room: Size,
   tolerance: Size,
 ) -> List<Binding>? {
@@ -22,7 +29,7 @@ pub fn new_copies(
   for first_new, outline in template.outlines {
     if reached.matches(outline, :new_only) {
       var join = Join { template, first_new, tolerance }
-      if not join.add_copies(edit reached, edit found, room) { return none }
+      if not join.add_copies(edit reached, edit lessons, edit found, room) { return none }
     }
 
     // The later joins all need an old statement here.
@@ -51,23 +58,33 @@ type Join {
 // that jumps has wasted more than it could have saved, it starts again without them.
 type Jumps = allowed | taken | banned
 
+// A premise that has variables left.
+type Open {
+  premise: Size,
+  candidates: Span,
+  // It has several candidates, and no known word to narrow them.
+  is_unlinked: Bool,
+}
+
 // A premise that's being tried against each of its candidates in turn.
 type Choice {
   premise: Size,
-  candidates: Span,
-  tried: Size = 0,
+  scan: Scan,
   // The variables that it gives words to.
   unknown: List<Size>,
-  // It has several candidates, and no known word to narrow them.
-  is_unlinked: Bool = false,
   // The premises that are left to meet after it.
-  rest: List<Size> = [],
+  rest: List<Size>,
+  // What the search had wasted when it took the present candidate.
+  wasted_before: Size = 0,
 }
+
+type Step = choose(Choice) | unmet(premise: Size) | all_met
 
 // Returns false if `found` would have more than `room`.
 fn Join.add_copies(
   edit self,
   edit reached: Reached,
+  edit lessons: Lessons,
   edit found: List<Binding>,
   room: Size,
 ) -> Bool {
@@ -77,14 +94,11 @@ fn Join.add_copies(
   Template { variables, premises, outlines, .. } = @template
   found_before = found.size
   most_saved = outlines.sum(outline => reached.tables[outline].all.size)
-  var binding = Binding.filled(variables.size, none)
-
-  // Whether each variable's word has played a part in anything since it was chosen.
-  var mattered = List.filled(variables.size, true)
   all_premises = List<Size>.filled_by(premises.size, at => at)
+  var binding = Binding.filled(variables.size, none)
   var choices = List<Choice>(), pending = all_premises
   loop {
-    // The binding starts with no words, and `advance` only returns to here with pairs unbroken.
+    // The binding starts with no words, and `move_on` only returns to here with pairs unbroken.
     invariant are_kept_apart(@template, found) and @template.keeps_apart(binding)
 
     if @jumps == :taken and @wasted > most_saved + @tolerance {
@@ -95,89 +109,135 @@ fn Join.add_copies(
       pending = all_premises
     }
 
-    if @choose(edit reached, pending, binding) is some(choice) {
-      for variable in premises[choice.premise].variables() { mattered[variable] = true }
-      choices.push(choice)
-    } else {
-      if found.size == room { return false }
-      found.push(binding)
-      mattered.fill(true)
-    }
-
-    loop {
-      edit choice = choices.last() else return true
-      if @advance(reached, edit choice, edit binding, edit mattered) {
-        pending = choice.rest
-        break
+    var dead_end: Reason? = none
+    match @next_step(edit reached, lessons, pending, binding) {
+      :choose(choice) => choices.push(choice)
+      :unmet(premise) => {
+        @wasted += 1
+        dead_end = [premise]
       }
-
-      _ = choices.pop()
+      :all_met => {
+        if found.size == room { return false }
+        found.push(binding)
+      }
     }
+
+    pending = @move_on(reached, edit lessons, edit choices, edit binding, dead_end) else return true
   }
 }
 
-// Picks the premise with the fewest candidates, or returns none if they're all met.
-fn Join.choose(edit self, edit reached: Reached, pending: [Size], binding: Binding) -> Choice? {
-  var open = List<Choice>()
+fn Join.next_step(
+  edit self,
+  edit reached: Reached,
+  lessons: Lessons,
+  pending: [Size],
+  binding: Binding,
+) -> Step {
+  var open = List<Open>()
   for premise in pending {
     pattern = @template.premises[premise]
     variables = pattern.variables()
-    unknown = variables.filter(variable => binding[variable] is none)
-    if not unknown.is_empty() {
+    known = variables.count(variable => binding[variable] is not none)
+    if known < variables.size {
       candidates = reached.candidates(@template, premise, binding, @age(premise), @tolerance)
-      is_unlinked = candidates.size > 1 and unknown.size == variables.size
-      open.push(Choice { premise, candidates, unknown, is_unlinked })
+      if candidates.size == 0 { return :unmet(premise) }
+      open.push(Open { premise, candidates, is_unlinked: known == 0 and candidates.size > 1 })
     } else if not reached.has(pattern.fill(@template.variables, binding), @age(premise)) {
-      @wasted += 1
-      return Choice { premise, candidates: Span.empty(), unknown }
+      return :unmet(premise)
     }
   }
 
-  best =
-    try open.find_min_by(each => (@jumps == :banned and each.is_unlinked, each.candidates.size))
-  var choice = open.remove(best)
-  if choice.is_unlinked and not open.all(each => each.is_unlinked) { @jumps = :taken }
-  if choice.candidates.size == 0 { @wasted += 1 }
-  choice.rest = open.map(each => each.premise)
-  choice
+  best = open.find_min_by(each => (@jumps == :banned and each.is_unlinked, each.candidates.size))
+    else return :all_met
+  Open { premise, candidates, is_unlinked } = open.remove(best)
+  if is_unlinked and not open.all(each => each.is_unlinked) { @jumps = :taken }
+
+  learned = lessons.recall(premise, reason => @situation(reached, premise, reason, binding))
+  :choose(Choice {
+    premise,
+    scan: Scan(premise, @table(reached, premise), candidates, learned),
+    unknown: @template.premises[premise].variables().filter(variable => binding[variable] is none),
+    rest: open.map(each => each.premise),
+  })
 }
 
-// Moves on to the next candidate that fits. If there's none, it forgets the choice's words.
-fn Join.advance(
+// Takes the next candidate of the latest choice that has one worth trying, and returns the premises
+// that are then left to meet. Returns none if the search is over.
+fn Join.move_on(
   edit self,
   reached: Reached,
-  edit choice: Choice,
+  edit lessons: Lessons,
+  edit choices: List<Choice>,
   edit binding: Binding,
-  edit mattered: [Bool],
-) -> Bool {
+  take dead_end: Reason?,
+) -> List<Size>? {
+  claim if result is not none { @template.keeps_apart(binding) }
+
+  loop {
+    edit choice = choices.last() else return none
+
+    // If the later conditions failed whatever these words were, they'd fail again with any others.
+    is_hopeless = dead_end is some(reason)
+      and not variables_behind(@template, reason).any(variable => choice.unknown.has(variable))
+    if not is_hopeless {
+      if dead_end is some(reason) { choice.scan.reject(reason, @wasted - choice.wasted_before) }
+      if @advance(reached, edit choice, edit binding) { return choice.rest }
+      dead_end = choice.scan.reason()
+      if dead_end is not none { @wasted += 1 }
+    }
+
+    for variable in choice.unknown { binding[variable] = none }
+    premise = choice.premise
+    if choice.scan.new_lesson(@table(reached, premise), @tolerance) is some(lesson) {
+      lessons.add(premise, lesson, reason => @situation(reached, premise, reason, binding))
+    }
+
+    _ = choices.pop()
+  }
+}
+
+// Moves on to the choice's next candidate that fits and breaks no pair, if there is one.
+fn Join.advance(edit self, reached: Reached, edit choice: Choice, edit binding: Binding) -> Bool {
   claim if result { @template.keeps_apart(binding) }
 
-  // If the later premises failed whatever these words were, they'd fail again with any others.
-  if not choice.unknown.any(variable => mattered[variable]) {
-    choice.tried = choice.candidates.size
-  }
-
-  ids = reached.tables[@template.outlines[choice.premise]].ids(choice.candidates)
   loop {
+    id = choice.scan.next(@table(reached, choice.premise)) else return false
     for variable in choice.unknown { binding[variable] = none }
-    id = ids.get(choice.tried) else return false
-    choice.tried += 1
-    statement = reached.statements.key_at(id)
-    if not @template.premises[choice.premise].bind(statement, edit binding) {
-      @wasted += 1
-      continue
+    if not @template.premises[choice.premise].bind(reached.statements.key_at(id), edit binding) {
+      choice.scan.reject([choice.premise], 1)
+    } else if @template.broken_pair(binding) is some(pair) {
+      choice.scan.reject([@template.premises.size + pair], 1)
+    } else {
+      choice.wasted_before = @wasted
+      return true
     }
 
-    if @template.broken_pair(binding) is some((one, other)) {
-      // This candidate may do once an earlier choice has another word.
-      for variable in [one, other] { mattered[variable] = true }
-      @wasted += 1
-      continue
-    }
-
-    for variable in choice.unknown { mattered[variable] = false }
-    return true
+    @wasted += 1
   }
+}
+
+// The binding has just the words that were known before this premise was chosen.
+fn Join.situation(
+  self,
+  reached: Reached,
+  premise: Size,
+  reason: [Size],
+  binding: Binding,
+) -> Situation {
+  words: Binding = variables_behind(@template, reason).map(variable => binding[variable])
+  premises = reason.filter(condition => condition < @template.premises.size)
+  stretches: List<(Size, Size?)> = premises.map(each => {
+    span = reached.span(@template.outlines[each], @age(each))
+    (span.start, if each == premise { none } else { span.size })
+  })
+
+  Situation { rule: @template.id, first_new: @first_new, premise, reason, words, stretches }
+}
+
+fn Join.table(self, reached: Reached, premise: Size) -> read Table {
+  from reached
+
+  reached.tables[@template.outlines[premise]]
 }
 
 fn Join.age(self, premise: Size) -> Age {

@@ -5,6 +5,7 @@
 
 import ./copies { Origin, are_known }
 import ./join { are_kept_apart, new_copies }
+import ./lessons { Lessons }
 import ./pattern { Binding }
 import ./reached { Reached }
 import ./rules { Statement }
@@ -37,7 +38,7 @@ pub fn copies_in_reach(
   Templates { all, premises, .. } = templates
   var copies: List<List<Binding>> =
     all.map(each => if each.variables.is_empty() { [[]] } else { [] })
-  var reached = Reached(facts, premises), room = limit
+  var reached = Reached(facts, premises), lessons = Lessons(), room = limit
   for template in all {
     if template.premises.is_empty() { follow(template, [[]], edit reached) }
   }
@@ -64,7 +65,8 @@ pub fn copies_in_reach(
         continue
       }
 
-      found = new_copies(template, edit reached, room, tolerance) else fail TooManyCopies { limit }
+      found = new_copies(template, edit reached, edit lessons, room, tolerance)
+        else fail TooManyCopies { limit }
       reached.trim(template)
       room -= found.size
       follow(template, found, edit reached)

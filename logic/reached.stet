@@ -48,9 +48,9 @@ pub fn Reached.has(self, statement: Statement, age: Age) -> Bool {
 }
 
 // Whether any statement of this age matches an outline.
-pub fn Reached.matches(self, outline: Size, age: Age) -> Bool {
-  @tables[outline].span(@range(age)).size > 0
-}
+pub fn Reached.matches(self, outline: Size, age: Age) -> Bool { @span(outline, age).size > 0 }
+
+pub fn Reached.span(self, outline: Size, age: Age) -> Span { @tables[outline].span(@range(age)) }
 
 // All the statements of this age that fit a rule's premise, and maybe some others.
 pub fn Reached.candidates(

@@ -21,7 +21,7 @@ type Index {
 pub type Span {
   // The positions of an index and of its entry, or none for all the table's statements.
   list: (Size, Size)? = none,
-  start: Size = 0,
+  pub readonly start: Size = 0,
   pub readonly size: Size = 0,
 }
 
@@ -47,6 +47,12 @@ pub fn Table.span(self, range: (Size, Size), list: (Size, Size)? = none) -> Span
   ids = @list(list)
   start = ids.partition_point(id => id < range.0)
   Span { list, start, size: ids[start..].partition_point(id => id < range.1) }
+}
+
+// The part of a span from this id on.
+pub fn Table.skip_to(self, span: Span, first: Size) -> Span {
+  skipped = @ids(span).partition_point(id => id < first)
+  Span { list: span.list, start: span.start + skipped, size: span.size - skipped }
 }
 
 // The statements in this range that have these words at these positions, and maybe some others.

@@ -49,6 +49,7 @@ pub InvalidVariable is Shown {
 
 // A rule as it was written, ready to be filled in.
 pub data Template {
+  id: Size,
   rule: Rule,
   variables: Set<Text>,
   premises: List<Pattern>,
@@ -68,7 +69,7 @@ fn Template.new(id: Size, rule: Rule, edit index: Outlines) -> Template fails In
   conclusion = Pattern(rule.conclusion, edit variables)
   if variables.size > count { fail :not_in_premises(rule.name, variables.key_at(count)) }
   outlines = premises.map(premise => index.add(premise, id))
-  Template { rule, variables, premises, outlines, conclusion }
+  Template { id, rule, variables, premises, outlines, conclusion }
 }
 
 // The copy that has these words, under this name.
@@ -79,12 +80,13 @@ pub fn Template.fill(self, name: Str, binding: Binding) -> Rule {
   Rule { name, kind: @rule.kind, premises, conclusion: @conclusion.fill(@variables, binding) }
 }
 
-// Finds two variables that must differ and have the same word. Such words can't be part of a copy.
-pub fn Template.broken_pair(self, binding: Binding) -> (Size, Size)? {
+// Finds the position of a pair whose variables have the same word, and so can't be part of a copy.
+pub fn Template.broken_pair(self, binding: Binding) -> Size? {
   claim (result is none) == @keeps_apart(binding)
 
-  for (one, other) in @differ {
-    if binding[one] is not none and binding[one] == binding[other] { return (one, other) }
+  for at in 0..@differ.size {
+    (one, other) = @differ.key_at(at)
+    if binding[one] is not none and binding[one] == binding[other] { return at }
   }
 
   none

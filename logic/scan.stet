@@ -1,0 +1,84 @@
+// One pass over a premise's candidates, which notes why each one failed.
+
+import ./lessons { Lesson, Reason, combined }
+import ./tables { Span, Table }
+
+pub type Scan {
+  premise: Size,
+  // The candidates are those that the lesson kept, and then those that it doesn't cover.
+  lesson: Frozen<Lesson>? = none,
+  uncovered: Span,
+  tried: Size = 0,
+  failures: Map<Reason, Failures> = Map(),
+}
+
+// The candidates that failed for one reason, by position, and the tries that they wasted.
+type Failures { positions: List<Size> = [], wasted: Size = 0 }
+
+// It uses whichever lesson leaves the fewest candidates.
+pub fn Scan.new(premise: Size, table: Table, span: Span, lessons: [Frozen<Lesson>]) -> Scan {
+  lesson = lessons.min_by(each => each.kept.size + table.skip_to(span, each.end).size)
+    else return Scan { premise, uncovered: span }
+  Scan { premise, lesson, uncovered: table.skip_to(span, lesson.end) }
+}
+
+// Returns the id of the next candidate.
+pub fn Scan.next(edit self, table: Table) -> Size? {
+  if @tried == @kept().size + @uncovered.size { return none }
+  @tried += 1
+  @id_at(table, @tried - 1)
+}
+
+fn Scan.kept(self) -> [Size] {
+  if @lesson is some(lesson) { lesson.kept } else { [] }
+}
+
+fn Scan.id_at(self, table: Table, position: Size) -> Size {
+  @kept().get(position) else table.ids(@uncovered)[position - @kept().size]
+}
+
+// Notes that the latest candidate led to no copy.
+pub fn Scan.reject(edit self, reason: [Size], wasted: Size) {
+  edit failures = @failures.get_or_insert(reason, Failures {})
+  failures.positions.push(@tried - 1)
+  failures.wasted += wasted
+}
+
+// Once all the candidates have been tried, says why none led to a copy, if that's so.
+pub fn Scan.reason(self) -> Reason? {
+  var reason = @reason_for_omissions(), failed = 0
+  for each, failures in @failures {
+    reason = combined(reason, each)
+    failed += failures.positions.size
+  }
+
+  if failed == @tried { reason } else { none }
+}
+
+// Why the statements that aren't among the candidates fail.
+fn Scan.reason_for_omissions(self) -> Reason {
+  if @lesson is some(lesson) { lesson.reason } else { [@premise] }
+}
+
+// Adds the costliest reason to what was known, if it wasted more than `tolerance`. To add the rare
+// ones too would tie the lesson to more words, and it would seldom apply again.
+pub fn Scan.new_lesson(self, table: Table, tolerance: Size) -> Lesson? {
+  wasted = @failures.map((_, failures) => failures.wasted)
+  costliest = try wasted.find_max_by(each => each)
+  if wasted[costliest] <= tolerance { return none }
+
+  reason = combined(@reason_for_omissions(), @failures.key_at(costliest))
+  var is_kept = List.filled(max(@tried, @kept().size), true)
+  for each, failures in @failures {
+    if combined(reason, each) == reason {
+      for position in failures.positions { is_kept[position] = false }
+    }
+  }
+
+  var kept = List<Size>()
+  for position, keeps in is_kept {
+    if keeps { kept.push(@id_at(table, position)) }
+  }
+
+  Lesson { reason, kept, end: max(@id_at(table, @tried - 1) + 1, @lesson?.end else 0) }
+}
