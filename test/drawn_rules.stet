@@ -5,7 +5,7 @@ import random
 
 import defeasible/variables { MustDiffer, Rule }
 
-import ./trials { Trial, numbered, run_shuffled }
+import ./trials { Trial, numbered, one_at_a_time, run_shuffled }
 
 // Each record has several columns, which are spread over a chain of tables. Each column has a
 // premise that says what kind of thing it holds, and which all but its last word meet.
@@ -148,6 +148,17 @@ fn main() {
     for part in ["a", "b"] {
       run_shuffled("announcements {seed}{part}", announcements(edit rng), edit rng)
       run_shuffled("odd ones out {seed}{part}", odd_ones_out(edit rng), edit rng)
+    }
+  }
+
+  for seed in 10..13 {
+    var rng = random.new(seed)
+    for (title, trial) in [
+      ("typed records", typed_records(edit rng)),
+      ("announcements", announcements(edit rng)),
+      ("odd ones out", odd_ones_out(edit rng)),
+    ] {
+      run_shuffled("{title} {seed}, one at a time", one_at_a_time(trial, edit rng), edit rng)
     }
   }
 }

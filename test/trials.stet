@@ -16,6 +16,8 @@ pub data Trial {
   expected: Int,
   // Some of those statements.
   among: List<Text> = [],
+  // How many of them to explain in full, if not all.
+  most_explained: Size? = none,
 }
 
 pub data WrongAnswer { title: Text }
@@ -23,6 +25,26 @@ pub data WrongAnswer { title: Text }
 // The facts that these words make with each number below `count`, as in "p7 is here".
 pub fn numbered(count: Int, before: Str, after: Str) -> List<Text> {
   List.filled_by(count, n => "{before}{n}{after}")
+}
+
+// The same case, but its facts are concluded one after another, along a timeline.
+pub fn one_at_a_time(take trial: Trial, edit rng: random.Rng) -> Trial {
+  rng.shuffle(edit trial.facts)
+  var facts: List<Text> = ["t0 has come"], widths = Set<Int>()
+  for n, fact in trial.facts {
+    facts.push("t{n + 1} follows t{n}")
+    facts.push("t{n} brings news that {fact}")
+    widths.add(fact.split(' ').count())
+  }
+
+  trial.rules.push(Rule.usual("time", ["?t has come", "?u follows ?t"], "?u has come"))
+  for width in widths {
+    news = numbered(width, "?w", "").join(" ")
+    trial.rules.push(Rule.usual(news, ["?t has come", "?t brings news that {news}"], news))
+  }
+
+  // Each full explanation goes back along the timeline.
+  Trial { ..trial, facts, most_explained: 1 }
 }
 
 pub fn run(title: Str, trial: Trial) {
@@ -36,7 +58,7 @@ pub fn run(title: Str, trial: Trial) {
     fail WrongAnswer { title }
   }
 
-  for each in found {
+  for each in found.first_items(trial.most_explained else found.size) {
     if conclusions.explain_fully("{each.statement}")[0].status != :presumed {
       fail WrongAnswer { title }
     }
