@@ -15,11 +15,13 @@ import ./scan { Scan }
 import ./tables { Span, Table }
 import ./templates { Template }
 
-// Returns the copies that the latest round brought in reach, or none if there are more than `room`.
+// Returns the copies that the new statements bring in reach, or none if there are more than `room`.
+// Adds the tries that led nowhere to `wasted`.
 pub fn new_copies(
   template: Template,
   edit reached: Reached,
   edit lessons: Lessons,
+  edit wasted: Size,
   room: Size,
   tolerance: Size,
 ) -> List<Binding>? {
@@ -30,6 +32,7 @@ pub fn new_copies(
     if reached.matches(outline, :new_only) {
       var join = Join { template, first_new, tolerance }
       if not join.add_copies(edit reached, edit lessons, edit found, room) { return none }
+      wasted += join.wasted
     }
 
     // The later joins all need an old statement here.

@@ -45,33 +45,46 @@ pub fn copies_in_reach(
 
   // For each rule, how many of its premises nothing has matched yet.
   var unmatched = all.map(template => template.premises.size)
+
+  // For each rule, how many statements its last search covered, and how many tries it has wasted.
+  var seen = List<Size>.filled(all.size, 0), wasted = List<Size>.filled(all.size, 0)
+
+  // The rules that have new statements to look at, by rank. A round runs just the least wasteful,
+  // so that the others don't go through their long lists again at each step of a chain.
+  var due = Map<Int, Set<Size>>()
   loop {
     invariant copies.size == all.size and every id, own in copies { are_kept_apart(all[id], own) }
 
-    var due = Set<Size>()
     for outline in reached.next_round(premises) {
       is_first = not reached.matches(outline, :old_only)
       for id in premises.rules[outline] {
         if is_first { unmatched[id] -= 1 }
-        if unmatched[id] == 0 { due.add(id) }
+        if unmatched[id] == 0 {
+          rank = (wasted[id] / (tolerance + 1)).bit_width()
+          due.get_or_insert(rank, Set()).add(id)
+        }
       }
     }
 
-    if due.is_empty() { break }
-    for id in due {
+    lowest = due.keys().min() else break
+    for id in due[lowest] {
       template = all[id]
       if template.variables.is_empty() {
         follow(template, [[]], edit reached)
         continue
       }
 
-      found = new_copies(template, edit reached, edit lessons, room, tolerance)
+      reached.count_as_new(seen[id])
+      seen[id] = reached.round_end
+      found = new_copies(template, edit reached, edit lessons, edit wasted[id], room, tolerance)
         else fail TooManyCopies { limit }
       reached.trim(template)
       room -= found.size
       follow(template, found, edit reached)
       copies[id].append(found)
     }
+
+    due.swap_remove(lowest)
   }
 
   var origins = List<Origin>()

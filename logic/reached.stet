@@ -8,15 +8,16 @@ import ./rules { Statement }
 import ./tables { Span, Table }
 import ./templates { Template }
 
-// New statements are those of the latest round, and old ones are those of any round before it.
+// New statements are those of the latest round, and any that `count_as_new` adds to them. Old ones
+// are those that came before.
 pub type Age = old_only | new_only | either
 
 pub type Reached {
   pub readonly statements: Set<Statement>,
   // For each outline of a premise, the statements that match it, in order.
   pub readonly tables: List<Table>,
-  round_start: Size = 0,
-  round_end: Size = 0,
+  new_start: Size = 0,
+  pub readonly round_end: Size = 0,
 }
 
 pub fn Reached.new(facts: [Statement], premises: Outlines) -> Reached {
@@ -28,10 +29,10 @@ pub fn Reached.add(edit self, take statement: Statement) { @statements.put(state
 
 // Files what was added since the last round, and returns the outlines that any of it matches.
 pub fn Reached.next_round(edit self, premises: Outlines) -> Set<Size> {
-  @round_start = @round_end
+  @new_start = @round_end
   @round_end = @statements.size
   var matched = Set<Size>()
-  for id in @round_start..@round_end {
+  for id in @new_start..@round_end {
     statement = @statements.key_at(id)
     for outline in premises.matching(statement) {
       @tables[outline].add(id)
@@ -41,6 +42,9 @@ pub fn Reached.next_round(edit self, premises: Outlines) -> Set<Size> {
 
   matched
 }
+
+// Makes just the statements from this id on new, for a rule that may have sat out some rounds.
+pub fn Reached.count_as_new(edit self, first: Size) { @new_start = first }
 
 pub fn Reached.has(self, statement: Statement, age: Age) -> Bool {
   (start, end) = @range(age)
@@ -77,8 +81,8 @@ pub fn Reached.trim(edit self, template: Template) {
 
 fn Reached.range(self, age: Age) -> (Size, Size) {
   match age {
-    :old_only => (0, @round_start)
-    :new_only => (@round_start, @round_end)
+    :old_only => (0, @new_start)
+    :new_only => (@new_start, @round_end)
     :either => (0, @round_end)
   }
 }
