@@ -8,7 +8,7 @@
 // backs up past any choice that has no bearing on it, and remembers the candidates that it ruled
 // out, for when the same words come up again.
 
-import ./lessons { Lessons, Reason, Situation, variables_behind }
+import ./lessons { Lessons, Reason, Situation, depends_on, words_behind }
 import ./pattern { Binding }
 import ./reached { Age, Reached }
 import ./scan { Scan }
@@ -75,7 +75,8 @@ type Choice {
   scan: Scan,
   // The variables that it gives words to.
   unknown: List<Size>,
-  // The premises that are left to meet after it.
+  // The premises that it leaves no variable in, and the others that are left to meet after it.
+  checks: List<Size>,
   rest: List<Size>,
   // What the search had wasted when it took the present candidate.
   wasted_before: Size = 0,
@@ -97,9 +98,11 @@ fn Join.add_copies(
   Template { variables, premises, outlines, .. } = @template
   found_before = found.size
   most_saved = outlines.sum(outline => reached.tables[outline].all.size)
-  all_premises = List<Size>.filled_by(premises.size, at => at)
   var binding = Binding.filled(variables.size, none)
-  var choices = List<Choice>(), pending = all_premises
+  (checks, with_variables) = @divide(List<Size>.filled_by(premises.size, at => at), _ => false)
+  if checks.any(premise => not @is_met(reached, premise, binding)) { return true }
+
+  var choices = List<Choice>(), pending = with_variables
   loop {
     // The binding starts with no words, and `move_on` only returns to here with pairs unbroken.
     invariant are_kept_apart(@template, found) and @template.keeps_apart(binding)
@@ -109,7 +112,7 @@ fn Join.add_copies(
       found.truncate(found_before)
       binding.fill(none)
       choices.clear()
-      pending = all_premises
+      pending = with_variables
     }
 
     var dead_end: Reason? = none
@@ -138,16 +141,11 @@ fn Join.next_step(
 ) -> Step {
   var open = List<Open>()
   for premise in pending {
-    pattern = @template.premises[premise]
-    variables = pattern.variables()
-    known = variables.count(variable => binding[variable] is not none)
-    if known < variables.size {
-      candidates = reached.candidates(@template, premise, binding, @age(premise), @tolerance)
-      if candidates.size == 0 { return :unmet(premise) }
-      open.push(Open { premise, candidates, is_unlinked: known == 0 and candidates.size > 1 })
-    } else if not reached.has(pattern.fill(@template.variables, binding), @age(premise)) {
-      return :unmet(premise)
-    }
+    candidates = reached.candidates(@template, premise, binding, @age(premise), @tolerance)
+    if candidates.size == 0 { return :unmet(premise) }
+    is_unlinked = candidates.size > 1
+      and @template.premises[premise].variables.all(variable => binding[variable] is none)
+    open.push(Open { premise, candidates, is_unlinked })
   }
 
   best = open.find_min_by(each => (@jumps == :banned and each.is_unlinked, each.candidates.size))
@@ -156,12 +154,29 @@ fn Join.next_step(
   if is_unlinked and not open.all(each => each.is_unlinked) { @jumps = :taken }
 
   learned = lessons.recall(premise, reason => @situation(reached, premise, reason, binding))
-  :choose(Choice {
-    premise,
-    scan: Scan(premise, @table(reached, premise), candidates, learned),
-    unknown: @template.premises[premise].variables().filter(variable => binding[variable] is none),
-    rest: open.map(each => each.premise),
+  scan = Scan(premise, @table(reached, premise), candidates, learned)
+  unknown = @template.premises[premise].variables.filter(variable => binding[variable] is none)
+  (checks, rest) = @divide(open.map(each => each.premise), variable => {
+    binding[variable] is not none or unknown.has(variable)
   })
+
+  :choose(Choice { premise, scan, unknown, checks, rest })
+}
+
+// Divides premises into those whose variables are all known, and the rest.
+fn Join.divide(self, premises: [Size], is_known: fn(Size) -> Bool) -> (List<Size>, List<Size>) {
+  var known = List<Size>(), rest = List<Size>()
+  for premise in premises {
+    edit side = if @template.premises[premise].variables.all(is_known) { known } else { rest }
+    side.push(premise)
+  }
+
+  (known, rest)
+}
+
+// All of the premise's variables have to be known.
+fn Join.is_met(self, reached: Reached, premise: Size, binding: Binding) -> Bool {
+  reached.has(@template.premises[premise].fill(@template.variables, binding), @age(premise))
 }
 
 // Takes the next candidate of the latest choice that has one worth trying, and returns the premises
@@ -180,8 +195,7 @@ fn Join.move_on(
     edit choice = choices.last() else return none
 
     // If the later conditions failed whatever these words were, they'd fail again with any others.
-    is_hopeless = dead_end is some(reason)
-      and not variables_behind(@template, reason).any(variable => choice.unknown.has(variable))
+    is_hopeless = dead_end is some(reason) and not depends_on(@template, reason, choice.unknown)
     if not is_hopeless {
       if dead_end is some(reason) { choice.scan.reject(reason, @wasted - choice.wasted_before) }
       if @advance(reached, edit choice, edit binding) { return choice.rest }
@@ -199,7 +213,7 @@ fn Join.move_on(
   }
 }
 
-// Moves on to the choice's next candidate that fits and breaks no pair, if there is one.
+// Moves on to the choice's next candidate that fits, breaks no pair and passes its checks, if any.
 fn Join.advance(edit self, reached: Reached, edit choice: Choice, edit binding: Binding) -> Bool {
   claim if result { @template.keeps_apart(binding) }
 
@@ -210,6 +224,9 @@ fn Join.advance(edit self, reached: Reached, edit choice: Choice, edit binding: 
       choice.scan.reject([choice.premise], 1)
     } else if @template.broken_pair(binding) is some(pair) {
       choice.scan.reject([@template.premises.size + pair], 1)
+    } else if choice.checks.first_where(each => not @is_met(reached, each, binding))
+        is some(unmet) {
+      choice.scan.reject([unmet], 1)
     } else {
       choice.wasted_before = @wasted
       return true
@@ -227,7 +244,7 @@ fn Join.situation(
   reason: [Size],
   binding: Binding,
 ) -> Situation {
-  words: Binding = variables_behind(@template, reason).map(variable => binding[variable])
+  words = words_behind(@template, reason, binding)
   premises = reason.filter(condition => condition < @template.premises.size)
   stretches: List<(Size, Size?)> = premises.map(each => {
     span = reached.span(@template.outlines[each], @age(each))

@@ -15,13 +15,40 @@ pub fn combined(one: [Size], other: [Size]) -> Reason {
   both
 }
 
-// No other variable's word has any bearing on the reason.
-pub fn variables_behind(template: Template, reason: [Size]) -> List<Size> {
-  reason.flat_map(condition => {
-    if template.premises.get(condition) is some(premise) { return premise.variables() }
+// No other variable's word has any bearing on whether this condition is met.
+fn each_variable(template: Template, condition: Size, visit: fn(Size)) {
+  if template.premises.get(condition) is some(premise) {
+    for variable in premise.variables { visit(variable) }
+  } else {
     (one, other) = template.differ.key_at(condition - template.premises.size)
-    [one, other]
+    visit(one)
+    visit(other)
+  }
+}
+
+pub fn depends_on(template: Template, reason: [Size], variables: [Size]) -> Bool {
+  reason.any(condition => {
+    var does = false
+    each_variable(template, condition, variable => {
+      if variables.has(variable) { does = true }
+    })
+
+    does
   })
+}
+
+// What's known of each variable that has a bearing on a reason, with a space after each. No word is
+// empty or has a space, so this is unambiguous.
+pub fn words_behind(template: Template, reason: [Size], binding: Binding) -> Text {
+  var words = ""
+  for condition in reason {
+    each_variable(template, condition, variable => {
+      if binding[variable] is some(word) { words.add(word) }
+      words.push(' ')
+    })
+  }
+
+  words
 }
 
 // All that decides which of a premise's candidates fail for a reason.
@@ -30,8 +57,7 @@ pub data Situation {
   first_new: Size,
   premise: Size,
   reason: Reason,
-  // What's known of each variable behind the reason.
-  words: Binding,
+  words: Text,
   // Where the part of its table that each of the reason's premises may use starts, and its size.
   // This premise's own size is left out, since a lesson says how far it goes.
   stretches: List<(Size, Size?)>,

@@ -8,8 +8,9 @@ pub type Part = text(Text) | variable(Size)
 // The word that each variable stands for, where that's known.
 pub type Binding = List<Text?>
 
-// The parts are what lies between the spaces of a statement's subject.
-pub data Pattern { parts: List<Part>, is_denied: Bool }
+// The parts are what lies between the spaces of a statement's subject. `variables` has those of
+// them that are variables.
+pub data Pattern { parts: List<Part>, variables: List<Size>, is_denied: Bool }
 
 // Adds the statement's variables to `variables`, if they aren't there yet.
 pub fn Pattern.new(statement: Statement, edit variables: Set<Text>) -> Pattern {
@@ -19,7 +20,8 @@ pub fn Pattern.new(statement: Statement, edit variables: Set<Text>) -> Pattern {
     parts.push(if variables.position(word) is some(at) { :variable(at) } else { :text(word) })
   }
 
-  Pattern { parts, is_denied: statement.is_denied }
+  own: List<Size> = parts.filter_map(part => if part is :variable(at) { at } else { none })
+  Pattern { parts, variables: own, is_denied: statement.is_denied }
 }
 
 fn is_variable(word: Str) -> Bool {
@@ -46,10 +48,6 @@ pub spec fn is_well_spelled(statement: Statement) -> Bool {
       if word[0] == '?' { word[at] is 'a'..='z' | 'A'..='Z' | '0'..='9' }
     }
   }
-}
-
-pub fn Pattern.variables(self) -> List<Size> {
-  @parts.filter_map(part => if part is :variable(variable) { variable } else { none })
 }
 
 // Whether a variable can stand for this. What lies between two spaces in a row isn't a word.

@@ -10,6 +10,8 @@ pub type Scan {
   uncovered: Span,
   tried: Size = 0,
   failures: Map<Reason, Failures> = Map(),
+  // The position there of the latest reason, which is usually the next one too.
+  latest: Size = 0,
 }
 
 // The candidates that failed for one reason, by position, and the tries that they wasted.
@@ -39,20 +41,24 @@ fn Scan.id_at(self, table: Table, position: Size) -> Size {
 
 // Notes that the latest candidate led to no copy.
 pub fn Scan.reject(edit self, reason: [Size], wasted: Size) {
-  edit failures = @failures.get_or_insert(reason, Failures {})
+  if @failures.is_empty() or @failures.key_at(@latest) != reason {
+    @latest = @failures.position_or_insert(reason, Failures {})
+  }
+
+  edit failures = @failures.value_at(@latest)
   failures.positions.push(@tried - 1)
   failures.wasted += wasted
 }
 
 // Once all the candidates have been tried, says why none led to a copy, if that's so.
 pub fn Scan.reason(self) -> Reason? {
-  var reason = @reason_for_omissions(), failed = 0
-  for each, failures in @failures {
-    reason = combined(reason, each)
-    failed += failures.positions.size
-  }
+  var failed = 0
+  for _, failures in @failures { failed += failures.positions.size }
+  if failed < @tried { return none }
 
-  if failed == @tried { reason } else { none }
+  var reason = @reason_for_omissions()
+  for each, _ in @failures { reason = combined(reason, each) }
+  reason
 }
 
 // Why the statements that aren't among the candidates fail.
