@@ -49,6 +49,22 @@ fn bookings() -> Trial {
   }
 }
 
+// The same bookings, but each is several facts, which have this many of the slot's words.
+fn bookings_in_parts(width: Size) -> Trial {
+  var trial = bookings()
+  premises = trial.rules[0].premises.flat_map(premise => in_parts(premise.subject, width))
+  trial.rules = [Rule.usual("double", premises, "rebook ?p")]
+  trial.facts = trial.facts.flat_map(fact => in_parts(fact, width))
+  trial
+}
+
+fn in_parts(booking: Str, width: Size) -> List<Text> {
+  words = booking.split(' ').list()
+  var parts = List<Text>()
+  for at, part in words[2..].chunks(width) { parts.push("{words[0]} booked{at} {part.join(" ")}") }
+  parts
+}
+
 // Just these items are both stocked and recalled.
 fn warnings(items: [Str]) -> Trial {
   premises = ["?p is a customer", "?d is stocked", "?d is recalled"]
@@ -107,6 +123,8 @@ fn main() {
     expected: 324_001,
   })
 
+  run_in_three_orders("bookings in two parts", bookings_in_parts(2))
+  run_in_three_orders("bookings in four parts", bookings_in_parts(1))
   run_in_three_orders("one recall", warnings(["s0"]))
   run_in_three_orders("two recalls", warnings(["s0", "r7"]))
   run_in_three_orders("self-approval", self_approval())
