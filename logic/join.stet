@@ -12,6 +12,7 @@ import ./lessons { Lessons, Reason, Situation, depends_on, words_behind }
 import ./pattern { Binding }
 import ./reached { Age, Reached }
 import ./scan { Scan }
+import ./surveys { Surveys }
 import ./tables { Span, Table }
 import ./templates { Template }
 
@@ -52,6 +53,7 @@ type Join {
   first_new: Size,
   tolerance: Size,
   jumps: Jumps = :allowed,
+  surveys: Surveys = Surveys(),
   // How many times it has come to words that can't be part of a copy.
   wasted: Size = 0,
 }
@@ -128,7 +130,8 @@ fn Join.add_copies(
       }
     }
 
-    pending = @move_on(reached, edit lessons, edit choices, edit binding, dead_end) else return true
+    pending =
+      @move_on(edit reached, edit lessons, edit choices, edit binding, dead_end) else return true
   }
 }
 
@@ -154,6 +157,7 @@ fn Join.next_step(
   if is_unlinked and not open.all(each => each.is_unlinked) { @jumps = :taken }
 
   learned = lessons.recall(premise, reason => @situation(reached, premise, reason, binding))
+    + @surveys.recall(reached, premise, binding)
   scan = Scan(premise, @table(reached, premise), candidates, learned)
   unknown = @template.premises[premise].variables.filter(variable => binding[variable] is none)
   (checks, rest) = @divide(open.map(each => each.premise), variable => {
@@ -183,7 +187,7 @@ fn Join.is_met(self, reached: Reached, premise: Size, binding: Binding) -> Bool 
 // that are then left to meet. Returns none if the search is over.
 fn Join.move_on(
   edit self,
-  reached: Reached,
+  edit reached: Reached,
   edit lessons: Lessons,
   edit choices: List<Choice>,
   edit binding: Binding,
@@ -204,13 +208,31 @@ fn Join.move_on(
     }
 
     for variable in choice.unknown { binding[variable] = none }
-    premise = choice.premise
-    if choice.scan.new_lesson(@table(reached, premise), @tolerance) is some(lesson) {
-      lessons.add(premise, lesson, reason => @situation(reached, premise, reason, binding))
-    }
-
+    @learn(edit reached, edit lessons, choice, binding)
     _ = choices.pop()
   }
+}
+
+fn Join.learn(
+  edit self,
+  edit reached: Reached,
+  edit lessons: Lessons,
+  choice: Choice,
+  binding: Binding,
+) {
+  Choice { premise, scan, .. } = choice
+  (lesson, cost) = scan.new_lesson(@table(reached, premise), @tolerance) else return
+  first_new = @first_new
+  @surveys.note(
+    @template,
+    edit reached,
+    premise,
+    lesson.reason,
+    binding,
+    cost,
+    each => age(each, first_new),
+  )
+  lessons.add(premise, lesson, reason => @situation(reached, premise, reason, binding))
 }
 
 // Moves on to the choice's next candidate that fits, breaks no pair and passes its checks, if any.
@@ -260,6 +282,8 @@ fn Join.table(self, reached: Reached, premise: Size) -> read Table {
   reached.tables[@template.outlines[premise]]
 }
 
-fn Join.age(self, premise: Size) -> Age {
-  if premise < @first_new { :old_only } else if premise == @first_new { :new_only } else { :either }
+fn Join.age(self, premise: Size) -> Age { age(premise, @first_new) }
+
+fn age(premise: Size, first_new: Size) -> Age {
+  if premise < first_new { :old_only } else if premise == first_new { :new_only } else { :either }
 }

@@ -64,10 +64,10 @@ pub data Situation {
 }
 
 // Every candidate with an id below `end` fails for this reason, apart from those that are kept.
-pub data Lesson { reason: Reason, kept: List<Size>, end: Size }
+pub data Lesson { reason: Reason, kept: Frozen<List<Size>>, end: Size }
 
 pub type Lessons {
-  all: Map<Situation, Frozen<Lesson>> = Map(),
+  all: Map<Situation, Lesson> = Map(),
   // The reasons of the latest lessons about each list of candidates. A list is known by the
   // situation that has just its own premise for a reason.
   reasons: Map<Situation, List<Reason>> = Map(),
@@ -81,11 +81,7 @@ const max_bytes = 128 << 20
 pub fn Lessons.new() -> Lessons { Lessons {} }
 
 // The lessons about a premise that apply now. `situation` gives the present one for any reason.
-pub fn Lessons.recall(
-  self,
-  premise: Size,
-  situation: fn([Size]) -> Situation,
-) -> List<Frozen<Lesson>> {
+pub fn Lessons.recall(self, premise: Size, situation: fn([Size]) -> Situation) -> List<Lesson> {
   if @all.is_empty() { return [] }
   reasons = @reasons.get(situation([premise])) else return []
   reasons.filter_map(reason => copy @all.get(situation(reason)))
@@ -98,12 +94,12 @@ pub fn Lessons.add(
   situation: fn([Size]) -> Situation,
 ) {
   if @rough_bytes > max_bytes { self = Lessons() }
-  @rough_bytes += 512 + 128 * lesson.reason.size + 8 * lesson.kept.size
+  @rough_bytes += 512 + 128 * lesson.reason.size + 8 * lesson.kept.value.size
 
   edit reasons = @reasons.get_or_insert(situation([premise]), [])
   reasons.retain(reason => reason != lesson.reason)
   if reasons.size == max_reasons { _ = reasons.remove(0) }
   reasons.push(lesson.reason)
   key = situation(lesson.reason)
-  @all.put(key, Frozen.of(lesson))
+  @all.put(key, lesson)
 }

@@ -6,7 +6,7 @@ import ./tables { Span, Table }
 pub type Scan {
   premise: Size,
   // The candidates are those that the lesson kept, and then those that it doesn't cover.
-  lesson: Frozen<Lesson>? = none,
+  lesson: Lesson? = none,
   uncovered: Span,
   tried: Size = 0,
   failures: Map<Reason, Failures> = Map(),
@@ -18,8 +18,8 @@ pub type Scan {
 type Failures { positions: List<Size> = [], wasted: Size = 0 }
 
 // It uses whichever lesson leaves the fewest candidates.
-pub fn Scan.new(premise: Size, table: Table, span: Span, lessons: [Frozen<Lesson>]) -> Scan {
-  lesson = lessons.min_by(each => each.kept.size + table.skip_to(span, each.end).size)
+pub fn Scan.new(premise: Size, table: Table, span: Span, lessons: [Lesson]) -> Scan {
+  lesson = lessons.min_by(each => each.kept.value.size + table.skip_to(span, each.end).size)
     else return Scan { premise, uncovered: span }
   Scan { premise, lesson, uncovered: table.skip_to(span, lesson.end) }
 }
@@ -32,7 +32,7 @@ pub fn Scan.next(edit self, table: Table) -> Size? {
 }
 
 fn Scan.kept(self) -> [Size] {
-  if @lesson is some(lesson) { lesson.kept } else { [] }
+  if @lesson is some(lesson) { lesson.kept.value } else { [] }
 }
 
 fn Scan.id_at(self, table: Table, position: Size) -> Size {
@@ -67,8 +67,9 @@ fn Scan.reason_for_omissions(self) -> Reason {
 }
 
 // Adds the costliest reason to what was known, if it wasted more than `tolerance`. To add the rare
-// ones too would tie the lesson to more words, and it would seldom apply again.
-pub fn Scan.new_lesson(self, table: Table, tolerance: Size) -> Lesson? {
+// ones too would tie the lesson to more words, and it would seldom apply again. It also returns
+// what that reason wasted.
+pub fn Scan.new_lesson(self, table: Table, tolerance: Size) -> (Lesson, Size)? {
   wasted = @failures.map((_, failures) => failures.wasted)
   costliest = try wasted.find_max_by(each => each)
   if wasted[costliest] <= tolerance { return none }
@@ -86,5 +87,6 @@ pub fn Scan.new_lesson(self, table: Table, tolerance: Size) -> Lesson? {
     if keeps { kept.push(@id_at(table, position)) }
   }
 
-  Lesson { reason, kept, end: max(@id_at(table, @tried - 1) + 1, @lesson?.end else 0) }
+  end = max(@id_at(table, @tried - 1) + 1, @lesson?.end else 0)
+  (Lesson { reason, kept: Frozen.of(kept), end }, wasted[costliest])
 }

@@ -45,6 +45,10 @@ fn Table.list(self, list: (Size, Size)?) -> [Size] {
 // The statements in this range of ids.
 pub fn Table.span(self, range: (Size, Size), list: (Size, Size)? = none) -> Span {
   ids = @list(list)
+  if @all is [first, ..] and range.0 <= first and @all[@all.size - 1] < range.1 {
+    return Span { list, size: ids.size }
+  }
+
   start = ids.partition_point(id => id < range.0)
   Span { list, start, size: ids[start..].partition_point(id => id < range.1) }
 }

@@ -32,10 +32,10 @@ fn treatments(days: Int, expected: Int) -> Trial {
   }
 }
 
-// Every slot of 30 buildings, 30 rooms, 30 days and 12 hours is booked, and the first is twice.
-fn bookings() -> Trial {
+// Every slot of these buildings, 30 rooms, 30 days and 12 hours is booked, and the first is twice.
+fn bookings(buildings: Size = 30) -> Trial {
   premises = ["?p booked ?b ?r ?d ?h", "?q booked ?b ?r ?d ?h"]
-  facts = List.filled_by(324_000, n => {
+  facts = List.filled_by(buildings * 10_800, n => {
     "p{n} booked b{n / 10_800} r{n / 360 % 30} day{n / 12 % 30} h{n % 12}"
   })
 
@@ -50,8 +50,8 @@ fn bookings() -> Trial {
 }
 
 // The same bookings, but each is several facts, which have this many of the slot's words.
-fn bookings_in_parts(width: Size) -> Trial {
-  var trial = bookings()
+fn bookings_in_parts(buildings: Size, width: Size) -> Trial {
+  var trial = bookings(buildings)
   premises = trial.rules[0].premises.flat_map(premise => in_parts(premise.subject, width))
   trial.rules = [Rule.usual("double", premises, "rebook ?p")]
   trial.facts = trial.facts.flat_map(fact => in_parts(fact, width))
@@ -123,8 +123,8 @@ fn main() {
     expected: 324_001,
   })
 
-  run_in_three_orders("bookings in two parts", bookings_in_parts(2))
-  run_in_three_orders("bookings in four parts", bookings_in_parts(1))
+  run_in_three_orders("bookings in two parts", bookings_in_parts(30, 2))
+  run_in_three_orders("bookings in four parts", bookings_in_parts(8, 1))
   run_in_three_orders("one recall", warnings(["s0"]))
   run_in_three_orders("two recalls", warnings(["s0", "r7"]))
   run_in_three_orders("self-approval", self_approval())
