@@ -70,6 +70,20 @@ test "what breaks a pair doesn't count toward the limit" {
   expect copies_in_reach(book, facts, 5) fails TooManyCopies { .. }
 }
 
+test "what's learned from new statements isn't used where only old ones may be" {
+  rules = [
+    Rule.usual("r", ["a ?a", "b ?b ?b", "c ?c"], "done"),
+    Rule.usual("a", ["go"], "a 2"),
+    Rule.usual("b", ["go"], "b 2 2"),
+    Rule.usual("c", ["go"], "c 2"),
+    Rule.usual("misfits", ["b ?n x"], "b ?n y"),
+  ]
+
+  facts = List.filled_by(40, n => "b {n} x") + ["go", "a 1", "b 1 1", "c 1"]
+  expect copies(rules, facts)[0]
+    == ["1 1 1", "1 1 2", "1 2 1", "1 2 2", "2 1 1", "2 1 2", "2 2 1", "2 2 2"]
+}
+
 // Rules with many premises over a few tables, which may feed each other, and facts to fill those.
 data Tangle { rules: List<Rule>, differ: List<MustDiffer>, facts: List<Text> }
 

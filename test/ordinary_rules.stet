@@ -80,6 +80,17 @@ fn warnings(items: [Str]) -> Trial {
   }
 }
 
+// Each customer passes the warning on to the next, so the rule is searched 40,000 times.
+fn relayed_warnings() -> Trial {
+  var trial = warnings(["s0"])
+  premises = ["?q is warned", "?q calls ?p", "?d is stocked", "?d is recalled"]
+  trial.facts += List.filled_by(39_999, n => "p{n} calls p{n + 1}")
+  rules = [Rule.usual("first", [], "p0 is warned"), Rule.usual("relay", premises, "?p is warned")]
+
+  // Each full explanation goes back along all the calls.
+  Trial { ..trial, rules, pattern: "?p is warned", among: [], most_explained: 1 }
+}
+
 fn self_approval() -> Trial {
   Trial {
     rules: [Rule.usual("tell", ["?a is a manager", "?x approved ?r for ?x"], "tell ?a about ?r")],
@@ -127,6 +138,7 @@ fn main() {
   run_in_three_orders("bookings in four parts", bookings_in_parts(8, 1))
   run_in_three_orders("one recall", warnings(["s0"]))
   run_in_three_orders("two recalls", warnings(["s0", "r7"]))
+  run_in_three_orders("a relayed recall", relayed_warnings())
   run_in_three_orders("self-approval", self_approval())
   run_in_three_orders("mixed prices", prices(true))
   run_in_three_orders("unmixed prices", prices(false))
