@@ -1,10 +1,7 @@
 # Notes
 
 ## Open questions about the spec
-- How should a rule be listed if the statement itself gives one word to two variables that must
-  differ, no variable is left and no premise is lacking? An example is "p7 meets p7" under "if ?a is
-  here and ?b is here, usually ?a meets ?b". For now it's listed once, filled in, and says that no
-  copy applies. If it does lack a premise, it says that.
+None.
 
 ## Rules that must always hold
 1. I'm never told both a statement and its opposite, unless my facts and strict rules conflict, and
@@ -25,6 +22,7 @@
     unless it has a mistyped variable.
 11. A rulebook with variables is never accepted with a mistyped variable in a rule, and no other
     rulebook is refused for one.
+12. Just the copies in reach are found, each once, whatever short cuts are taken to find them.
 
 ## Other rules
 The owner has settled these choices of logic.
@@ -59,5 +57,8 @@ In a rulebook with variables:
   with too many copies fails for that, even if it has a conflict too.
 - An explanation lists rules in the order that they were written, and one rule's copies in the order
   of their words.
+- If a statement itself gives one word to two variables that must differ, as in "p7 meets p7", the
+  rule is listed once, filled in. It says which premise it lacks, or else that no copy applies.
+- `statuses` and `conflicts` take one rule's copies in no particular order.
 - A rule of which no copy applies has no statement to blame, so a full explanation goes no further
   with it.

@@ -95,6 +95,8 @@ ann: "avoid aspirin for ann" is presumed
 
 **Writing.** Words are separated by spaces. In a rule, a word made of `?` and one or more ASCII letters or digits is a variable. It stands for any one word except `not`, and for the same word throughout its rule. Two variables may stand for the same word, unless you say that they must differ. Each way of filling them in is a *copy* of the rule. In facts, and in the statements that you ask about, `"?x"` is plain text.
 
+**A variable never stands for a name of two words.** So `"ann takes vitamin k"` silently escapes an exception about `"?p takes ?e"`. Write it as `"ann takes vitamin-k"`.
+
 **Priorities.** Each copy of the winner beats each copy of the loser that it clashes with. If the priority lists variables in `agree`, it only holds between copies that give each of them the same word.
 
 **Variables that must differ.** Give `Rulebook` a `MustDiffer` for each pair, as its third argument. Without the pair, this rule would flag a patient who takes only aspirin.
@@ -119,6 +121,8 @@ A rule of any kind may have any number of pairs, and only those have to differ. 
 **Refusals.** `Rulebook` fails with `Invalid` as any other does, judged on the rules as they're written. Next, it fails with `InvalidVariable.mistyped` if a word of a rule starts with `?`, has anything after that, and isn't a variable, such as `?other_drug`, `?d,` or `?p's`. That names the rule and the first such word, taking rules in order, and premises before the statement. Then it fails with `InvalidVariable`, which names the rule and the variable, if a rule's statement has a variable that none of its premises has, or if a priority lists one that either rule lacks. After all of those, it fails with `InvalidVariable` if a pair has a variable that its rule lacks, has the same variable twice, or names no rule.
 
 **Concluding.** All the calls above work, and give the statuses and conflicts that you'd get by writing out every copy by hand. A copy is *in reach* if its premises follow from the facts by strict and usual rules, ignoring all clashes and objections. `statuses()` has both sides of whatever is mentioned by the facts, the rules without variables and the copies in reach. If more than 1,000,000 copies of rules with variables are in reach, both ways of concluding fail with `TooManyCopies`.
+
+**The limit on copies bounds neither time nor memory, and nothing bounds a full explanation.** A million long copies can take many gigabytes, and 300 rules with no facts can make `explain_fully` return a million explanations. That matters if strangers write your rules.
 
 **Explaining.** An explanation lists the copies in reach. Each is a `RuleCopy`, whose `rule` is filled in under its own name, and whose `words` has each variable's word (see logic/explain_copies.stet). A rule that fits the statement but has no copy in reach for it is listed once, filled in as far as the statement allows. It then lacks a premise, or if a variable is left, its outcome is `:no_copy_applies`. That's also its outcome if it lacks no premise, but the statement gives the same word to two variables that must differ.
 
@@ -151,7 +155,7 @@ Here a statement is *concluded* if it's certain or presumed. Any other is *ruled
 
 `conclude_despite_conflicts`, `status` and `explain` always end, and the last two never panic, short of running out of memory. That isn't proved of the other calls, or of any call in `defeasible/variables`.
 
-**With variables,** the package finds the copies in reach, fills them in, and draws conclusions from them by the same code. Finding them and filling them in are only tested, even for a rule that has no variables. So nothing below proves that no copy is missing, extra or wrongly filled in. These claims are in variables.stet, logic/templates.stet, logic/reach.stet and logic/copies.stet.
+**With variables,** the package finds the copies in reach, fills them in, and draws conclusions from them by the same code. Finding them and filling them in are only tested, even for a rule that has no variables. So nothing below proves that no copy is missing, extra or wrongly filled in. These claims are in variables.stet, logic/pattern.stet, logic/templates.stet, logic/reach.stet and logic/copies.stet.
 - No accepted rule has a mistyped variable, and a rulebook that's refused for one really has one.
 - Each rule has just the pairs that you gave it, and the words that are chosen for a copy differ for each pair.
 - Each copy has its rule's kind. One beats another exactly when they clash, you declared a priority between their rules, and they give the same word to each variable that it lists.
@@ -167,7 +171,7 @@ A `Statement` that your own code fills in or edits is checked there for `"not "`
 - That a rulebook is refused for a circle of priorities just when it has one, and that the circle shown is real. So it's only tested that a valid rulebook is accepted. Five thousand random ones are tried.
 - That `explain_fully` starts with the statement that you asked about, and has just the explanations that it relies on, each once, and that `statuses` lists nothing extra and keeps its order.
 - That `search` gives just the statements that fit, each once, in order and with the right words. Which words of a pattern or a rule are variables is tested too.
-- With variables, that just the copies in reach are found, that a pair rules out only the ways of filling in that break it, and that every status and conflict is the one that you'd get from all the copies, in whatever order you wrote things. The same goes for what `statuses`, `search` and `conflicts` list. Ten thousand random cases are compared with the same rules written out in full, and as many again with random pairs that must differ.
+- With variables, that just the copies in reach are found, that a pair rules out only the ways of filling in that break it, and that every status and conflict is the one that you'd get from all the copies, in whatever order you wrote things. The same goes for what `statuses`, `search` and `conflicts` list. Ten thousand random cases are compared with the same rules written out in full, and as many again with random pairs that must differ. Five thousand more, with up to six premises in a rule, try the short cuts that the search takes in large cases.
 - With variables, explanations. They're made from the proved ones, and those of four thousand random cases are audited, half of them with random pairs.
 - With variables, which mistyped word is reported, the other refusals and their order, and the limit on copies.
 - The printing of rules, explanations and failures.
@@ -183,6 +187,19 @@ An explanation takes time and memory in proportion to the rules for and against 
 
 A search reads every fact and rule, or every copy in reach. So one search for all patients is much quicker than one for each.
 
-With variables, the copies are found anew for each case, and the order of a rule's premises doesn't matter. 10,000 patients on five drugs each, with 1,000 interacting pairs, take from a tenth of a second to about one. So does the rule against two drugs of one class, with 1,000 drugs in 50 classes. A million short copies take about four seconds and 1 GB, and a priority costs no more than its two rules' copies, however many pairs of them clash. The limit is on copies, and not on time: a rule can still be slow if some of its premises can be met together in very many ways that the others, or its pairs, then rule out. A dozen variables that must all differ, with only eleven words to choose from, are such a case.
+With variables, the copies are found anew for each case, and the order of a rule's premises doesn't matter. 10,000 patients on five drugs each, with 1,000 interacting pairs, take from a tenth of a second to about one. So does the rule against two drugs of one class, with 1,000 drugs in 50 classes. A million short copies take about four seconds and 1 GB, and a priority costs no more than its two rules' copies, however many pairs of them clash.
 
-test/large.stet times several shapes, each as it is and tied into one circle, and fails if one takes a minute. test/large_variables.stet does the like for rules with variables.
+Each of these takes from a tenth of a second to about two, in any order of premises and facts:
+- A rule over 50,000 records, with premises that say what kind of thing each word is.
+- Warning 40,000 customers of the one item that's among both 50,000 stocked and 50,000 recalled.
+- Finding a double booking among 324,000, where a slot has four words. If each booking is spread over two facts, that takes two to four seconds, and over four facts, six to fifteen.
+- Asking whether 50,000 prices are in mixed currencies.
+
+These can take minutes, even far below the limit on copies:
+- Long circles, which a few rules with variables can make.
+- Many variables that must all differ, such as a dozen with only eleven words to choose from.
+- Thousands of rules that read a very long timeline.
+- Thousands of rules that each test different words of wide facts.
+- A ring of premises, such as "?a pays ?b", "?b pays ?c" and "?c pays ?a", if the facts almost close it in hundreds of millions of ways.
+
+test/large.stet times several shapes, each as it is and tied into one circle, and fails if one takes a minute. test/large_variables.stet and test/ordinary_rules.stet do the like for rules with variables, and test/drawn_rules.stet for random variations of the four quick kinds above.
