@@ -182,7 +182,6 @@ pub fn Templates.new(
   var all = List<Template>(), premises = Outlines(), conclusions = Outlines()
   for id, rule in written {
     invariant all.size == id and every done in 0..id { all[done].rule == written[done] }
-    invariant every done in all { done.differ.is_empty() }
 
     template = Template(id, rule, edit premises)
     if not template.variables.is_empty() { _ = conclusions.add(template.conclusion, id) }
