@@ -202,4 +202,4 @@ These can take minutes, even far below the limit on copies:
 - Thousands of rules that each test different words of wide facts.
 - A ring of premises, such as "?a pays ?b", "?b pays ?c" and "?c pays ?a", if the facts almost close it in hundreds of millions of ways.
 
-test/large.stet times several shapes, each as it is and tied into one circle, and fails if one takes a minute. test/large_variables.stet and test/ordinary_rules.stet do the like for rules with variables, and test/drawn_rules.stet for random variations of the four quick kinds above.
+test/large.stet times several shapes, each as it is and tied into one circle, and fails if one takes a minute. test/large_variables.stet and test/ordinary_rules.stet do the like for rules with variables, and test/drawn_rules.stet for random variations of the four quick kinds above. slow/more_drawn_rules.stet draws more of those, and is run by hand.

@@ -140,25 +140,29 @@ fn odd_ones_out(edit rng: random.Rng) -> Trial {
   }
 }
 
-fn main() {
-  for seed in 0..10 {
-    var rng = random.new(seed)
-    run_shuffled("typed records {seed}", typed_records(edit rng), edit rng)
-    run_shuffled("shared slots {seed}", shared_slots(edit rng), edit rng)
-    for part in ["a", "b"] {
-      run_shuffled("announcements {seed}{part}", announcements(edit rng), edit rng)
-      run_shuffled("odd ones out {seed}{part}", odd_ones_out(edit rng), edit rng)
-    }
+pub fn draw_each_kind(seed: Int) {
+  var rng = random.new(seed)
+  run_shuffled("typed records {seed}", typed_records(edit rng), edit rng)
+  run_shuffled("shared slots {seed}", shared_slots(edit rng), edit rng)
+  for part in ["a", "b"] {
+    run_shuffled("announcements {seed}{part}", announcements(edit rng), edit rng)
+    run_shuffled("odd ones out {seed}{part}", odd_ones_out(edit rng), edit rng)
   }
+}
 
-  for seed in 10..13 {
-    var rng = random.new(seed)
-    for (title, trial) in [
-      ("typed records", typed_records(edit rng)),
-      ("announcements", announcements(edit rng)),
-      ("odd ones out", odd_ones_out(edit rng)),
-    ] {
-      run_shuffled("{title} {seed}, one at a time", one_at_a_time(trial, edit rng), edit rng)
-    }
+pub fn draw_along_a_timeline(seed: Int) {
+  var rng = random.new(seed)
+  for (title, trial) in [
+    ("typed records", typed_records(edit rng)),
+    ("announcements", announcements(edit rng)),
+    ("odd ones out", odd_ones_out(edit rng)),
+  ] {
+    run_shuffled("{title} {seed}, one at a time", one_at_a_time(trial, edit rng), edit rng)
   }
+}
+
+// slow/more_drawn_rules.stet has other seeds.
+fn main() {
+  for seed in 0..5 { draw_each_kind(seed) }
+  draw_along_a_timeline(10)
 }
