@@ -195,10 +195,11 @@ Each of these takes from a tenth of a second to about two, in any order of premi
 - Finding a double booking among 324,000, where a slot has four words. If each booking is spread over two facts, that takes two to four seconds, and over four facts, six to fifteen.
 - Asking whether 50,000 prices are in mixed currencies.
 
+Thousands of rules that read a very long timeline are slow, since time grows with the rules times the steps. 5,000 rules take about two seconds over 50,000 steps, and seven over 200,000.
+
 These can take minutes, even far below the limit on copies:
 - Long circles, which a few rules with variables can make.
 - Many variables that must all differ, such as a dozen with only eleven words to choose from.
-- Thousands of rules that read a very long timeline.
 - Thousands of rules that each test different words of wide facts.
 - A ring of premises, such as "?a pays ?b", "?b pays ?c" and "?c pays ?a", if the facts almost close it in hundreds of millions of ways.
 
