@@ -1,9 +1,8 @@
 # Notes
 
-## Open questions about the spec
-None.
-
 ## Rules that must always hold
+The first six hold with variables and without.
+
 1. I'm never told both a statement and its opposite, unless my facts and strict rules conflict, and
    then I'm told of the conflict.
 2. An objection can block a conclusion, but never establishes one.
@@ -12,28 +11,22 @@ None.
 5. A statement is presumed exactly when it has an argument and every argument against it is
    answered. A clash that I didn't settle is left open, whatever order I wrote the rules in.
 6. Each conclusion comes with a true argument for it, and a true answer to every argument against it.
-7. Those six hold with variables too. Every status and conflict is then the one that I'd get by
-   writing out every copy and its priorities by hand, in reach or not.
-8. A program that was written before there were variables runs unchanged, with the same answers and
-   speed. So the types in defeasible.stet gain no field or case, and its calls no new failure.
-9. A copy never gives the same word to two variables that must differ, and every other way of
-   filling in the rule is still a copy.
-10. A rulebook with no such pairs has the answers and the speed that it had before there were any,
-    unless it has a mistyped variable.
-11. A rulebook with variables is never accepted with a mistyped variable in a rule, and no other
-    rulebook is refused for one.
-12. Just the copies in reach are found, each once, whatever short cuts are taken to find them.
+7. Every way of filling in a rule is a copy, unless it gives the same word to two variables that must
+   differ. Just the copies in reach are found, each once, whatever short cuts are taken. So every
+   status and conflict is the one that I'd get by writing out every copy and its priorities by hand,
+   in reach or not.
+8. The types in defeasible.stet gain no field or case, and its calls no new failure, since my
+   program may name every one of them.
+9. A rulebook with variables is never accepted with a mistyped variable in a rule, and no other
+   rulebook is refused for one.
 
 ## Other rules
 The owner has settled these choices of logic.
-- A dispute doesn't spread. A rule that needs a disputed statement doesn't apply, so it neither
-  supports nor blocks anything ("ambiguity blocking"). So an objection that blocks a statement also
-  clears the way for whatever only that statement stood against. The exception is a dispute that
-  depends on its own outcome: all that hangs on it is disputed too.
-- The loser of a clash is unsupported. "Disputed" is kept for a statement that still has an unbeaten
-  argument.
+- A rule that needs a disputed statement neither supports nor blocks anything ("ambiguity
+  blocking"). So an objection that blocks a statement also clears the way for whatever only that
+  statement stood against. The exception is a dispute that depends on its own outcome: all that hangs
+  on it is disputed too ("well-founded semantics").
 - Each argument against a statement may be beaten by a different rule for it ("team defeat").
-- Superiority isn't transitive. Only what is declared counts.
 
 In any rulebook:
 - A priority between rules that don't clash is accepted and has no effect, but it still counts
@@ -51,14 +44,11 @@ In a rulebook with variables:
 - A variable's case matters, so "?X" isn't "?x".
 - A word such as "?x," or "?x's" is plain text in a search pattern, though a rule is refused for it.
 - Of several bad pairs, the first is reported.
-- A pair that names no rule is refused too, with that name.
 - Two priorities between the same rules both count, so one that lists no variable covers the other.
 - Objections' copies count toward the limit of 1,000,000, and rules without variables don't. A case
   with too many copies fails for that, even if it has a conflict too.
 - An explanation lists rules in the order that they were written, and one rule's copies in the order
-  of their words.
-- If a statement itself gives one word to two variables that must differ, as in "p7 meets p7", the
-  rule is listed once, filled in. It says which premise it lacks, or else that no copy applies.
+  of their words' bytes.
 - `statuses` and `conflicts` take one rule's copies in no particular order.
 - A rule of which no copy applies has no statement to blame, so a full explanation goes no further
   with it.
