@@ -48,6 +48,14 @@ test "an objection that beats a rule is named, with what it rests on" {
     """
 }
 
+test "an explanation relies on a winner's premises once, however many rules it beats" {
+  rules = [Rule.usual("a", [], "p"), Rule.usual("b", [], "p"), Rule.usual("c", ["x"], "not p")]
+  rulebook = Rulebook(rules, [beats("c", "a"), beats("c", "b")])
+
+  // The second is for the winner's own argument, which stands.
+  expect rulebook.conclude(["x"]).explain("p").relies_on().map(each => "{each}") == ["x", "x"]
+}
+
 test "the explanation of a circle ends" {
   rulebook = Rulebook([Rule.usual("a", [], "p"), Rule.objection("b", ["p"], "p")])
   expect report(rulebook.conclude([]), "p") == """

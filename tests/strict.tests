@@ -6,6 +6,13 @@ test "facts are certain, and what nothing mentions is unsupported" {
   expect conclusions.status(each("not bird", "tame", "fish", "not fish")) == :unsupported
 }
 
+test "only a lowercase \"not \" makes an opposite" {
+  conclusions = Rulebook([]).conclude(["Not wet", "wet"])
+  expect conclusions.conflicts().is_empty()
+  expect conclusions.status(each("Not wet", "wet")) == :certain
+  expect conclusions.status("not wet") == :unsupported
+}
+
 test "strict rules chain, in whatever order they're written" {
   rulebook = Rulebook([
     Rule.strict("c", ["bird", "alive"], "breathes"),

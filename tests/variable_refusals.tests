@@ -75,6 +75,19 @@ test "a pair can't have one variable twice, or name no rule" {
   expect with_pair("x", "?a", "?b") fails InvalidVariable.paired_in_unknown_rule("x")
 }
 
+test "of several bad pairs, the first is reported" {
+  rules = [Rule.usual("m", ["?a is here", "?b is here"], "?a meets ?b")]
+  bad = [
+    (must_differ("m", "?a", "?a"), InvalidVariable.paired_with_itself("m", "?a")),
+    (must_differ("x", "?a", "?b"), InvalidVariable.paired_in_unknown_rule("x")),
+    (must_differ("m", "?a", "?z"), InvalidVariable.paired_but_missing("m", "?z")),
+  ]
+
+  order = each([0, 1, 2], [0, 2, 1], [1, 0, 2], [1, 2, 0], [2, 0, 1], [2, 1, 0])
+  refusal = bad[order[0]].1
+  expect Rulebook(rules, differ: order.map(at => bad[at].0)) fails InvalidVariable(refusal)
+}
+
 test "every other refusal comes before that of a pair" {
   rules = anticoagulation_rules()
   differ = [

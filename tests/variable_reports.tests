@@ -78,3 +78,61 @@ test "an objection that beats a copy is named as it's filled in" {
       against: a (if al hatched, usually al flies), which is beaten only by the objection o (if al limps, doubt al flies)
     """
 }
+
+test "a copy that's overridden leads to the certainty that overrides it" {
+  rulebook = Rulebook([
+    Rule.usual("fly", ["?x is a bird"], "?x flies"),
+    Rule.strict("clip", ["?x is clipped"], "not ?x flies"),
+  ])
+
+  full = rulebook.conclude(["al is a bird", "al is clipped"]).explain_fully("al flies")
+  expect full.map(each => "{each.statement}") == ["al flies", "not al flies", "al is clipped"]
+  expect "{full[0]}" == """
+    "al flies" is unsupported
+      for: fly (if al is a bird, usually al flies), which is overridden, since "not al flies" is certain
+      against: clip (if al is clipped, always not al flies), which stands
+    """
+}
+
+test "a copy that hangs on a dispute leads to that dispute" {
+  rulebook = Rulebook([
+    Rule.usual("lead", ["?x runs"], "?x leads"),
+    Rule.objection("rival", ["?x faces ?y", "?y leads"], "?x leads"),
+  ])
+
+  conclusions = rulebook.conclude(["al runs", "bo runs", "al faces bo", "bo faces al"])
+  full = conclusions.explain_fully("al leads")
+  expect full.map(each => "{each.statement}") == ["al leads", "al runs", "bo leads", "bo runs"]
+  expect "{full[0]}" == """
+    "al leads" is disputed
+      for: lead (if al runs, usually al leads), which stands
+      against: rival (if al faces bo and bo leads, doubt al leads), which hangs on the dispute over "bo leads"
+    """
+}
+
+test "one rule's copies are listed in the order of their words' bytes" {
+  rulebook = Rulebook([Rule.usual("risk", ["takes ?d"], "not operate")])
+  facts = ["takes zinc", "takes aspirin", "takes Zinc", "takes d10", "takes d9"]
+  expect "{rulebook.conclude(facts).explain("operate")}" == """
+    "operate" is unsupported
+      for: nothing
+      against: risk (if takes Zinc, usually not operate), which stands
+      against: risk (if takes aspirin, usually not operate), which stands
+      against: risk (if takes d10, usually not operate), which stands
+      against: risk (if takes d9, usually not operate), which stands
+      against: risk (if takes zinc, usually not operate), which stands
+    """
+}
+
+test "an explanation relies on a winning copy's premises once, however many it beats" {
+  rules = [
+    Rule.usual("risk", ["takes ?d"], "not operate"),
+    Rule.usual("need", ["has ?x"], "operate"),
+  ]
+  rulebook = Rulebook(rules, [Priority { winner: "need", loser: "risk" }])
+  explanation = rulebook.conclude(["takes x", "takes y", "has cyst"]).explain("not operate")
+  expect explanation.arguments_for is [:rule(_, :beaten_by(_)), :rule(_, :beaten_by(_))]
+
+  // The second is for the winner's own argument, which stands.
+  expect explanation.relies_on().map(each => "{each}") == ["has cyst", "has cyst"]
+}

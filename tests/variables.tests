@@ -1,5 +1,5 @@
 import defeasible
-import defeasible/variables { Conflict, Priority, Rule, Rulebook, Statement }
+import defeasible/variables { Conflict, Priority, Rule, Rulebook, Statement, TooManyCopies }
 
 import ./guidelines { anticoagulation_priorities, aviary, beats_where, three_patients }
 import ./helpers { listed }
@@ -74,6 +74,35 @@ test "a conflict is over just the copy that has one" {
   conclusions = rulebook.conclude_despite_conflicts(facts)
   expect conclusions.conflicts() == [Statement("pingu flies")]
   expect conclusions.status("not pinga flies") == :certain
+}
+
+test "too many copies are reported ahead of a conflict, and a failure leaves nothing behind" {
+  set_time_limit(120s)
+  rulebook = Rulebook([Rule.usual("m", ["?a is here", "?b is here"], "?a meets ?b")])
+  guests = List.filled_by(1001, n => "p{n} is here")
+  expect rulebook.conclude(guests + ["wet", "not wet"]) fails TooManyCopies { limit: 1_000_000 }
+
+  wet: List<Statement> = [Statement("wet")]
+  expect rulebook.conclude(guests[..2] + ["wet", "not wet"]) fails Conflict { statements: wet }
+  expect listed(rulebook.conclude(["al is here"]).search("?a meets ?b"))
+    == ["al meets al: presumed, ?a=al, ?b=al"]
+}
+
+test "a name of two words escapes an exception, unless it's written as one" {
+  rules = [
+    Rule.usual("give", ["?p needs ?d"], "give ?d to ?p"),
+    Rule.usual("stop", ["?p needs ?d", "?p takes ?e", "?d upsets ?e"], "not give ?d to ?p"),
+  ]
+
+  rulebook = Rulebook(rules, [Priority { winner: "stop", loser: "give" }])
+  spaced = ["ann needs warfarin", "ann takes vitamin k", "warfarin upsets vitamin k"]
+  explanation = rulebook.conclude(spaced).explain("give warfarin to ann")
+  expect explanation.status == :presumed
+  expect explanation.arguments_against is [:rule(stop, :no_copy_applies)]
+    and stop.rule.name == "stop"
+
+  joined = ["ann needs warfarin", "ann takes vitamin-k", "warfarin upsets vitamin-k"]
+  expect rulebook.conclude(joined).status("not give warfarin to ann") == :presumed
 }
 
 test "a variable in a fact is plain text, and so is one in a rulebook without variables" {
