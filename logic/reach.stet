@@ -4,10 +4,10 @@
 // Any other copy has a premise that nothing could establish, so it can't affect a status.
 
 import ./copies { Origin, are_known }
-import ./join { are_kept_apart, new_copies }
-import ./lessons { Lessons }
+import ./search/join { are_kept_apart, new_copies }
+import ./search/lessons { Lessons }
 import ./pattern { Binding }
-import ./reached { Reached }
+import ./search/reached { Reached }
 import ./rules { Statement }
 import ./templates { Template, Templates }
 

@@ -1,4 +1,4 @@
-import ./rules { statements }
+import ../rules { statements }
 
 fn Table.found(
   edit self,

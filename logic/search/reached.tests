@@ -1,5 +1,5 @@
-import ./rules { Rule, statements }
-import ./templates { Templates }
+import ../rules { Rule, statements }
+import ../templates { Templates }
 
 fn book() -> Templates {
   Templates(

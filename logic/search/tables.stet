@@ -1,6 +1,6 @@
 // The statements that match one outline, with indexes that are made when they're needed.
 
-import ./rules { Statement }
+import ../rules { Statement }
 
 // A statement is known by its id, which is its position among all those that are in reach.
 pub type Table {

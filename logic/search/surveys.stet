@@ -4,9 +4,9 @@
 // for different words, a survey works it out for all words at once.
 
 import ./lessons { Lesson, Reason }
-import ./pattern { Binding }
+import ../pattern { Binding }
 import ./reached { Age, Reached }
-import ./templates { Template }
+import ../templates { Template }
 
 // A kind of lesson, whose reason has only premises. `known` has their variables that have words.
 data Topic { premise: Size, reason: Reason, known: List<Size> }

@@ -2,11 +2,11 @@
 //
 // They're filed in rounds. A statement's id is its position, so each round is a range of ids.
 
-import ./outlines { Outlines }
-import ./pattern { Binding }
-import ./rules { Statement }
+import ../outlines { Outlines }
+import ../pattern { Binding }
+import ../rules { Statement }
 import ./tables { Span, Table }
-import ./templates { Template }
+import ../templates { Template }
 
 // New statements are those of the latest round, and any that `count_as_new` adds to them. Old ones
 // are those that came before.

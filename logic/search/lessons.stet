@@ -1,8 +1,8 @@
 // What the search for copies has learned about candidates that lead nowhere, so that it needn't try
 // them again. Forgetting a lesson only costs time.
 
-import ./pattern { Binding }
-import ./templates { Template }
+import ../pattern { Binding }
+import ../templates { Template }
 
 // Some conditions of a rule that can't all be met, given the words that are known. They're in
 // order, and are numbered with the rule's premises first, and then its pairs that must differ.

@@ -9,12 +9,12 @@
 // out, for when the same words come up again.
 
 import ./lessons { Lessons, Reason, Situation, depends_on, words_behind }
-import ./pattern { Binding }
+import ../pattern { Binding }
 import ./reached { Age, Reached }
 import ./scan { Scan }
 import ./surveys { Surveys }
 import ./tables { Span, Table }
-import ./templates { Template }
+import ../templates { Template }
 
 // Returns the copies that the new statements bring in reach, or none if there are more than `room`.
 // Adds the tries that led nowhere to `wasted`.
