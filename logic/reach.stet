@@ -9,6 +9,7 @@ import ./search/lessons { Lessons }
 import ./pattern { Binding }
 import ./search/reached { Reached }
 import ./rules { Statement }
+import ./search/tables { IdRange }
 import ./templates { Template, Templates }
 
 // More than `limit` copies of rules with variables are in reach.
@@ -55,8 +56,9 @@ pub fn copies_in_reach(
   loop {
     invariant copies.size == all.size and every id, own in copies { are_kept_apart(all[id], own) }
 
+    earlier = IdRange { start: 0, end: reached.filed }
     for outline in reached.next_round(premises) {
-      is_first = not reached.matches(outline, :old_only)
+      is_first = not reached.matches(outline, earlier)
       for id in premises.rules[outline] {
         if is_first { unmatched[id] -= 1 }
         if unmatched[id] == 0 {
@@ -74,10 +76,17 @@ pub fn copies_in_reach(
         continue
       }
 
-      reached.count_as_new(seen[id])
-      seen[id] = reached.round_end
-      found = new_copies(template, edit reached, edit lessons, edit wasted[id], room, tolerance)
-        else fail TooManyCopies { limit }
+      new = IdRange { start: seen[id], end: reached.filed }
+      seen[id] = new.end
+      found = new_copies(
+        template,
+        new,
+        edit reached,
+        edit lessons,
+        edit wasted[id],
+        room,
+        tolerance,
+      ) else fail TooManyCopies { limit }
       reached.trim(template)
       room -= found.size
       follow(template, found, edit reached)

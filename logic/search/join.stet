@@ -8,18 +8,20 @@
 // backs up past any choice that has no bearing on it, and remembers the candidates that it ruled
 // out, for when the same words come up again.
 
+import ./goals { Goal }
 import ./lessons { Lessons, Reason, Situation, depends_on, words_behind }
 import ../pattern { Binding }
-import ./reached { Age, Reached }
+import ./reached { Reached }
 import ./scan { Scan }
 import ./surveys { Surveys }
-import ./tables { Span, Table }
+import ./tables { IdRange, Span }
 import ../templates { Template }
 
-// Returns the copies that the new statements bring in reach, or none if there are more than `room`.
-// Adds the tries that led nowhere to `wasted`.
+// Returns the copies that the `new` statements bring in reach, or none if there are more than
+// `room`. Adds the tries that led nowhere to `wasted`.
 pub fn new_copies(
   template: Template,
+  new: IdRange,
   edit reached: Reached,
   edit lessons: Lessons,
   edit wasted: Size,
@@ -30,14 +32,14 @@ pub fn new_copies(
 
   var found = List<Binding>()
   for first_new, outline in template.outlines {
-    if reached.matches(outline, :new_only) {
-      var join = Join { template, first_new, tolerance }
+    if reached.matches(outline, new) {
+      var join = Join { goal: Goal { template, new, first_new }, tolerance }
       if not join.add_copies(edit reached, edit lessons, edit found, room) { return none }
       wasted += join.wasted
     }
 
     // The later joins all need an old statement here.
-    if not reached.matches(outline, :old_only) { break }
+    if not reached.matches(outline, new.all_before()) { break }
   }
 
   found
@@ -47,10 +49,9 @@ pub spec fn are_kept_apart(template: Template, copies: [Binding]) -> Bool {
   every binding in copies { template.keeps_apart(binding) }
 }
 
-// A search for the copies whose first new premise is this one. So no copy is found twice.
+// A search for one goal's copies.
 type Join {
-  template: read Template,
-  first_new: Size,
+  goal: Goal,
   tolerance: Size,
   jumps: Jumps = :allowed,
   surveys: Surveys = Surveys(),
@@ -94,20 +95,20 @@ fn Join.add_copies(
   edit found: List<Binding>,
   room: Size,
 ) -> Bool {
-  proved require are_kept_apart(@template, found)
-  claim are_kept_apart(@template, found)
+  proved require are_kept_apart(@goal.template, found)
+  claim are_kept_apart(@goal.template, found)
 
-  Template { variables, premises, outlines, .. } = @template
+  Template { variables, premises, outlines, .. } = @goal.template
   found_before = found.size
   most_saved = outlines.sum(outline => reached.tables[outline].all.size)
   var binding = Binding.filled(variables.size, none)
   (checks, with_variables) = @divide(List<Size>.filled_by(premises.size, at => at), _ => false)
-  if checks.any(premise => not @is_met(reached, premise, binding)) { return true }
+  if checks.any(premise => not @goal.is_met(reached, premise, binding)) { return true }
 
   var choices = List<Choice>(), pending = with_variables
   loop {
     // The binding starts with no words, and `move_on` only returns to here with pairs unbroken.
-    invariant are_kept_apart(@template, found) and @template.keeps_apart(binding)
+    invariant are_kept_apart(@goal.template, found) and @goal.template.keeps_apart(binding)
 
     if @jumps == :taken and @wasted > most_saved + @tolerance {
       @jumps = :banned
@@ -144,10 +145,10 @@ fn Join.next_step(
 ) -> Step {
   var open = List<Open>()
   for premise in pending {
-    candidates = reached.candidates(@template, premise, binding, @age(premise), @tolerance)
+    candidates = @goal.candidates(edit reached, premise, binding, @tolerance)
     if candidates.size == 0 { return :unmet(premise) }
     is_unlinked = candidates.size > 1
-      and @template.premises[premise].variables.all(variable => binding[variable] is none)
+      and @goal.template.premises[premise].variables.all(variable => binding[variable] is none)
     open.push(Open { premise, candidates, is_unlinked })
   }
 
@@ -157,9 +158,9 @@ fn Join.next_step(
   if is_unlinked and not open.all(each => each.is_unlinked) { @jumps = :taken }
 
   learned = lessons.recall(premise, reason => @situation(reached, premise, reason, binding))
-    + @surveys.recall(reached, premise, binding)
-  scan = Scan(premise, @table(reached, premise), candidates, learned)
-  unknown = @template.premises[premise].variables.filter(variable => binding[variable] is none)
+    + @surveys.recall(@goal, premise, binding)
+  scan = Scan(premise, @goal.table(reached, premise), candidates, learned)
+  unknown = @goal.template.premises[premise].variables.filter(variable => binding[variable] is none)
   (checks, rest) = @divide(open.map(each => each.premise), variable => {
     binding[variable] is not none or unknown.has(variable)
   })
@@ -171,16 +172,11 @@ fn Join.next_step(
 fn Join.divide(self, premises: [Size], is_known: fn(Size) -> Bool) -> (List<Size>, List<Size>) {
   var known = List<Size>(), rest = List<Size>()
   for premise in premises {
-    edit side = if @template.premises[premise].variables.all(is_known) { known } else { rest }
+    edit side = if @goal.template.premises[premise].variables.all(is_known) { known } else { rest }
     side.push(premise)
   }
 
   (known, rest)
-}
-
-// All of the premise's variables have to be known.
-fn Join.is_met(self, reached: Reached, premise: Size, binding: Binding) -> Bool {
-  reached.has(@template.premises[premise].fill(@template.variables, binding), @age(premise))
 }
 
 // Takes the next candidate of the latest choice that has one worth trying, and returns the premises
@@ -193,13 +189,14 @@ fn Join.move_on(
   edit binding: Binding,
   take dead_end: Reason?,
 ) -> List<Size>? {
-  claim if result is not none { @template.keeps_apart(binding) }
+  claim if result is not none { @goal.template.keeps_apart(binding) }
 
   loop {
     edit choice = choices.last() else return none
 
     // If the later conditions failed whatever these words were, they'd fail again with any others.
-    is_hopeless = dead_end is some(reason) and not depends_on(@template, reason, choice.unknown)
+    is_hopeless =
+      dead_end is some(reason) and not depends_on(@goal.template, reason, choice.unknown)
     if not is_hopeless {
       if dead_end is some(reason) { choice.scan.reject(reason, @wasted - choice.wasted_before) }
       if @advance(reached, edit choice, edit binding) { return choice.rest }
@@ -221,32 +218,26 @@ fn Join.learn(
   binding: Binding,
 ) {
   Choice { premise, scan, .. } = choice
-  (lesson, cost) = scan.new_lesson(@table(reached, premise), @tolerance) else return
-  first_new = @first_new
-  @surveys.note(
-    @template,
-    edit reached,
-    premise,
-    lesson.reason,
-    binding,
-    cost,
-    each => age(each, first_new),
-  )
+  (lesson, cost) = scan.new_lesson(@goal.table(reached, premise), @tolerance) else return
+  @surveys.note(@goal, edit reached, premise, lesson.reason, binding, cost)
   lessons.add(premise, lesson, reason => @situation(reached, premise, reason, binding))
 }
 
 // Moves on to the choice's next candidate that fits, breaks no pair and passes its checks, if any.
 fn Join.advance(edit self, reached: Reached, edit choice: Choice, edit binding: Binding) -> Bool {
-  claim if result { @template.keeps_apart(binding) }
+  claim if result { @goal.template.keeps_apart(binding) }
 
   loop {
-    id = choice.scan.next(@table(reached, choice.premise)) else return false
+    id = choice.scan.next(@goal.table(reached, choice.premise)) else return false
     for variable in choice.unknown { binding[variable] = none }
-    if not @template.premises[choice.premise].bind(reached.statements.key_at(id), edit binding) {
+    if not @goal.template.premises[choice.premise].bind(
+      reached.statements.key_at(id),
+      edit binding,
+    ) {
       choice.scan.reject([choice.premise], 1)
-    } else if @template.broken_pair(binding) is some(pair) {
-      choice.scan.reject([@template.premises.size + pair], 1)
-    } else if choice.checks.first_where(each => not @is_met(reached, each, binding))
+    } else if @goal.template.broken_pair(binding) is some(pair) {
+      choice.scan.reject([@goal.template.premises.size + pair], 1)
+    } else if choice.checks.first_where(each => not @goal.is_met(reached, each, binding))
         is some(unmet) {
       choice.scan.reject([unmet], 1)
     } else {
@@ -266,24 +257,19 @@ fn Join.situation(
   reason: [Size],
   binding: Binding,
 ) -> Situation {
-  words = words_behind(@template, reason, binding)
-  premises = reason.filter(condition => condition < @template.premises.size)
+  words = words_behind(@goal.template, reason, binding)
+  premises = reason.filter(condition => condition < @goal.template.premises.size)
   stretches: List<(Size, Size?)> = premises.map(each => {
-    span = reached.span(@template.outlines[each], @age(each))
+    span = @goal.span(reached, each)
     (span.start, if each == premise { none } else { span.size })
   })
 
-  Situation { rule: @template.id, first_new: @first_new, premise, reason, words, stretches }
-}
-
-fn Join.table(self, reached: Reached, premise: Size) -> read Table {
-  from reached
-
-  reached.tables[@template.outlines[premise]]
-}
-
-fn Join.age(self, premise: Size) -> Age { age(premise, @first_new) }
-
-fn age(premise: Size, first_new: Size) -> Age {
-  if premise < first_new { :old_only } else if premise == first_new { :new_only } else { :either }
+  Situation {
+    rule: @goal.template.id,
+    first_new: @goal.first_new,
+    premise,
+    reason,
+    words,
+    stretches,
+  }
 }

@@ -1,3 +1,7 @@
+import ./tables { IdRange }
+
+const every_id = IdRange { start: 0, end: 99 }
+
 fn table_of(size: Size) -> Table {
   var table = Table()
   for id in 0..size { table.add(id) }
@@ -5,14 +9,14 @@ fn table_of(size: Size) -> Table {
 }
 
 fn candidates(table: Table, lessons: [Lesson]) -> List<Size> {
-  var scan = Scan(0, table, table.span((0, 99)), lessons), ids = List<Size>()
+  var scan = Scan(0, table, table.span(every_id), lessons), ids = List<Size>()
   while scan.next(table) is some(id) { ids.push(id) }
   ids
 }
 
 test "a lesson drops just the costliest failures, and says nothing of later statements" {
   table = table_of(5)
-  var scan = Scan(0, table, table.span((0, 99)), [])
+  var scan = Scan(0, table, table.span(every_id), [])
   while scan.next(table) is some(id) {
     scan.reject([if id == 2 { 1 } else { 2 }], 1)
   }
@@ -28,7 +32,7 @@ test "a lesson drops just the costliest failures, and says nothing of later stat
 test "a pass that stops early neither loses a candidate nor brings one back" {
   table = table_of(8)
   earlier = Lesson { reason: [0], kept: Frozen.of([1, 3, 4]), end: 6 }
-  var scan = Scan(0, table, table.span((0, 99)), [earlier])
+  var scan = Scan(0, table, table.span(every_id), [earlier])
   expect scan.next(table) == 1
   scan.reject([1], 1)
 

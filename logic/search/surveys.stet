@@ -3,10 +3,10 @@
 // A lesson only helps when the same words come up again. If a search keeps learning the same kind
 // for different words, a survey works it out for all words at once.
 
+import ./goals { Goal }
 import ./lessons { Lesson, Reason }
 import ../pattern { Binding }
-import ./reached { Age, Reached }
-import ../templates { Template }
+import ./reached { Reached }
 
 // A kind of lesson, whose reason has only premises. `known` has their variables that have words.
 data Topic { premise: Size, reason: Reason, known: List<Size> }
@@ -14,7 +14,7 @@ data Topic { premise: Size, reason: Reason, known: List<Size> }
 // For each key, the premise's statements with which the reason's premises can all be met.
 type Survey { topic: Topic, keys: Set<Text>, kept: List<Frozen<List<Size>>> }
 
-// They hold for one search, in which no statement is added and no premise's age changes.
+// They hold for one search, since another goal's premises may use other statements.
 pub type Surveys { wasted: Map<Topic, Size> = Map(), latest: List<Survey> = [] }
 
 // Each is about as large as a table.
@@ -26,12 +26,12 @@ const max_tries = 3
 pub fn Surveys.new() -> Surveys { Surveys {} }
 
 // The lessons that they give about a premise, for these words.
-pub fn Surveys.recall(self, reached: Reached, premise: Size, binding: Binding) -> List<Lesson> {
+pub fn Surveys.recall(self, goal: Goal, premise: Size, binding: Binding) -> List<Lesson> {
   @latest.filter_map(survey => {
     if survey.topic.premise != premise { return none }
     at = survey.keys.position(try survey.topic.key(binding))
     kept = if at is some(found) { survey.kept[found] } else { Frozen.of(List<Size>()) }
-    Lesson { reason: survey.topic.reason, kept, end: reached.round_end }
+    Lesson { reason: survey.topic.reason, kept, end: goal.new.end }
   })
 }
 
@@ -45,31 +45,31 @@ fn Topic.key(self, binding: Binding) -> Text? {
 // Notes what a lesson cost, and makes a survey once its kind has cost as much as that would.
 pub fn Surveys.note(
   edit self,
-  template: Template,
+  goal: Goal,
   edit reached: Reached,
   premise: Size,
   reason: [Size],
   binding: Binding,
   cost: Size,
-  age: fn(Size) -> Age,
 ) {
+  template = goal.template
   if reason.size < 2 or reason.any(condition => condition >= template.premises.size) { return }
   variables = reason.flat_map(each => template.premises[each].variables)
   topic = Topic { premise, reason, known: variables.filter(each => binding[each] is not none) }
-  enough = reason.size * reached.span(template.outlines[premise], age(premise)).size
+  enough = reason.size * goal.span(reached, premise).size
   edit wasted = @wasted.get_or_insert(topic, 0)
   if wasted >= enough { return }
 
   wasted += cost
-  if wasted >= enough and topic.survey(template, edit reached, age) is some(survey) {
+  if wasted >= enough and topic.survey(goal, edit reached) is some(survey) {
     if @latest.size == max_surveys { _ = @latest.remove(0) }
     @latest.push(survey)
   }
 }
 
-fn Topic.survey(self, template: Template, edit reached: Reached, age: fn(Size) -> Age) -> Survey? {
-  outline = template.outlines[@premise]
-  ids = copy reached.tables[outline].ids(reached.span(outline, age(@premise)))
+fn Topic.survey(self, goal: Goal, edit reached: Reached) -> Survey? {
+  template = goal.template
+  ids = copy goal.table(reached, @premise).ids(goal.span(reached, @premise))
   var keys = Set<Text>(), kept = List<List<Size>>()
   var tries_left = max_tries * @reason.size * ids.size
   for id in ids {
@@ -80,10 +80,10 @@ fn Topic.survey(self, template: Template, edit reached: Reached, age: fn(Size) -
     for other in @reason {
       if other == @premise { continue }
       for way in replace(edit ways, []) {
-        span = reached.candidates(template, other, way, age(other), max_tries)
+        span = goal.candidates(edit reached, other, way, max_tries)
         tries_left -= span.size
         if tries_left < 0 { return none }
-        for candidate in reached.tables[template.outlines[other]].ids(span) {
+        for candidate in goal.table(reached, other).ids(span) {
           var longer = copy way
           if template.premises[other].bind(reached.statements.key_at(candidate), edit longer) {
             ways.push(longer)

@@ -17,6 +17,11 @@ type Index {
   cost_without: Size = 0,
 }
 
+// The statements whose ids are from `start` up to, but not including, `end`.
+pub data IdRange { start: Size, end: Size }
+
+pub fn IdRange.all_before(self) -> IdRange { IdRange { start: 0, end: @start } }
+
 // A stretch of one of a table's lists. Unlike a slice, it can be kept while indexes are added.
 pub type Span {
   // The positions of an index and of its entry, or none for all the table's statements.
@@ -43,14 +48,14 @@ fn Table.list(self, list: (Size, Size)?) -> [Size] {
 }
 
 // The statements in this range of ids.
-pub fn Table.span(self, range: (Size, Size), list: (Size, Size)? = none) -> Span {
+pub fn Table.span(self, range: IdRange, list: (Size, Size)? = none) -> Span {
   ids = @list(list)
-  if @all is [first, ..] and range.0 <= first and @all[@all.size - 1] < range.1 {
+  if @all is [first, ..] and range.start <= first and @all[@all.size - 1] < range.end {
     return Span { list, size: ids.size }
   }
 
-  start = ids.partition_point(id => id < range.0)
-  Span { list, start, size: ids[start..].partition_point(id => id < range.1) }
+  start = ids.partition_point(id => id < range.start)
+  Span { list, start, size: ids[start..].partition_point(id => id < range.end) }
 }
 
 // The part of a span from this id on.
@@ -65,7 +70,7 @@ pub fn Table.find(
   edit self,
   statements: Set<Statement>,
   known: [(Size, Str)],
-  range: (Size, Size),
+  range: IdRange,
   tolerance: Size,
 ) -> Span {
   var fewest = @span(range)
@@ -91,7 +96,7 @@ fn Table.look_up(
   statements: Set<Statement>,
   positions: [Size],
   key: Str,
-  range: (Size, Size),
+  range: IdRange,
 ) -> Span {
   at = @indexes.position_or_insert(positions, Index {})
   edit index = @indexes.value_at(at)

@@ -6,7 +6,7 @@ fn Table.found(
   known: [(Size, Str)],
   start: Size = 0,
 ) -> List<Size> {
-  span = @find(all, known, (start, all.size), 0)
+  span = @find(all, known, IdRange { start, end: all.size }, 0)
   @ids(span)
 }
 
