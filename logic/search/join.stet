@@ -9,9 +9,10 @@
 // out, for when the same words come up again.
 
 import ./goals { Goal }
-import ./lessons { Lessons, Reason, Situation, depends_on, words_behind }
+import ./lessons { Lessons, Situation }
 import ../pattern { Binding }
 import ./reached { Reached }
+import ./reasons { Condition, Reason, depends_on, premises_in, words_behind }
 import ./scan { Scan }
 import ./surveys { Surveys }
 import ./tables { IdRange, Span }
@@ -123,7 +124,7 @@ fn Join.add_copies(
       :choose(choice) => choices.push(choice)
       :unmet(premise) => {
         @wasted += 1
-        dead_end = [premise]
+        dead_end = [:premise(premise)]
       }
       :all_met => {
         if found.size == room { return false }
@@ -234,12 +235,12 @@ fn Join.advance(edit self, reached: Reached, edit choice: Choice, edit binding: 
       reached.statements.key_at(id),
       edit binding,
     ) {
-      choice.scan.reject([choice.premise], 1)
+      choice.scan.reject([:premise(choice.premise)], 1)
     } else if @goal.template.broken_pair(binding) is some(pair) {
-      choice.scan.reject([@goal.template.premises.size + pair], 1)
+      choice.scan.reject([:pair(pair)], 1)
     } else if choice.checks.first_where(each => not @goal.is_met(reached, each, binding))
         is some(unmet) {
-      choice.scan.reject([unmet], 1)
+      choice.scan.reject([:premise(unmet)], 1)
     } else {
       choice.wasted_before = @wasted
       return true
@@ -254,12 +255,11 @@ fn Join.situation(
   self,
   reached: Reached,
   premise: Size,
-  reason: [Size],
+  reason: [Condition],
   binding: Binding,
 ) -> Situation {
   words = words_behind(@goal.template, reason, binding)
-  premises = reason.filter(condition => condition < @goal.template.premises.size)
-  stretches: List<(Size, Size?)> = premises.map(each => {
+  stretches: List<(Size, Size?)> = premises_in(reason).map(each => {
     span = @goal.span(reached, each)
     (span.start, if each == premise { none } else { span.size })
   })

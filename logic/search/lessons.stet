@@ -1,55 +1,7 @@
 // What the search for copies has learned about candidates that lead nowhere, so that it needn't try
 // them again. Forgetting a lesson only costs time.
 
-import ../pattern { Binding }
-import ../templates { Template }
-
-// Some conditions of a rule that can't all be met, given the words that are known. They're in
-// order, and are numbered with the rule's premises first, and then its pairs that must differ.
-pub type Reason = List<Size>
-
-pub fn combined(one: [Size], other: [Size]) -> Reason {
-  var both = one + other
-  both.sort()
-  both.dedup()
-  both
-}
-
-// No other variable's word has any bearing on whether this condition is met.
-fn each_variable(template: Template, condition: Size, visit: fn(Size)) {
-  if template.premises.get(condition) is some(premise) {
-    for variable in premise.variables { visit(variable) }
-  } else {
-    (one, other) = template.differ.key_at(condition - template.premises.size)
-    visit(one)
-    visit(other)
-  }
-}
-
-pub fn depends_on(template: Template, reason: [Size], variables: [Size]) -> Bool {
-  reason.any(condition => {
-    var does = false
-    each_variable(template, condition, variable => {
-      if variables.has(variable) { does = true }
-    })
-
-    does
-  })
-}
-
-// What's known of each variable that has a bearing on a reason, with a space after each. No word is
-// empty or has a space, so this is unambiguous.
-pub fn words_behind(template: Template, reason: [Size], binding: Binding) -> Text {
-  var words = ""
-  for condition in reason {
-    each_variable(template, condition, variable => {
-      if binding[variable] is some(word) { words.add(word) }
-      words.push(' ')
-    })
-  }
-
-  words
-}
+import ./reasons { Condition, Reason }
 
 // All that decides which of a premise's candidates fail for a reason.
 pub data Situation {
@@ -81,9 +33,13 @@ const max_bytes = 128 << 20
 pub fn Lessons.new() -> Lessons { Lessons {} }
 
 // The lessons about a premise that apply now. `situation` gives the present one for any reason.
-pub fn Lessons.recall(self, premise: Size, situation: fn([Size]) -> Situation) -> List<Lesson> {
+pub fn Lessons.recall(
+  self,
+  premise: Size,
+  situation: fn([Condition]) -> Situation,
+) -> List<Lesson> {
   if @all.is_empty() { return [] }
-  reasons = @reasons.get(situation([premise])) else return []
+  reasons = @reasons.get(situation([:premise(premise)])) else return []
   reasons.filter_map(reason => copy @all.get(situation(reason)))
 }
 
@@ -91,12 +47,12 @@ pub fn Lessons.add(
   edit self,
   premise: Size,
   take lesson: Lesson,
-  situation: fn([Size]) -> Situation,
+  situation: fn([Condition]) -> Situation,
 ) {
   if @rough_bytes > max_bytes { self = Lessons() }
   @rough_bytes += 512 + 128 * lesson.reason.size + 8 * lesson.kept.value.size
 
-  edit reasons = @reasons.get_or_insert(situation([premise]), [])
+  edit reasons = @reasons.get_or_insert(situation([:premise(premise)]), [])
   reasons.retain(reason => reason != lesson.reason)
   if reasons.size == max_reasons { _ = reasons.remove(0) }
   reasons.push(lesson.reason)

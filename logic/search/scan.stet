@@ -1,6 +1,7 @@
 // One pass over a premise's candidates, which notes why each one failed.
 
-import ./lessons { Lesson, Reason, combined }
+import ./lessons { Lesson }
+import ./reasons { Condition, Reason, combined }
 import ./tables { Span, Table }
 
 pub type Scan {
@@ -39,8 +40,8 @@ fn Scan.id_at(self, table: Table, position: Size) -> Size {
   @kept().get(position) else table.ids(@uncovered)[position - @kept().size]
 }
 
-// Notes that the latest candidate led to no copy.
-pub fn Scan.reject(edit self, reason: [Size], wasted: Size) {
+// Notes that the latest candidate led to no copy. It's inline since every wasted try comes here.
+pub inline fn Scan.reject(edit self, reason: [Condition], wasted: Size) {
   if @failures.is_empty() or @failures.key_at(@latest) != reason {
     @latest = @failures.position_or_insert(reason, Failures {})
   }
@@ -63,7 +64,7 @@ pub fn Scan.reason(self) -> Reason? {
 
 // Why the statements that aren't among the candidates fail.
 fn Scan.reason_for_omissions(self) -> Reason {
-  if @lesson is some(lesson) { lesson.reason } else { [@premise] }
+  if @lesson is some(lesson) { lesson.reason } else { [:premise(@premise)] }
 }
 
 // Adds the costliest reason to what was known, if it wasted more than `tolerance`. To add the rare

@@ -4,9 +4,10 @@
 // for different words, a survey works it out for all words at once.
 
 import ./goals { Goal }
-import ./lessons { Lesson, Reason }
+import ./lessons { Lesson }
 import ../pattern { Binding }
 import ./reached { Reached }
+import ./reasons { Condition, Reason, premises_in }
 
 // A kind of lesson, whose reason has only premises. `known` has their variables that have words.
 data Topic { premise: Size, reason: Reason, known: List<Size> }
@@ -48,13 +49,13 @@ pub fn Surveys.note(
   goal: Goal,
   edit reached: Reached,
   premise: Size,
-  reason: [Size],
+  reason: [Condition],
   binding: Binding,
   cost: Size,
 ) {
-  template = goal.template
-  if reason.size < 2 or reason.any(condition => condition >= template.premises.size) { return }
-  variables = reason.flat_map(each => template.premises[each].variables)
+  // One premise alone has its table's indexes, and a pair has no statements to look words up in.
+  if reason.size < 2 or reason.any(condition => condition is :pair(_)) { return }
+  variables = premises_in(reason).flat_map(each => goal.template.premises[each].variables)
   topic = Topic { premise, reason, known: variables.filter(each => binding[each] is not none) }
   enough = reason.size * goal.span(reached, premise).size
   edit wasted = @wasted.get_or_insert(topic, 0)
@@ -70,6 +71,7 @@ pub fn Surveys.note(
 fn Topic.survey(self, goal: Goal, edit reached: Reached) -> Survey? {
   template = goal.template
   ids = copy goal.table(reached, @premise).ids(goal.span(reached, @premise))
+  others = premises_in(@reason).filter(each => each != @premise)
   var keys = Set<Text>(), kept = List<List<Size>>()
   var tries_left = max_tries * @reason.size * ids.size
   for id in ids {
@@ -77,8 +79,7 @@ fn Topic.survey(self, goal: Goal, edit reached: Reached) -> Survey? {
     var ways: List<Binding> = [
       template.premises[@premise].fit(statement, template.variables) else continue,
     ]
-    for other in @reason {
-      if other == @premise { continue }
+    for other in others {
       for way in replace(edit ways, []) {
         span = goal.candidates(edit reached, other, way, max_tries)
         tries_left -= span.size
