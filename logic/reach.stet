@@ -10,6 +10,7 @@ import ./pattern { Binding }
 import ./search/reached { Reached }
 import ./rules { Statement }
 import ./search/tables { IdRange }
+import ./search/thresholds { Thresholds }
 import ./templates { Template, Templates }
 
 // More than `limit` copies of rules with variables are in reach.
@@ -23,14 +24,11 @@ pub TooManyCopies is Shown {
 
 // Lists the copies in the order of their rules. A rule without variables is its own one copy, and
 // is listed whether it's in reach or not.
-//
-// `tolerance` is how many wasted tries aren't worth doing anything about. It only affects speed,
-// and the order of one rule's copies.
 pub fn copies_in_reach(
   templates: Templates,
   facts: [Statement],
   limit: Size,
-  tolerance: Size = 16,
+  thresholds: Thresholds = Thresholds {},
 ) -> List<Origin> fails TooManyCopies {
   claim if succeeds {
     are_known(templates, result) and break_no_pair(templates, result)
@@ -62,7 +60,7 @@ pub fn copies_in_reach(
       for id in premises.rules[outline] {
         if is_first { unmatched[id] -= 1 }
         if unmatched[id] == 0 {
-          rank = (wasted[id] / (tolerance + 1)).bit_width()
+          rank = (wasted[id] / (thresholds.wasted_tries + 1)).bit_width()
           due.get_or_insert(rank, Set()).add(id)
         }
       }
@@ -85,7 +83,7 @@ pub fn copies_in_reach(
         edit lessons,
         edit wasted[id],
         room,
-        tolerance,
+        thresholds,
       ) else fail TooManyCopies { limit }
       reached.trim(template)
       room -= found.size

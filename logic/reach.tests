@@ -152,16 +152,17 @@ fn Tangle.copies_by_hand(self) -> Set<Origin> {
   }
 }
 
-// With little tolerance, these small cases take all the short cuts that large ones do.
+// With low thresholds, these small cases take all the short cuts that large ones do.
 fn compare(tangle: Tangle) {
   (book, facts) = (Templates(tangle.rules, [], tangle.differ), statements(tangle.facts))
   expected = tangle.copies_by_hand()
   count = expected.count(origin => not origin.binding.is_empty())
-  for tolerance in [0, 2, 16] {
-    found = copies_in_reach(book, facts, count, tolerance)
+  for level in [0, 2, 16] {
+    thresholds = Thresholds { wasted_tries: level, short_list: level }
+    found = copies_in_reach(book, facts, count, thresholds)
     expect found.size == expected.size and Set.of(found) == expected
     if count > 0 {
-      expect copies_in_reach(book, facts, count - 1, tolerance) fails TooManyCopies { .. }
+      expect copies_in_reach(book, facts, count - 1, thresholds) fails TooManyCopies { .. }
     }
   }
 }

@@ -37,9 +37,9 @@ pub fn Goal.candidates(
   edit reached: Reached,
   premise: Size,
   binding: Binding,
-  tolerance: Size,
+  short_list: Size,
 ) -> Span {
-  reached.candidates(@template, premise, binding, @range(premise), tolerance)
+  reached.candidates(@template, premise, binding, @range(premise), short_list)
 }
 
 // All of the premise's variables have to be known.

@@ -17,6 +17,7 @@ import ./scan { Scan }
 import ./surveys { Surveys }
 import ./tables { IdRange, Span }
 import ../templates { Template }
+import ./thresholds { Thresholds }
 
 // Returns the copies that the `new` statements bring in reach, or none if there are more than
 // `room`. Adds the tries that led nowhere to `wasted`.
@@ -27,14 +28,14 @@ pub fn new_copies(
   edit lessons: Lessons,
   edit wasted: Size,
   room: Size,
-  tolerance: Size,
+  thresholds: Thresholds,
 ) -> List<Binding>? {
   claim if result is some(copies) { are_kept_apart(template, copies) }
 
   var found = List<Binding>()
   for first_new, outline in template.outlines {
     if reached.matches(outline, new) {
-      var join = Join { goal: Goal { template, new, first_new }, tolerance }
+      var join = Join { goal: Goal { template, new, first_new }, thresholds }
       if not join.add_copies(edit reached, edit lessons, edit found, room) { return none }
       wasted += join.wasted
     }
@@ -53,7 +54,7 @@ pub spec fn are_kept_apart(template: Template, copies: [Binding]) -> Bool {
 // A search for one goal's copies.
 type Join {
   goal: Goal,
-  tolerance: Size,
+  thresholds: Thresholds,
   jumps: Jumps = :allowed,
   surveys: Surveys = Surveys(),
   // How many times it has come to words that can't be part of a copy.
@@ -111,7 +112,7 @@ fn Join.add_copies(
     // The binding starts with no words, and `move_on` only returns to here with pairs unbroken.
     invariant are_kept_apart(@goal.template, found) and @goal.template.keeps_apart(binding)
 
-    if @jumps == :taken and @wasted > most_saved + @tolerance {
+    if @jumps == :taken and @wasted > most_saved + @thresholds.wasted_tries {
       @jumps = :banned
       found.truncate(found_before)
       binding.fill(none)
@@ -146,7 +147,7 @@ fn Join.next_step(
 ) -> Step {
   var open = List<Open>()
   for premise in pending {
-    candidates = @goal.candidates(edit reached, premise, binding, @tolerance)
+    candidates = @goal.candidates(edit reached, premise, binding, @thresholds.short_list)
     if candidates.size == 0 { return :unmet(premise) }
     is_unlinked = candidates.size > 1
       and @goal.template.premises[premise].variables.all(variable => binding[variable] is none)
@@ -219,7 +220,8 @@ fn Join.learn(
   binding: Binding,
 ) {
   Choice { premise, scan, .. } = choice
-  (lesson, cost) = scan.new_lesson(@goal.table(reached, premise), @tolerance) else return
+  (lesson, cost) =
+    scan.new_lesson(@goal.table(reached, premise), @thresholds.wasted_tries) else return
   @surveys.note(@goal, edit reached, premise, lesson.reason, binding, cost)
   lessons.add(premise, lesson, reason => @situation(reached, premise, reason, binding))
 }

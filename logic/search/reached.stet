@@ -54,14 +54,14 @@ pub fn Reached.candidates(
   premise: Size,
   binding: Binding,
   range: IdRange,
-  tolerance: Size,
+  short_list: Size,
 ) -> Span {
   var known = List<(Size, Str)>()
   for at, part in template.premises[premise].parts {
     if part is :variable(variable) and binding[variable] is some(word) { known.push((at, word)) }
   }
 
-  @tables[template.outlines[premise]].find(@statements, known, range, tolerance)
+  @tables[template.outlines[premise]].find(@statements, known, range, short_list)
 }
 
 // Limits the memory that's kept for a rule's premises, once its search is over.

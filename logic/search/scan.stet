@@ -67,13 +67,13 @@ fn Scan.reason_for_omissions(self) -> Reason {
   if @lesson is some(lesson) { lesson.reason } else { [:premise(@premise)] }
 }
 
-// Adds the costliest reason to what was known, if it wasted more than `tolerance`. To add the rare
-// ones too would tie the lesson to more words, and it would seldom apply again. It also returns
-// what that reason wasted.
-pub fn Scan.new_lesson(self, table: Table, tolerance: Size) -> (Lesson, Size)? {
+// Adds the costliest reason to what was known, if it wasted more than `tolerated` tries. To add the
+// rare ones too would tie the lesson to more words, and it would seldom apply again. It also
+// returns what that reason wasted.
+pub fn Scan.new_lesson(self, table: Table, tolerated: Size) -> (Lesson, Size)? {
   wasted = @failures.map((_, failures) => failures.wasted)
   costliest = try wasted.find_max_by(each => each)
-  if wasted[costliest] <= tolerance { return none }
+  if wasted[costliest] <= tolerated { return none }
 
   reason = combined(@reason_for_omissions(), @failures.key_at(costliest))
   var is_kept = List.filled(max(@tried, @kept().size), true)

@@ -24,6 +24,9 @@ const max_surveys = 8
 // A survey is given up if it averages more tries than this, for each statement and each premise.
 const max_tries = 3
 
+// Every candidate is a try, so a longer list than that is worth narrowing by an index.
+const short_list = max_tries
+
 pub fn Surveys.new() -> Surveys { Surveys {} }
 
 // The lessons that they give about a premise, for these words.
@@ -81,7 +84,7 @@ fn Topic.survey(self, goal: Goal, edit reached: Reached) -> Survey? {
     ]
     for other in others {
       for way in replace(edit ways, []) {
-        span = goal.candidates(edit reached, other, way, max_tries)
+        span = goal.candidates(edit reached, other, way, short_list)
         tries_left -= span.size
         if tries_left < 0 { return none }
         for candidate in goal.table(reached, other).ids(span) {

@@ -65,13 +65,14 @@ pub fn Table.skip_to(self, span: Span, first: Size) -> Span {
 }
 
 // The statements in this range that have these words at these positions, and maybe some others.
-// The rarest word alone is used until that has cost as much as an index of them all would.
+// The rarest word alone is used if it leaves no more than `short_list`, or until using it has cost
+// as much as an index of them all would.
 pub fn Table.find(
   edit self,
   statements: Set<Statement>,
   known: [(Size, Str)],
   range: IdRange,
-  tolerance: Size,
+  short_list: Size,
 ) -> Span {
   var fewest = @span(range)
   for (at, word) in known {
@@ -80,7 +81,7 @@ pub fn Table.find(
     if span.size < fewest.size { fewest = span }
   }
 
-  if known.size < 2 or fewest.size <= tolerance { return fewest }
+  if known.size < 2 or fewest.size <= short_list { return fewest }
   positions = known.map(each => each.0)
   edit index = @indexes.get_or_insert(positions, Index {})
   if index.cost_without < @all.size {
