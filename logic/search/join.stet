@@ -9,12 +9,12 @@
 // out, for when the same words come up again.
 
 import ./goals { Goal }
-import ./lessons { Lessons, Situation }
+import ./learner { Learner }
+import ./lessons { Lessons }
 import ../pattern { Binding }
 import ./reached { Reached }
-import ./reasons { Condition, Reason, depends_on, premises_in, words_behind }
+import ./reasons { Reason, depends_on }
 import ./scan { Scan }
-import ./surveys { Surveys }
 import ./tables { IdRange, Span }
 import ../templates { Template }
 import ./thresholds { Thresholds }
@@ -35,7 +35,8 @@ pub fn new_copies(
   var found = List<Binding>()
   for first_new, outline in template.outlines {
     if reached.matches(outline, new) {
-      var join = Join { goal: Goal { template, new, first_new }, thresholds }
+      goal = Goal { template, new, first_new }
+      var join = Join { goal, thresholds, learner: Learner(goal, thresholds.wasted_tries) }
       if not join.add_copies(edit reached, edit lessons, edit found, room) { return none }
       wasted += join.wasted
     }
@@ -56,7 +57,7 @@ type Join {
   goal: Goal,
   thresholds: Thresholds,
   jumps: Jumps = :allowed,
-  surveys: Surveys = Surveys(),
+  learner: Learner,
   // How many times it has come to words that can't be part of a copy.
   wasted: Size = 0,
 }
@@ -159,8 +160,7 @@ fn Join.next_step(
   Open { premise, candidates, is_unlinked } = open.remove(best)
   if is_unlinked and not open.all(each => each.is_unlinked) { @jumps = :taken }
 
-  learned = lessons.recall(premise, reason => @situation(reached, premise, reason, binding))
-    + @surveys.recall(@goal, premise, binding)
+  learned = @learner.recall(reached, lessons, premise, binding)
   scan = Scan(premise, @goal.table(reached, premise), candidates, learned)
   unknown = @goal.template.premises[premise].variables.filter(variable => binding[variable] is none)
   (checks, rest) = @divide(open.map(each => each.premise), variable => {
@@ -207,23 +207,9 @@ fn Join.move_on(
     }
 
     for variable in choice.unknown { binding[variable] = none }
-    @learn(edit reached, edit lessons, choice, binding)
+    @learner.learn(edit reached, edit lessons, choice.scan, binding)
     _ = choices.pop()
   }
-}
-
-fn Join.learn(
-  edit self,
-  edit reached: Reached,
-  edit lessons: Lessons,
-  choice: Choice,
-  binding: Binding,
-) {
-  Choice { premise, scan, .. } = choice
-  (lesson, cost) =
-    scan.new_lesson(@goal.table(reached, premise), @thresholds.wasted_tries) else return
-  @surveys.note(@goal, edit reached, premise, lesson.reason, binding, cost)
-  lessons.add(premise, lesson, reason => @situation(reached, premise, reason, binding))
 }
 
 // Moves on to the choice's next candidate that fits, breaks no pair and passes its checks, if any.
@@ -249,29 +235,5 @@ fn Join.advance(edit self, reached: Reached, edit choice: Choice, edit binding: 
     }
 
     @wasted += 1
-  }
-}
-
-// The binding has just the words that were known before this premise was chosen.
-fn Join.situation(
-  self,
-  reached: Reached,
-  premise: Size,
-  reason: [Condition],
-  binding: Binding,
-) -> Situation {
-  words = words_behind(@goal.template, reason, binding)
-  stretches: List<(Size, Size?)> = premises_in(reason).map(each => {
-    span = @goal.span(reached, each)
-    (span.start, if each == premise { none } else { span.size })
-  })
-
-  Situation {
-    rule: @goal.template.id,
-    first_new: @goal.first_new,
-    premise,
-    reason,
-    words,
-    stretches,
   }
 }

@@ -1,10 +1,14 @@
 // What the search for copies has learned about candidates that lead nowhere, so that it needn't try
 // them again. Forgetting a lesson only costs time.
 
-import ./reasons { Condition, Reason }
+import ../pattern { Binding }
+import ./goals { Goal }
+import ./reached { Reached }
+import ./reasons { Condition, Reason, premises_in, words_behind }
 
-// All that decides which of a premise's candidates fail for a reason.
-pub data Situation {
+// All that decides which of a premise's candidates fail for a reason. A lesson is only recalled in
+// an equal situation, so to leave anything out of this would lose copies.
+pub type Situation {
   rule: Size,
   first_new: Size,
   premise: Size,
@@ -15,8 +19,38 @@ pub data Situation {
   stretches: List<(Size, Size?)>,
 }
 
+// The binding has just the words that were known before this premise was chosen.
+pub fn Situation.new(
+  goal: Goal,
+  reached: Reached,
+  premise: Size,
+  reason: [Condition],
+  binding: Binding,
+) -> Situation {
+  words = words_behind(goal.template, reason, binding)
+  stretches: List<(Size, Size?)> = premises_in(reason).map(each => {
+    span = goal.span(reached, each)
+    (span.start, if each == premise { none } else { span.size })
+  })
+
+  Situation { rule: goal.template.id, first_new: goal.first_new, premise, reason, words, stretches }
+}
+
 // Every candidate with an id below `end` fails for this reason, apart from those that are kept.
 pub data Lesson { reason: Reason, kept: Frozen<List<Size>>, end: Size }
+
+// These estimate the memory that a lesson takes, and only decide when all of them are forgotten.
+// Its fixed cost is an entry in each of the two maps, with their situations and lists.
+const bytes_per_lesson = 512
+
+// A condition is in the lesson, in its situation and among the latest reasons, and brings the words
+// behind it and a stretch.
+const bytes_per_condition = 128
+const bytes_per_id = 8
+
+fn Lesson.rough_bytes(self) -> Size {
+  bytes_per_lesson + bytes_per_condition * @reason.size + bytes_per_id * @kept.value.size
+}
 
 pub type Lessons {
   all: Map<Situation, Lesson> = Map(),
@@ -50,7 +84,7 @@ pub fn Lessons.add(
   situation: fn([Condition]) -> Situation,
 ) {
   if @rough_bytes > max_bytes { self = Lessons() }
-  @rough_bytes += 512 + 128 * lesson.reason.size + 8 * lesson.kept.value.size
+  @rough_bytes += lesson.rough_bytes()
 
   edit reasons = @reasons.get_or_insert(situation([:premise(premise)]), [])
   reasons.retain(reason => reason != lesson.reason)

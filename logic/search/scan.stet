@@ -5,7 +5,7 @@ import ./reasons { Condition, Reason, combined }
 import ./tables { Span, Table }
 
 pub type Scan {
-  premise: Size,
+  pub readonly premise: Size,
   // The candidates are those that the lesson kept, and then those that it doesn't cover.
   lesson: Lesson? = none,
   uncovered: Span,
