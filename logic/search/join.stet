@@ -8,12 +8,13 @@
 // backs up past any choice that has no bearing on it, and remembers the candidates that it ruled
 // out, for when the same words come up again.
 
+import ./choices { Choice }
 import ./goals { Goal }
 import ./learner { Learner }
 import ./lessons { Lessons }
 import ../pattern { Binding }
 import ./reached { Reached }
-import ./reasons { Reason, depends_on }
+import ./reasons { Reason }
 import ./scan { Scan }
 import ./tables { IdRange, Span }
 import ../templates { Template }
@@ -75,19 +76,6 @@ type Open {
   is_unlinked: Bool,
 }
 
-// A premise that's being tried against each of its candidates in turn.
-type Choice {
-  premise: Size,
-  scan: Scan,
-  // The variables that it gives words to.
-  unknown: List<Size>,
-  // The premises that it leaves no variable in, and the others that are left to meet after it.
-  checks: List<Size>,
-  rest: List<Size>,
-  // What the search had wasted when it took the present candidate.
-  wasted_before: Size = 0,
-}
-
 type Step = choose(Choice) | unmet(premise: Size) | all_met
 
 // Returns false if `found` would have more than `room`.
@@ -105,8 +93,16 @@ fn Join.add_copies(
   found_before = found.size
   most_saved = outlines.sum(outline => reached.tables[outline].all.size)
   var binding = Binding.filled(variables.size, none)
-  (checks, with_variables) = @divide(List<Size>.filled_by(premises.size, at => at), _ => false)
-  if checks.any(premise => not @goal.is_met(reached, premise, binding)) { return true }
+
+  // A premise without variables offers no choice, so it's looked up just once, before the rest.
+  var with_variables = List<Size>()
+  for premise, pattern in premises {
+    if not pattern.variables.is_empty() {
+      with_variables.push(premise)
+    } else if not @goal.is_met(reached, premise, binding) {
+      return true
+    }
+  }
 
   var choices = List<Choice>(), pending = with_variables
   loop {
@@ -157,28 +153,12 @@ fn Join.next_step(
 
   best = open.find_min_by(each => (@jumps == :banned and each.is_unlinked, each.candidates.size))
     else return :all_met
-  Open { premise, candidates, is_unlinked } = open.remove(best)
+  Open { premise, candidates, is_unlinked } = open[best]
   if is_unlinked and not open.all(each => each.is_unlinked) { @jumps = :taken }
 
   learned = @learner.recall(reached, lessons, premise, binding)
   scan = Scan(premise, @goal.table(reached, premise), candidates, learned)
-  unknown = @goal.template.premises[premise].variables.filter(variable => binding[variable] is none)
-  (checks, rest) = @divide(open.map(each => each.premise), variable => {
-    binding[variable] is not none or unknown.has(variable)
-  })
-
-  :choose(Choice { premise, scan, unknown, checks, rest })
-}
-
-// Divides premises into those whose variables are all known, and the rest.
-fn Join.divide(self, premises: [Size], is_known: fn(Size) -> Bool) -> (List<Size>, List<Size>) {
-  var known = List<Size>(), rest = List<Size>()
-  for premise in premises {
-    edit side = if @goal.template.premises[premise].variables.all(is_known) { known } else { rest }
-    side.push(premise)
-  }
-
-  (known, rest)
+  :choose(Choice(@goal, scan, pending, binding))
 }
 
 // Takes the next candidate of the latest choice that has one worth trying, and returns the premises
@@ -195,45 +175,11 @@ fn Join.move_on(
 
   loop {
     edit choice = choices.last() else return none
-
-    // If the later conditions failed whatever these words were, they'd fail again with any others.
-    is_hopeless =
-      dead_end is some(reason) and not depends_on(@goal.template, reason, choice.unknown)
-    if not is_hopeless {
-      if dead_end is some(reason) { choice.scan.reject(reason, @wasted - choice.wasted_before) }
-      if @advance(reached, edit choice, edit binding) { return choice.rest }
-      dead_end = choice.scan.reason()
-      if dead_end is not none { @wasted += 1 }
+    if choice.move_on(@goal, reached, edit binding, edit dead_end, edit @wasted) {
+      return choice.rest
     }
 
-    for variable in choice.unknown { binding[variable] = none }
     @learner.learn(edit reached, edit lessons, choice.scan, binding)
     _ = choices.pop()
-  }
-}
-
-// Moves on to the choice's next candidate that fits, breaks no pair and passes its checks, if any.
-fn Join.advance(edit self, reached: Reached, edit choice: Choice, edit binding: Binding) -> Bool {
-  claim if result { @goal.template.keeps_apart(binding) }
-
-  loop {
-    id = choice.scan.next(@goal.table(reached, choice.premise)) else return false
-    for variable in choice.unknown { binding[variable] = none }
-    if not @goal.template.premises[choice.premise].bind(
-      reached.statements.key_at(id),
-      edit binding,
-    ) {
-      choice.scan.reject([:premise(choice.premise)], 1)
-    } else if @goal.template.broken_pair(binding) is some(pair) {
-      choice.scan.reject([:pair(pair)], 1)
-    } else if choice.checks.first_where(each => not @goal.is_met(reached, each, binding))
-        is some(unmet) {
-      choice.scan.reject([:premise(unmet)], 1)
-    } else {
-      choice.wasted_before = @wasted
-      return true
-    }
-
-    @wasted += 1
   }
 }
