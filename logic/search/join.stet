@@ -8,16 +8,17 @@
 // backs up past any choice that has no bearing on it, and remembers the candidates that it ruled
 // out, for when the same words come up again.
 
+import ../pattern { Binding }
+import ../templates { Template }
 import ./choices { Choice }
 import ./goals { Goal }
+import ./jumps { Jumps, Open }
 import ./learner { Learner }
 import ./lessons { Lessons }
-import ../pattern { Binding }
 import ./reached { Reached }
 import ./reasons { Reason }
 import ./scan { Scan }
-import ./tables { IdRange, Span }
-import ../templates { Template }
+import ./tables { IdRange }
 import ./thresholds { Thresholds }
 
 // Returns the copies that the `new` statements bring in reach, or none if there are more than
@@ -36,8 +37,7 @@ pub fn new_copies(
   var found = List<Binding>()
   for first_new, outline in template.outlines {
     if reached.matches(outline, new) {
-      goal = Goal { template, new, first_new }
-      var join = Join { goal, thresholds, learner: Learner(goal, thresholds.wasted_tries) }
+      var join = Join(Goal { template, new, first_new }, reached, thresholds)
       if not join.add_copies(edit reached, edit lessons, edit found, room) { return none }
       wasted += join.wasted
     }
@@ -56,27 +56,23 @@ pub spec fn are_kept_apart(template: Template, copies: [Binding]) -> Bool {
 // A search for one goal's copies.
 type Join {
   goal: Goal,
-  thresholds: Thresholds,
-  jumps: Jumps = :allowed,
+  jumps: Jumps,
   learner: Learner,
+  short_list: Size,
   // How many times it has come to words that can't be part of a copy.
   wasted: Size = 0,
 }
 
-// A jump takes a premise that has no known word, ahead of those that have one. That can save
-// reading a long list, but several jumps try every combination of their words. So once a search
-// that jumps has wasted more than it could have saved, it starts again without them.
-type Jumps = allowed | taken | banned
+fn Join.new(goal: Goal, reached: Reached, thresholds: Thresholds) -> Join {
+  from goal
 
-// A premise that has variables left.
-type Open {
-  premise: Size,
-  candidates: Span,
-  // It has several candidates, and no known word to narrow them.
-  is_unlinked: Bool,
+  Join {
+    goal,
+    jumps: Jumps(goal.template, reached, thresholds.wasted_tries),
+    learner: Learner(goal, thresholds.wasted_tries),
+    short_list: thresholds.short_list,
+  }
 }
-
-type Step = choose(Choice) | unmet(premise: Size) | all_met
 
 // Returns false if `found` would have more than `room`.
 fn Join.add_copies(
@@ -89,34 +85,49 @@ fn Join.add_copies(
   proved require are_kept_apart(@goal.template, found)
   claim are_kept_apart(@goal.template, found)
 
-  Template { variables, premises, outlines, .. } = @goal.template
   found_before = found.size
-  most_saved = outlines.sum(outline => reached.tables[outline].all.size)
-  var binding = Binding.filled(variables.size, none)
+  var ending = @search(edit reached, edit lessons, edit found, room)
+  if ending == :jumps_failed {
+    // The second search finds the first one's copies again.
+    found.truncate(found_before)
+    @jumps.ban()
+    ending = @search(edit reached, edit lessons, edit found, room)
+  }
 
-  // A premise without variables offers no choice, so it's looked up just once, before the rest.
-  var with_variables = List<Size>()
-  for premise, pattern in premises {
+  ending != :out_of_room
+}
+
+type Ending = finished | out_of_room | jumps_failed
+
+// It keeps its own stack of choices, since a rule may have any number of premises.
+fn Join.search(
+  edit self,
+  edit reached: Reached,
+  edit lessons: Lessons,
+  edit found: List<Binding>,
+  room: Size,
+) -> Ending {
+  proved require are_kept_apart(@goal.template, found)
+  claim are_kept_apart(@goal.template, found)
+
+  var binding = Binding.filled(@goal.template.variables.size, none)
+
+  // A premise without variables offers no choice, so it's looked up once, before the rest.
+  var pending = List<Size>()
+  for premise, pattern in @goal.template.premises {
     if not pattern.variables.is_empty() {
-      with_variables.push(premise)
+      pending.push(premise)
     } else if not @goal.is_met(reached, premise, binding) {
-      return true
+      return :finished
     }
   }
 
-  var choices = List<Choice>(), pending = with_variables
+  var choices = List<Choice>()
   loop {
     // The binding starts with no words, and `move_on` only returns to here with pairs unbroken.
     invariant are_kept_apart(@goal.template, found) and @goal.template.keeps_apart(binding)
 
-    if @jumps == :taken and @wasted > most_saved + @thresholds.wasted_tries {
-      @jumps = :banned
-      found.truncate(found_before)
-      binding.fill(none)
-      choices.clear()
-      pending = with_variables
-    }
-
+    if @jumps.have_failed(@wasted) { return :jumps_failed }
     var dead_end: Reason? = none
     match @next_step(edit reached, lessons, pending, binding) {
       :choose(choice) => choices.push(choice)
@@ -125,15 +136,17 @@ fn Join.add_copies(
         dead_end = [:premise(premise)]
       }
       :all_met => {
-        if found.size == room { return false }
+        if found.size == room { return :out_of_room }
         found.push(binding)
       }
     }
 
-    pending =
-      @move_on(edit reached, edit lessons, edit choices, edit binding, dead_end) else return true
+    pending = @move_on(edit reached, edit lessons, edit choices, edit binding, dead_end)
+      else return :finished
   }
 }
+
+type Step = choose(Choice) | unmet(premise: Size) | all_met
 
 fn Join.next_step(
   edit self,
@@ -144,18 +157,12 @@ fn Join.next_step(
 ) -> Step {
   var open = List<Open>()
   for premise in pending {
-    candidates = @goal.candidates(edit reached, premise, binding, @thresholds.short_list)
+    candidates = @goal.candidates(edit reached, premise, binding, @short_list)
     if candidates.size == 0 { return :unmet(premise) }
-    is_unlinked = candidates.size > 1
-      and @goal.template.premises[premise].variables.all(variable => binding[variable] is none)
-    open.push(Open { premise, candidates, is_unlinked })
+    open.push(Open(@goal.template, premise, candidates, binding))
   }
 
-  best = open.find_min_by(each => (@jumps == :banned and each.is_unlinked, each.candidates.size))
-    else return :all_met
-  Open { premise, candidates, is_unlinked } = open[best]
-  if is_unlinked and not open.all(each => each.is_unlinked) { @jumps = :taken }
-
+  Open { premise, candidates, .. } = @jumps.pick(open) else return :all_met
   learned = @learner.recall(reached, lessons, premise, binding)
   scan = Scan(premise, @goal.table(reached, premise), candidates, learned)
   :choose(Choice(@goal, scan, pending, binding))

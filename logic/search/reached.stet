@@ -5,8 +5,8 @@
 import ../outlines { Outlines }
 import ../pattern { Binding }
 import ../rules { Statement }
-import ./tables { IdRange, Span, Table }
 import ../templates { Template }
+import ./tables { IdRange, Span, Table }
 
 pub type Reached {
   pub readonly statements: Set<Statement>,

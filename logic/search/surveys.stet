@@ -3,9 +3,9 @@
 // A lesson only helps when the same words come up again. If a search keeps learning the same kind
 // for different words, a survey works it out for all words at once.
 
+import ../pattern { Binding }
 import ./goals { Goal }
 import ./lessons { Lesson }
-import ../pattern { Binding }
 import ./reached { Reached }
 import ./reasons { Condition, Reason, premises_in }
 
