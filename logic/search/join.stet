@@ -1,12 +1,37 @@
 // Finds the ways to fill in a rule so that all of its premises are among the reached statements,
-// and the variables that must differ do.
+// and the variables that must differ do. Read this file first.
 //
-// At each step it prefers the premise with the fewest candidates, so the order that they're written
-// in doesn't matter. It keeps its own stack of choices, since a rule may have any number of them.
+// The search itself is plain backtracking. It picks a premise, tries each candidate statement for
+// it, and goes on to the other premises with that candidate's words. The rest of this folder is
+// short cuts. They're listed in the order that the search meets them, each with what keeps it from
+// losing a copy.
 //
-// Each dead end has a reason, which is the premises and pairs that couldn't all be met. The search
-// backs up past any choice that has no bearing on it, and remembers the candidates that it ruled
-// out, for when the same words come up again.
+// 1. It only seeks copies that use a new statement (goals.stet). Any other copy was found by an
+//    earlier search, and each of these has just one first new premise, which is its goal.
+// 2. It looks candidates up by the words that are known (reached.stet, tables.stet). An index only
+//    leaves out statements that lack one of those words.
+// 3. It picks the premise with the fewest candidates, and starts again, at most once, if that goes
+//    badly (jumps.stet). Any order of premises finds the same copies, and a second start drops
+//    those that the first had found.
+// 4. It backs up past a choice that has no bearing on a dead end (choices.stet). Each dead end has
+//    a reason (reasons.stet), which is some conditions that can't all be met with the words that
+//    are known. If the choice gave none of their variables a word, its other candidates would fail
+//    the same way. A choice that led to a copy passes no reason back, so nothing before it is
+//    skipped.
+// 5. It skips the candidates that a lesson rules out (lessons.stet). A pass over a premise's
+//    candidates notes the reason why each failed (scan.stet), and the costliest makes a lesson.
+//    That's only recalled when its conditions have the same words, and the same statements to use.
+//    It never rules out a candidate that came after it was learned.
+// 6. If one kind of lesson keeps being learned for different words, a survey works it out for all
+//    words at once (surveys.stet). It keeps every candidate with which its premises can all be met,
+//    and is dropped when the goal changes.
+//
+// So the last three build on each other: reasons make lessons, and lessons lead to surveys
+// (learner.stet). The restart, the lessons and the surveys only begin once tries have been wasted.
+//
+// None of that is proved. What's proved is that no copy that's found breaks a pair. reach.tests, in
+// the folder above, compares the search with trying every word for every variable, and lowers the
+// thresholds (thresholds.stet) so that small cases take every short cut.
 
 import ../pattern { Binding }
 import ../templates { Template }
