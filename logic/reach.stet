@@ -2,13 +2,17 @@
 // usual rules, ignoring all clashes and objections.
 //
 // Any other copy has a premise that nothing could establish, so it can't affect a status.
+//
+// It goes in rounds. Each runs some rules (schedule.stet), which find the copies that are new to
+// them (search/join.stet), and then files those copies' statements for the next round.
 
 import ./copies { Origin, are_known }
-import ./search/join { are_kept_apart, new_copies }
-import ./search/lessons { Lessons }
 import ./pattern { Binding }
-import ./search/reached { Reached }
 import ./rules { Statement }
+import ./schedule { Schedule }
+import ./search/join { Haul, are_kept_apart, new_copies }
+import ./search/lessons { Lessons }
+import ./search/reached { Reached }
 import ./search/tables { IdRange }
 import ./search/thresholds { Thresholds }
 import ./templates { Template, Templates }
@@ -35,71 +39,35 @@ pub fn copies_in_reach(
   }
 
   Templates { all, premises, .. } = templates
-  var copies: List<List<Binding>> =
-    all.map(each => if each.variables.is_empty() { [[]] } else { [] })
-  var reached = Reached(facts, premises), lessons = Lessons(), room = limit
-  for template in all {
-    if template.premises.is_empty() { follow(template, [[]], edit reached) }
-  }
-
-  // For each rule, how many of its premises nothing has matched yet.
-  var unmatched = all.map(template => template.premises.size)
-
-  // For each rule, how many statements its last search covered, and how many tries it has wasted.
-  var seen = List<Size>.filled(all.size, 0), wasted = List<Size>.filled(all.size, 0)
-
-  // The rules that have new statements to look at, by rank. A round runs just the least wasteful,
-  // so that the others don't go through their long lists again at each step of a chain.
-  var due = Map<Int, Set<Size>>()
+  var reached = Reached(facts, premises), lessons = Lessons()
+  var schedule = Schedule(templates, thresholds.wasted_tries), listing = Listing(all, limit)
   loop {
-    invariant copies.size == all.size and every id, own in copies { are_kept_apart(all[id], own) }
+    invariant listing.suits(all)
 
-    earlier = IdRange { start: 0, end: reached.filed }
-    for outline in reached.next_round(premises) {
-      is_first = not reached.matches(outline, earlier)
-      for id in premises.rules[outline] {
-        if is_first { unmatched[id] -= 1 }
-        if unmatched[id] == 0 {
-          rank = (wasted[id] / (thresholds.wasted_tries + 1)).bit_width()
-          due.get_or_insert(rank, Set()).add(id)
-        }
-      }
-    }
-
-    lowest = due.keys().min() else break
-    for id in due[lowest] {
-      template = all[id]
-      if template.variables.is_empty() {
-        follow(template, [[]], edit reached)
+    for id in schedule.take_due() {
+      // Premises without variables are met once they're matched, so there's nothing to search for.
+      if all[id].variables.is_empty() {
+        follow(all[id], [[]], edit reached)
         continue
       }
 
-      new = IdRange { start: seen[id], end: reached.filed }
-      seen[id] = new.end
-      found = new_copies(
-        template,
+      new = IdRange { start: schedule.seen(id), end: reached.filed }
+      Haul { copies, wasted } = new_copies(
+        all[id],
         new,
         edit reached,
         edit lessons,
-        edit wasted[id],
-        room,
+        listing.room,
         thresholds,
       ) else fail TooManyCopies { limit }
-      reached.trim(template)
-      room -= found.size
-      follow(template, found, edit reached)
-      copies[id].append(found)
+      schedule.note_search(id, new.end, wasted)
+      follow(all[id], copies, edit reached)
+      listing.add(id, copies)
     }
 
-    due.swap_remove(lowest)
+    schedule.note_matches(premises, reached.next_round(premises))
+    if schedule.is_idle() { return listing.into_origins() }
   }
-
-  var origins = List<Origin>()
-  for template, bindings in take copies {
-    for binding in take bindings { origins.push(Origin { template, binding }) }
-  }
-
-  origins
 }
 
 // No copy gives the same word to two variables that must differ.
@@ -115,4 +83,33 @@ fn follow(template: Template, copies: [Binding], edit reached: Reached) {
   for binding in copies {
     reached.add(template.conclusion.fill(template.variables, binding))
   }
+}
+
+// Each rule's copies so far, and how many more the limit leaves room for.
+type Listing { copies: List<List<Binding>>, room: Size }
+
+// The rules without variables are listed from the start, and take up no room.
+fn Listing.new(all: [Template], limit: Size) -> Listing {
+  Listing {
+    copies: all.map(each => if each.variables.is_empty() { [[]] } else { [] }),
+    room: limit,
+  }
+}
+
+spec fn Listing.suits(self, all: [Template]) -> Bool {
+  @copies.size == all.size and every id, own in @copies { are_kept_apart(all[id], own) }
+}
+
+fn Listing.add(edit self, id: Size, take found: List<Binding>) {
+  @room -= found.size
+  @copies[id].append(found)
+}
+
+fn Listing.into_origins(take self) -> List<Origin> {
+  var origins = List<Origin>()
+  for template, bindings in take @copies {
+    for binding in take bindings { origins.push(Origin { template, binding }) }
+  }
+
+  origins
 }

@@ -46,20 +46,21 @@ import ./scan { Scan }
 import ./tables { IdRange }
 import ./thresholds { Thresholds }
 
-// Returns the copies that the `new` statements bring in reach, or none if there are more than
-// `room`. Adds the tries that led nowhere to `wasted`.
+// What one rule's search found, and how many of its tries led nowhere.
+pub data Haul { copies: List<Binding>, wasted: Size }
+
+// Finds the copies that the `new` statements bring in reach, or none if there are more than `room`.
 pub fn new_copies(
   template: Template,
   new: IdRange,
   edit reached: Reached,
   edit lessons: Lessons,
-  edit wasted: Size,
   room: Size,
   thresholds: Thresholds,
-) -> List<Binding>? {
-  claim if result is some(copies) { are_kept_apart(template, copies) }
+) -> Haul? {
+  claim if result is some(haul) { are_kept_apart(template, haul.copies) }
 
-  var found = List<Binding>()
+  var found = List<Binding>(), wasted: Size = 0
   for first_new, outline in template.outlines {
     if reached.matches(outline, new) {
       var join = Join(Goal { template, new, first_new }, reached, thresholds)
@@ -71,7 +72,8 @@ pub fn new_copies(
     if not reached.matches(outline, new.all_before()) { break }
   }
 
-  found
+  reached.trim(template)
+  Haul { copies: found, wasted }
 }
 
 pub spec fn are_kept_apart(template: Template, copies: [Binding]) -> Bool {
