@@ -1,6 +1,7 @@
 // Says why a statement has its status.
 
 import ./marks { Marks, applies, applies_before, is_certain, is_concluded, step_of }
+import ./remarks { Remark }
 import ./rules { Rule, Statement }
 import ./standards { is_met, is_unbeaten, meets_standards }
 import ./status { Status, applying, rightful_status, status_of }
@@ -302,51 +303,29 @@ spec fn answers(theory: Theory, marks: Marks, winner: Rule, loser: Int) -> Bool 
   }
 }
 
+fn remark(argument: Argument) -> Remark? {
+  :rule(rule, result) = argument else return none
+  match result {
+    :stands => remarks.stands(rule)
+    :lacks(premise) => remarks.lacks(rule, premise)
+    :overridden => remarks.overridden(rule)
+    :beaten_by(winner) => remarks.beaten_by(rule, winner.value)
+    :blocked_by(winner) => remarks.blocked_by(rule, winner.value)
+    :hangs_on(premise) => remarks.hangs_on(rule, premise)
+  }
+}
+
 // The statements whose own explanations this one relies on.
 pub fn Explanation.relies_on(self) -> List<Statement> {
-  var needed = List<Statement>(), winners = Set<Text>()
-  for argument in @arguments_for + @arguments_against {
-    :rule(rule, result) = argument else continue
-    match result {
-      :stands => needed.extend(rule.premises)
-      :lacks(premise) | :hangs_on(premise) => needed.push(premise)
-      :overridden => needed.push(rule.conclusion.opposite())
-      // A winner's premises are listed once, however many rules it beats.
-      :beaten_by(winner) | :blocked_by(winner) => {
-        if winners.add(winner.name) { needed.extend(winner.premises) }
-      }
-    }
-  }
-
-  needed
+  remarks.relied_on(@arguments_for, @arguments_against, remark)
 }
 
 pub Explanation is Shown {
   fn text(self) -> Text {
-    lay_out(@statement, @status, @arguments_for, @arguments_against)
+    remarks.lay_out(@statement, @status, @arguments_for, @arguments_against)
   }
-}
-
-pub fn lay_out<A: Shown>(statement: Statement, status: Status, own: [A], against: [A]) -> Text {
-  var text = "\"{statement}\" is {status.name}"
-  if own.is_empty() { text.add("\n  for: nothing") }
-  for argument in own { text.add("\n  for: {argument}") }
-  for argument in against { text.add("\n  against: {argument}") }
-  text
 }
 
 pub Argument is Shown {
-  fn text(self) -> Text {
-    :rule(rule, result) = self else return "a given fact"
-    ending = match result {
-      :stands => "stands"
-      :lacks(premise) => "doesn't apply without \"{premise}\""
-      :overridden => "is overridden, since \"{rule.conclusion.opposite()}\" is certain"
-      :beaten_by(winner) => "is beaten by {winner}"
-      :blocked_by(winner) => "is beaten only by the objection {winner}"
-      :hangs_on(premise) => "hangs on the dispute over \"{premise}\""
-    }
-
-    "{rule}, which {ending}"
-  }
+  fn text(self) -> Text { remarks.describe(remark(self)) }
 }

@@ -4,6 +4,7 @@ import ./copies { Origin, id_of }
 import ./explain
 import ./marks { Marks }
 import ./pattern { Binding, words_by_name }
+import ./remarks { Remark }
 import ./rules { Rule, Statement }
 import ./status { Status }
 import ./templates { Template, Templates }
@@ -132,26 +133,22 @@ fn Copies.out_of_reach(self, template: Template, side: Statement) -> (RuleCopy, 
   (rule_copy, :no_copy_applies)
 }
 
+fn remark(argument: Argument) -> Remark? {
+  :rule(RuleCopy { rule, words: _ }, result) = argument else return none
+  match result {
+    :stands => remarks.stands(rule)
+    :lacks(premise) => remarks.lacks(rule, premise)
+    :overridden => remarks.overridden(rule)
+    :beaten_by(winner) => remarks.beaten_by(rule, winner.rule, winner.words.values())
+    :blocked_by(winner) => remarks.blocked_by(rule, winner.rule, winner.words.values())
+    :hangs_on(premise) => remarks.hangs_on(rule, premise)
+    :no_copy_applies => remarks.no_copy_applies(rule)
+  }
+}
+
 // The statements whose own explanations this one relies on.
 pub fn Explanation.relies_on(self) -> List<Statement> {
-  var needed = List<Statement>(), winners = Set<(Text, List<Text>)>()
-  for argument in @arguments_for + @arguments_against {
-    :rule(RuleCopy { rule, words: _ }, result) = argument else continue
-    match result {
-      :stands => needed.extend(rule.premises)
-      :lacks(premise) | :hangs_on(premise) => needed.push(premise)
-      :overridden => needed.push(rule.conclusion.opposite())
-      // A winner's premises are listed once. Copies share a name, so their words tell them apart.
-      :beaten_by(winner) | :blocked_by(winner) => {
-        if winners.put((winner.rule.name, winner.words.values())) {
-          needed.extend(winner.rule.premises)
-        }
-      }
-      :no_copy_applies => {}
-    }
-  }
-
-  needed
+  remarks.relied_on(@arguments_for, @arguments_against, remark)
 }
 
 pub RuleCopy is Shown {
@@ -160,23 +157,10 @@ pub RuleCopy is Shown {
 
 pub Explanation is Shown {
   fn text(self) -> Text {
-    explain.lay_out(@statement, @status, @arguments_for, @arguments_against)
+    remarks.lay_out(@statement, @status, @arguments_for, @arguments_against)
   }
 }
 
 pub Argument is Shown {
-  fn text(self) -> Text {
-    :rule(RuleCopy { rule, words: _ }, result) = self else return "{explain.Argument.fact}"
-    plain: explain.Outcome = match result {
-      :stands => :stands
-      :lacks(premise) => :lacks(premise)
-      :overridden => :overridden
-      :beaten_by(winner) => :beaten_by(Frozen.of(winner.rule))
-      :blocked_by(winner) => :blocked_by(Frozen.of(winner.rule))
-      :hangs_on(premise) => :hangs_on(premise)
-      :no_copy_applies => return "{rule}, of which no copy applies"
-    }
-
-    "{explain.Argument.rule(rule, plain)}"
-  }
+  fn text(self) -> Text { remarks.describe(remark(self)) }
 }
