@@ -107,7 +107,9 @@ pub type Conclusions { theory: Frozen<Theory>, facts: Set<Statement>, marks: Mar
 
 internal fn Conclusions.found(self) -> read Marks { @marks }
 
-internal spec fn Conclusions.book(self) -> Theory { @theory.value }
+internal fn Conclusions.book(self) -> read Theory { @theory.value }
+
+internal fn Conclusions.given(self) -> read Set<Statement> { @facts }
 
 spec fn Conclusions.is_about(self, rulebook: Rulebook, facts: [Str]) -> Bool {
   identical(@theory, rulebook.theory) and @has_facts(facts)
@@ -235,7 +237,7 @@ pub fn Conclusions.explain_fully(self, statement: Str) -> List<Explanation> {
   needed.map(each => @explanation(each))
 }
 
-fn Conclusions.explanation(self, statement: Statement) -> Explanation {
+fn Conclusions.explanation(self, take statement: Statement) -> Explanation {
   claim result.statement == statement and @is_true(result)
 
   explain.explain(@theory.value, @facts, @marks, statement)

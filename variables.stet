@@ -125,8 +125,15 @@ pub fn Conclusions.search(self, pattern: Str) -> List<Found> { @plain.search(pat
 
 // Gives the argument for a statement, and what became of every argument against it.
 pub fn Conclusions.explain(self, statement: Str) -> Explanation {
-  copies = Copies { templates: @templates.value, origins: @origins, marks: @plain.found() }
-  copies.restate(@plain.explain(statement))
+  copies = Copies {
+    templates: @templates.value,
+    origins: @origins,
+    theory: @plain.book(),
+    facts: @plain.given(),
+    marks: @plain.found(),
+  }
+
+  copies.explain(Statement(statement))
 }
 
 // Explains a statement, then those that its explanation relies on, and so on, each of them once.

@@ -9,13 +9,13 @@ import ./theory { Theory }
 // Which rule a copy is of, and how it's filled in.
 pub data Origin { template: Size, binding: Binding }
 
-// The theory has a rule for each origin, in order, which is named by its id.
+// The theory has a rule for each origin, in order. They're known by their ids, and need no names.
 pub fn write_out(templates: Templates, origins: [Origin]) -> Theory {
   proved require are_known(templates, origins)
   claim is_written_out(templates, origins, result)
 
   rules = List<Rule>.filled_by(origins.size, id => {
-    templates.all[origins[id].template].fill("{id}", origins[id].binding)
+    templates.all[origins[id].template].fill("", origins[id].binding)
   })
 
   blocs = form_blocs(templates, origins, rules)
@@ -54,10 +54,6 @@ spec fn has_priority(templates: Templates, high: Origin, low: Origin) -> Bool {
 pub spec fn word_in(templates: Templates, origin: Origin, variable: Text) -> Text? {
   template = try templates.all.get(origin.template)
   try origin.binding.get(try template.variables.position(variable))
-}
-
-pub fn id_of(written_out: Rule) -> Size {
-  Size(written_out.name.to_int() else panic("a copy is named by its id"))
 }
 
 // The copies of one winner that have this conclusion, and these words for the variables that have

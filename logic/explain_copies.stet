@@ -1,13 +1,14 @@
-// Restates an explanation of the written-out copies in terms of the rules that they came from.
+// Says why a statement has its status, in terms of the copies and the rules that they came from.
 
-import ./copies { Origin, id_of }
-import ./explain
+import ./copies { Origin }
+import ./fates { Fate, able_to_answer, fate_of, support_of }
 import ./marks { Marks }
 import ./pattern { Binding, words_by_name }
 import ./remarks { Remark }
 import ./rules { Rule, Statement }
-import ./status { Status }
+import ./status { Status, status_of }
 import ./templates { Template, Templates }
+import ./theory { Theory }
 
 // A rule that's filled in, under its own name, and the word that each of its variables stands for.
 // If no copy applies, a variable may have no word, and is then left as it was written.
@@ -38,38 +39,45 @@ pub type Outcome =
   // no premise is lacking, but the statement gives one word to two variables that must differ.
   | no_copy_applies
 
-// One case's copies, and what was concluded from them.
-pub data Copies { templates: read Templates, origins: [Origin], marks: read Marks }
+// One case's copies, and what was concluded from them. The theory has a rule for each origin, so a
+// rule's id is its origin's position.
+pub data Copies {
+  templates: read Templates,
+  origins: [Origin],
+  theory: read Theory,
+  facts: read Set<Statement>,
+  marks: read Marks,
+}
 
-pub fn Copies.restate(self, plain: explain.Explanation) -> Explanation {
-  explain.Explanation { statement, status, arguments_for, arguments_against } = plain
-  supporters = if status is :certain | :presumed {
-    List<Size>()
-  } else {
-    @templates.fitting(statement).filter(id => @templates.all[id].rule.kind != :objection)
+pub fn Copies.explain(self, statement: Statement) -> Explanation {
+  arguments_for: List<Argument> = match support_of(@theory, @facts, @marks, statement) {
+    :fact => [:fact]
+    :established_by(id) => [:rule(@rule_copy(id), :stands)]
+    :unconcluded(ids) => {
+      fitting = @templates.fitting(statement)
+      @report(statement, ids, fitting.filter(id => @templates.all[id].rule.kind != :objection))
+    }
   }
 
   opposite = statement.opposite()
-  Explanation {
-    statement,
-    status,
-    arguments_for: @arguments(statement, arguments_for, supporters),
-    arguments_against: @arguments(opposite, arguments_against, @templates.fitting(opposite)),
-  }
+  var against = @report(opposite, @theory.rules_for(opposite), @templates.fitting(opposite))
+  if @facts.has(opposite) { against.insert(0, :fact) }
+  status = status_of(@theory, @marks, statement)
+  Explanation { statement, status, arguments_for, arguments_against: against }
 }
 
-// Restates the arguments for one side, and adds each of the fitting rules that isn't among them.
-fn Copies.arguments(
-  self,
-  side: Statement,
-  plain: [explain.Argument],
-  fitting: [Size],
-) -> List<Argument> {
-  var listed = List<(Size, RuleCopy, Outcome)>(), winners = Winners()
-  for argument in plain {
-    :rule(rule, outcome) = argument else continue
-    template = @origins[id_of(rule)].template
-    listed.push((template, @rule_copy(rule), @outcome(outcome, edit winners)))
+// Says what became of these copies, which all take one side, and of each of the fitting rules that
+// has none among them.
+fn Copies.report(self, side: Statement, ids: [Size], fitting: [Size]) -> List<Argument> {
+  var listed = List<(Size, RuleCopy, Outcome)>()
+  if not ids.is_empty() {
+    opposed = side.opposite()
+    rivals = able_to_answer(@theory, @marks, opposed)
+    var winners = Winners()
+    for id in ids {
+      fate = fate_of(@theory, @marks, id, opposed, rivals)
+      listed.push((@origins[id].template, @rule_copy(id), @outcome(fate, edit winners)))
+    }
   }
 
   in_reach = Set.of(listed.map(each => each.0))
@@ -80,13 +88,13 @@ fn Copies.arguments(
   }
 
   listed.sort_by(each => (each.0, each.1.words.values()))
-  var arguments: List<Argument> = if plain.first() is some(:fact) { [:fact] } else { [] }
+  var arguments = List<Argument>()
   for (_, rule_copy, outcome) in take listed { arguments.push(:rule(rule_copy, outcome)) }
   arguments
 }
 
-fn Copies.rule_copy(self, written_out: Rule) -> RuleCopy {
-  origin = @origins[id_of(written_out)]
+fn Copies.rule_copy(self, id: Size) -> RuleCopy {
+  origin = @origins[id]
   copy_of(@templates.all[origin.template], origin.binding)
 }
 
@@ -100,8 +108,8 @@ fn copy_of(template: Template, binding: Binding) -> RuleCopy {
 // The copies that have been named as winners, by id, for outcomes to share.
 type Winners = Map<Size, Frozen<RuleCopy>>
 
-fn Copies.outcome(self, plain: explain.Outcome, edit winners: Winners) -> Outcome {
-  match plain {
+fn Copies.outcome(self, fate: Fate, edit winners: Winners) -> Outcome {
+  match fate {
     :stands => :stands
     :lacks(premise) => :lacks(premise)
     :overridden => :overridden
@@ -111,8 +119,8 @@ fn Copies.outcome(self, plain: explain.Outcome, edit winners: Winners) -> Outcom
   }
 }
 
-fn Copies.winner(self, written_out: Rule, edit winners: Winners) -> Frozen<RuleCopy> {
-  winners.get_or_insert_by(id_of(written_out), () => Frozen.of(@rule_copy(written_out)))
+fn Copies.winner(self, id: Size, edit winners: Winners) -> Frozen<RuleCopy> {
+  winners.get_or_insert_by(id, () => Frozen.of(@rule_copy(id)))
 }
 
 // Fills in a rule as far as its statement allows, and says why it doesn't apply.
@@ -133,7 +141,7 @@ fn Copies.out_of_reach(self, template: Template, side: Statement) -> (RuleCopy, 
   (rule_copy, :no_copy_applies)
 }
 
-fn remark(argument: Argument) -> Remark? {
+fn remark_on(argument: Argument) -> Remark? {
   :rule(RuleCopy { rule, words: _ }, result) = argument else return none
   match result {
     :stands => remarks.stands(rule)
@@ -148,7 +156,7 @@ fn remark(argument: Argument) -> Remark? {
 
 // The statements whose own explanations this one relies on.
 pub fn Explanation.relies_on(self) -> List<Statement> {
-  remarks.relied_on(@arguments_for, @arguments_against, remark)
+  remarks.relied_on(@arguments_for, @arguments_against, remark_on)
 }
 
 pub RuleCopy is Shown {
@@ -162,5 +170,5 @@ pub Explanation is Shown {
 }
 
 pub Argument is Shown {
-  fn text(self) -> Text { remarks.describe(remark(self)) }
+  fn text(self) -> Text { remarks.describe(remark_on(self)) }
 }

@@ -36,14 +36,17 @@ pub fn status_of(theory: Theory, marks: Marks, statement: Statement) -> Status {
     laws.loser_has_no_unbeaten_argument(theory, marks, statement)
   }
 
-  if is_certain(marks, statement) { return :certain }
-  if is_concluded(marks, statement) { return :presumed }
-  if is_certain(marks, statement.opposite()) { return :unsupported }
+  mark = marks.get(statement)
+  if mark is some(:certain(_)) { return :certain }
+  if mark is some(:presumed(_)) { return :presumed }
+
+  opposite = statement.opposite()
+  if is_certain(marks, opposite) { return :unsupported }
 
   own = theory.rules_for(statement)
   if own.is_empty() { return :unsupported }
 
-  rivals = applying(theory, marks, statement.opposite())
+  rivals = applying(theory, marks, opposite)
   prove every id in own {
     is_unbeaten(theory, marks, id) == not theory.is_beaten(id, rivals)
   }
