@@ -77,7 +77,10 @@ fn report(theory: Theory, marks: Marks, opposed: Statement, ids: [Size]) -> List
   rivals = able_to_answer(theory, marks, opposed)
   var arguments = List<Argument>(), winners = Winners()
   arguments.reserve(ids.size)
-  for id in ids {
+  for at, id in ids {
+    invariant reports_on(theory, marks, ids[..at], arguments)
+    invariant are_all_answered(marks, opposed, arguments) and are_shared_from(theory, winners)
+
     fate = fate_of(theory, marks, id, opposed, rivals)
     arguments.push(:rule(theory.rules[id], outcome(theory, fate, edit winners)))
   }
@@ -88,7 +91,16 @@ fn report(theory: Theory, marks: Marks, opposed: Statement, ids: [Size]) -> List
 // The rules that have been named as winners, by id, for outcomes to share.
 type Winners = Map<Size, Frozen<Rule>>
 
+spec fn are_shared_from(theory: Theory, winners: Winners) -> Bool {
+  every id: Size {
+    if winners.get(id) is some(shared) { theory.rules.get(id) == shared.value }
+  }
+}
+
 fn outcome(theory: Theory, take fate: Fate, edit winners: Winners) -> Outcome {
+  proved require fate.is_about(theory) and are_shared_from(theory, winners)
+  claim result == as_outcome(theory, fate) and are_shared_from(theory, winners)
+
   match take fate {
     :stands => :stands
     :lacks(premise) => :lacks(premise)
@@ -100,6 +112,9 @@ fn outcome(theory: Theory, take fate: Fate, edit winners: Winners) -> Outcome {
 }
 
 fn winner(theory: Theory, id: Size, edit winners: Winners) -> Frozen<Rule> {
+  proved require id < theory.rules.size and are_shared_from(theory, winners)
+  claim result.value == theory.rules[id] and are_shared_from(theory, winners)
+
   winners.get_or_insert_by(id, () => Frozen.of(theory.rules[id]))
 }
 

@@ -6,7 +6,9 @@ import ./marks { Marks }
 import ./pattern { Binding, words_by_name }
 import ./remarks { Remark }
 import ./rules { Rule, Statement }
+import ./standards { meets_standards }
 import ./status { Status, status_of }
+import ./strict { certainties_are_founded, has_all_certainties }
 import ./templates { Template, Templates }
 import ./theory { Theory }
 
@@ -49,7 +51,16 @@ pub data Copies {
   marks: read Marks,
 }
 
+// The marks are what follows from the theory and the facts.
+pub spec fn Copies.are_settled(self) -> Bool {
+  meets_standards(@theory, @marks)
+    and has_all_certainties(@theory, @facts, @marks)
+    and certainties_are_founded(@theory, @facts, @marks)
+}
+
 pub fn Copies.explain(self, statement: Statement) -> Explanation {
+  proved require @are_settled()
+
   arguments_for: List<Argument> = match support_of(@theory, @facts, @marks, statement) {
     :fact => [:fact]
     :established_by(id) => [:rule(@rule_copy(id), :stands)]
@@ -69,6 +80,11 @@ pub fn Copies.explain(self, statement: Statement) -> Explanation {
 // Says what became of these copies, which all take one side, and of each of the fitting rules that
 // has none among them.
 fn Copies.report(self, side: Statement, ids: [Size], fitting: [Size]) -> List<Argument> {
+  proved require @are_settled()
+  proved require every id in ids {
+    id < @theory.rules.size and @theory.rules[id].conclusion == side
+  }
+
   var listed = List<(Size, RuleCopy, Outcome)>()
   if not ids.is_empty() {
     opposed = side.opposite()

@@ -244,7 +244,14 @@ fn defeat(theory: Theory, marks: Marks, id: Size, rivals: Rivals) -> Fate? {
   }
 
   var first_objection: Size? = none
-  for bloc in theory.blocs.over[id] {
+  for at, bloc in theory.blocs.over[id] {
+    invariant if first_objection is some(winner) { answers(theory, marks, winner, id) }
+    invariant every done in theory.blocs.over[id][..at] {
+      if rivals.get(done) is some(passed) {
+        theory.rules[passed].kind == :objection and first_objection is not none
+      }
+    }
+
     rival = rivals.get(bloc) else continue
     if theory.rules[rival].kind != :objection { return :beaten_by(rival) }
     if first_objection is none { first_objection = rival }
