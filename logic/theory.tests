@@ -1,3 +1,5 @@
+import /tests/helpers { beats }
+
 fn clashing_rules() -> List<Rule> {
   [
     Rule.usual("a", ["bird"], "flies"),
@@ -6,8 +8,6 @@ fn clashing_rules() -> List<Rule> {
     Rule.objection("d", ["injured"], "flies"),
   ]
 }
-
-fn beats(winner: Str, loser: Str) -> Priority { Priority { winner, loser } }
 
 test "rules are found by their conclusions and by their premises" {
   theory = Theory(clashing_rules(), [])

@@ -1,14 +1,8 @@
 // Rules with variables that several tests use.
 
-import defeasible/variables { Conclusions, MustDiffer, Priority, Rule, Rulebook }
+import defeasible/variables { Conclusions, Priority, Rule, Rulebook }
 
-pub fn beats_where(winner: Str, loser: Str, agree: List<Text>) -> Priority {
-  Priority { winner, loser, agree }
-}
-
-pub fn must_differ(rule: Str, one: Str, other: Str) -> MustDiffer {
-  MustDiffer { rule, one, other }
-}
+import ./helpers { beats_where }
 
 pub fn duplicate_rule() -> Rule {
   premises = ["?p takes ?a", "?p takes ?b", "?a is in ?c", "?b is in ?c"]

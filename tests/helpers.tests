@@ -1,6 +1,17 @@
+// Short ways to write a rulebook and to read its conclusions.
+
 import defeasible { Conclusions, Found, Priority, Rule, Rulebook, Status }
+import defeasible/variables { MustDiffer }
 
 pub fn beats(winner: Str, loser: Str) -> Priority { Priority { winner, loser } }
+
+pub fn beats_where(winner: Str, loser: Str, agree: List<Text>) -> variables.Priority {
+  variables.Priority { winner, loser, agree }
+}
+
+pub fn must_differ(rule: Str, one: Str, other: Str) -> MustDiffer {
+  MustDiffer { rule, one, other }
+}
 
 // The status of a statement, and that of its opposite.
 pub fn sides(conclusions: Conclusions, statement: Str) -> (Status, Status) {

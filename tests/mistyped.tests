@@ -3,8 +3,7 @@ import random
 import defeasible
 import defeasible/variables { Invalid, InvalidVariable, Kind, Priority, Rule, Rulebook, Statement }
 
-import ./guidelines { beats_where, must_differ }
-import ./helpers { beats, listed }
+import ./helpers { beats, beats_where, listed, must_differ }
 
 // The exception calls the other drug by this word.
 fn prescribing(other: Str) -> List<Rule> {

@@ -2,8 +2,8 @@ import defeasible/variables {
   Conclusions, Conflict, MustDiffer, Priority, Rule, Rulebook, Statement,
 }
 
-import ./guidelines { duplicate_rule, must_differ }
-import ./helpers { listed }
+import ./guidelines { duplicate_rule }
+import ./helpers { listed, must_differ }
 
 const prescriptions: List<Text> = [
   "ann takes aspirin",

@@ -1,8 +1,7 @@
 import defeasible/variables { Invalid, InvalidVariable, Rule, Rulebook }
 
-import ./guidelines {
-  anticoagulation_priorities, anticoagulation_rules, beats_where, duplicate_rule, must_differ,
-}
+import ./guidelines { anticoagulation_priorities, anticoagulation_rules, duplicate_rule }
+import ./helpers { beats_where, must_differ }
 
 test "a variable in a rule's statement has to be in one of its premises" {
   storm = Rule.objection("storm", ["it is stormy"], "?x flies")

@@ -1,6 +1,7 @@
 import defeasible/variables { Priority, Rule, Rulebook }
 
-import ./guidelines { anticoagulation_priorities, aviary, beats_where, three_patients }
+import ./guidelines { anticoagulation_priorities, aviary, three_patients }
+import ./helpers { beats_where }
 
 test "a rule that the statement fills in completely lacks a premise" {
   expect "{aviary().explain("tweety flies")}" == """

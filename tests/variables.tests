@@ -1,8 +1,8 @@
 import defeasible
 import defeasible/variables { Conflict, Priority, Rule, Rulebook, Statement, TooManyCopies }
 
-import ./guidelines { anticoagulation_priorities, aviary, beats_where, three_patients }
-import ./helpers { listed }
+import ./guidelines { anticoagulation_priorities, aviary, three_patients }
+import ./helpers { beats_where, listed }
 
 test "one rule speaks of every bird" {
   conclusions = aviary()
