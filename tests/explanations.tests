@@ -133,7 +133,7 @@ test "so are those of ten thousand fixed cases" {
 }
 
 // The statements that a reader has to take on trust, to accept what's said of this argument.
-pub fn taken_on_trust(argument: Argument) -> List<Statement> {
+fn taken_on_trust(argument: Argument) -> List<Statement> {
   match argument {
     :fact => []
     :rule(rule, :stands) => rule.premises
@@ -143,6 +143,27 @@ pub fn taken_on_trust(argument: Argument) -> List<Statement> {
   }
 }
 
+// Expects a full explanation to leave nothing to trust, and to have nothing twice or unasked for.
+// Each item has to be what `explain` gives, and `plainly` restates one without variables.
+pub fn audit_in_full<Item: Equal>(
+  statement: Statement,
+  full: [Item],
+  explain: fn(Statement) -> Item,
+  plainly: fn(Item) -> Explanation,
+) {
+  var asked = Set.of([statement]), answered = Set<Statement>()
+  for item in full {
+    explanation = plainly(item)
+    expect asked.has(explanation.statement) and answered.add(explanation.statement)
+    expect item == explain(explanation.statement)
+    asked.extend(
+      (explanation.arguments_for + explanation.arguments_against).flat_map(taken_on_trust)
+    )
+  }
+
+  expect answered == asked
+}
+
 test "a full explanation leaves nothing to trust, and has nothing twice or unasked for" {
   set_time_limit(120s)
   var rng = random.new(4)
@@ -150,17 +171,8 @@ test "a full explanation leaves nothing to trust, and has nothing twice or unask
     case = random_case(edit rng)
     conclusions = case.conclude()
     for statement in case.statements {
-      var asked = Set.of([statement]), answered = Set<Statement>()
-      for explanation in conclusions.explain_fully("{statement}") {
-        expect asked.has(explanation.statement) and not answered.has(explanation.statement)
-        expect explanation == conclusions.explain("{explanation.statement}")
-        answered.add(explanation.statement)
-        asked.extend(
-          (explanation.arguments_for + explanation.arguments_against).flat_map(taken_on_trust)
-        )
-      }
-
-      expect answered == asked
+      full = conclusions.explain_fully("{statement}")
+      audit_in_full(statement, full, each => conclusions.explain("{each}"), item => item)
     }
   }
 }

@@ -9,7 +9,7 @@ import ./by_hand {
   HandCopy, VariableCase, filled_in, fillings, random_variable_case, renamed, rule_filled_in,
   variables_in,
 }
-import ./explanations { audit_all, taken_on_trust }
+import ./explanations { audit_all, audit_in_full }
 
 // What's listed of a rule: its name and words, and whether no copy is said to apply.
 type Entry = (Text, Map<Text, Text>, Bool)
@@ -76,6 +76,15 @@ fn all_by_hand(case: VariableCase, arguments: [Argument]) -> List<defeasible.Arg
   })
 }
 
+fn whole_by_hand(case: VariableCase, explanation: Explanation) -> defeasible.Explanation {
+  defeasible.Explanation {
+    statement: explanation.statement,
+    status: explanation.status,
+    arguments_for: all_by_hand(case, explanation.arguments_for),
+    arguments_against: all_by_hand(case, explanation.arguments_against),
+  }
+}
+
 fn audit(case: VariableCase) {
   conclusions = case.conclude()
   in_reach = case.copies_in_reach()
@@ -139,22 +148,20 @@ test "so are those of two thousand fixed cases with pairs that must differ" {
   }
 }
 
-test "a full explanation leaves nothing to trust, and has nothing twice or unasked for" {
+test "the full explanations of a thousand fixed cases pass the same audit as plain ones" {
   set_time_limit(120s)
   var rng = random.new(7)
   for _ in 0..1000 {
     case = random_variable_case(edit rng)
     conclusions = case.conclude()
     for statement, _ in conclusions.statuses() {
-      var asked = Set.of([statement]), answered = Set<Statement>()
-      for explanation in conclusions.explain_fully("{statement}") {
-        expect asked.has(explanation.statement) and answered.add(explanation.statement)
-        expect explanation == conclusions.explain("{explanation.statement}")
-        arguments = explanation.arguments_for + explanation.arguments_against
-        asked.extend(all_by_hand(case, arguments).flat_map(taken_on_trust))
-      }
-
-      expect answered == asked
+      full = conclusions.explain_fully("{statement}")
+      audit_in_full(
+        statement,
+        full,
+        each => conclusions.explain("{each}"),
+        item => whole_by_hand(case, item),
+      )
     }
   }
 }
