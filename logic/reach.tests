@@ -1,5 +1,7 @@
 import random
 
+import /tests/by_hand { VariableCase, variables_in }
+
 import ./rules { Rule, statements }
 import ./templates { MustDiffer }
 
@@ -84,9 +86,7 @@ test "what's learned from new statements isn't used where only old ones may be" 
     == ["1 1 1", "1 1 2", "1 2 1", "1 2 2", "2 1 1", "2 1 2", "2 2 1", "2 2 2"]
 }
 
-// Rules with many premises over a few tables, which may feed each other, and facts to fill those.
-data Tangle { rules: List<Rule>, differ: List<MustDiffer>, facts: List<Text> }
-
+// Run together, these could be taken for each other, as in a key that lacked its spaces.
 const tangle_words: List<Text> = ["1", "11", "2"]
 
 fn random_row(edit rng: random.Rng, words: [Text]) -> Text {
@@ -95,17 +95,13 @@ fn random_row(edit rng: random.Rng, words: [Text]) -> Text {
   table + List.filled_by(width, _ => " {words[rng.below(words.size)]}").join("")
 }
 
-fn variables_of(premises: [Statement]) -> List<Text> {
-  words = premises.flat_map(premise => premise.subject.split(' ').map(word => Text(word)))
-  Set.of(words.filter(word => word.starts_with("?"))).into_list()
-}
-
-fn random_tangle(edit rng: random.Rng) -> Tangle {
+// Rules with many premises over a few tables, which may feed each other, and facts to fill those.
+fn random_tangle(edit rng: random.Rng) -> VariableCase {
   names: List<Text> = ["?a", "?b", "?c", "?d", "?e"]
   var rules = List<Rule>(), differ = List<MustDiffer>()
   for n in 0..rng.between(1, 3) {
     premises = List.filled_by(rng.between(1, 6), _ => random_row(edit rng, names + names + ["1"]))
-    variables = variables_of(statements(premises))
+    variables = variables_in(statements(premises))
     rules.push(Rule.usual("r{n}", premises, random_row(edit rng, variables + ["2"])))
     for _ in 0..rng.below(4) {
       if rng.sample(variables, min(2, variables.size)) is [one, other] {
@@ -115,47 +111,17 @@ fn random_tangle(edit rng: random.Rng) -> Tangle {
   }
 
   facts = List.filled_by(rng.below(80), _ => random_row(edit rng, tangle_words))
-  Tangle { rules, differ, facts }
-}
-
-// Tries every word for every variable, until no more statements are reached.
-fn Tangle.copies_by_hand(self) -> Set<Origin> {
-  var filled = List<(Origin, Rule)>()
-  for template, rule in @rules {
-    names = variables_of(rule.premises)
-    for number in 0..3.pow(names.size) {
-      var words = Map<Text, Text>()
-      for at, name in names { words[name] = tangle_words[number / 3.pow(at) % 3] }
-      if @differ.any(pair => pair.rule == rule.name and words[pair.one] == words[pair.other]) {
-        continue
-      }
-
-      texts = ([rule.conclusion] + rule.premises).map(each => {
-        each.subject.split(' ').map(word => Text(words.get(word) else word)).join(" ")
-      })
-
-      binding: Binding = names.map(name => words[name])
-      filled.push((Origin { template, binding }, Rule.usual(rule.name, texts[1..], texts[0])))
-    }
-  }
-
-  var reached = Set.of(statements(@facts)), found = Set<Origin>()
-  loop {
-    before = reached.size
-    for (origin, rule) in filled {
-      is_in_reach = rule.premises.all(premise => reached.has(premise))
-      if is_in_reach { reached.add(rule.conclusion) }
-      if is_in_reach or origin.binding.is_empty() { found.add(origin) }
-    }
-
-    if reached.size == before { return found }
-  }
+  VariableCase { rules, priorities: [], differ, facts: statements(facts), vocabulary: tangle_words }
 }
 
 // With low thresholds, these small cases take all the short cuts that large ones do.
-fn compare(tangle: Tangle) {
-  (book, facts) = (Templates(tangle.rules, [], tangle.differ), statements(tangle.facts))
-  expected = tangle.copies_by_hand()
+fn compare(tangle: VariableCase) {
+  (book, facts) = (Templates(tangle.rules, [], tangle.differ), tangle.facts)
+  expected = Set.of(tangle.copies_in_reach().map(each => {
+    template = tangle.rules.find_where(rule => rule.name == each.name) else panic("no such rule")
+    Origin { template, binding: each.words.map((_, word) => word) }
+  }))
+
   count = expected.count(origin => not origin.binding.is_empty())
   for level in [0, 2, 16] {
     thresholds = Thresholds { wasted_tries: level, short_list: level }

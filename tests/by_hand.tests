@@ -8,8 +8,8 @@ import defeasible/variables { Conclusions, Kind, MustDiffer, Priority, Rule, Rul
 
 import ./cases { Case }
 
-// All that a variable can stand for in these cases. Only a fact can give the first.
-const vocabulary: List<Text> = ["?x", "a", "b"]
+// The words of the random cases below. Only a fact can give the first.
+const usual_words: List<Text> = ["?x", "a", "b"]
 const variable_names: List<Text> = ["?x", "?y", "?z"]
 
 pub data VariableCase {
@@ -17,6 +17,8 @@ pub data VariableCase {
   rules: List<Rule>,
   priorities: List<Priority>,
   differ: List<MustDiffer> = [],
+  // All that a variable can stand for in this case.
+  vocabulary: List<Text> = usual_words,
 }
 
 // `filled` has a name of its own.
@@ -30,7 +32,7 @@ pub fn VariableCase.conclude(self) -> Conclusions {
 // In the order that they're first written.
 pub fn variables_in(statements: [Statement]) -> List<Text> {
   words = statements.flat_map(each => each.subject.split(' ').map(word => Text(word)))
-  Set.of(words.filter(word => variable_names.has(word))).into_list()
+  Set.of(words.filter(word => word.starts_with("?"))).into_list()
 }
 
 pub fn filled_in(statement: Statement, words: Map<Text, Text>) -> Statement {
@@ -43,10 +45,10 @@ pub fn rule_filled_in(rule: Rule, words: Map<Text, Text>) -> Rule {
 }
 
 // Every way to give each of these variables a word.
-pub fn fillings(names: [Text]) -> List<Map<Text, Text>> {
+pub fn VariableCase.fillings(self, names: [Text]) -> List<Map<Text, Text>> {
   var all: List<Map<Text, Text>> = [Map()]
   for name in names {
-    all = all.flat_map(words => vocabulary.map(word => {
+    all = all.flat_map(words => @vocabulary.map(word => {
       var more = copy words
       more[name] = word
       more
@@ -65,7 +67,7 @@ pub fn VariableCase.is_copy(self, name: Str, words: Map<Text, Text>) -> Bool {
 }
 
 pub fn VariableCase.copies(self) -> List<HandCopy> {
-  @rules.flat_map(rule => fillings(variables_in(rule.premises)).filter_map(words => {
+  @rules.flat_map(rule => @fillings(variables_in(rule.premises)).filter_map(words => {
     if not @is_copy(rule.name, words) { return none }
     HandCopy { name: rule.name, words, filled: renamed(rule_filled_in(rule, words), words) }
   }))
@@ -76,16 +78,21 @@ pub fn VariableCase.copies_in_reach(self) -> List<HandCopy> {
   copies = @copies()
   var reached = Set.of(@facts)
   loop {
-    in_reach = copies.filter(each => each.filled.premises.all(premise => reached.has(premise)))
     before = reached.size
-    for each in in_reach {
-      if each.filled.kind != :objection { reached.add(each.filled.conclusion) }
+    for each in copies {
+      if each.filled.kind != :objection and each.is_met_by(reached) {
+        reached.add(each.filled.conclusion)
+      }
     }
 
     if reached.size == before {
-      return copies.filter(each => each.words.is_empty() or in_reach.has(each))
+      return copies.filter(each => each.words.is_empty() or each.is_met_by(reached))
     }
   }
+}
+
+fn HandCopy.is_met_by(self, reached: Set<Statement>) -> Bool {
+  @filled.premises.all(premise => reached.has(premise))
 }
 
 // The case without variables that has these copies, and their priorities.
@@ -146,7 +153,7 @@ pub fn random_variable_case(edit rng: random.Rng) -> VariableCase {
   }
 
   rng.shuffle(edit rules)
-  facts = List.filled_by(rng.below(12), _ => random_statement(edit rng, vocabulary))
+  facts = List.filled_by(rng.below(12), _ => random_statement(edit rng, usual_words))
   VariableCase { facts, rules, priorities }
 }
 
@@ -174,7 +181,7 @@ pub fn random_crowded_case(edit rng: random.Rng) -> VariableCase {
 
   conclusion = Statement(variables_in(premises).join(" "))
   rule = Rule { name: "r", kind: :usual, premises, conclusion }
-  facts = List.filled_by(rng.below(30), _ => random_statement(edit rng, vocabulary))
+  facts = List.filled_by(rng.below(30), _ => random_statement(edit rng, usual_words))
   VariableCase { facts, rules: [rule], priorities: [] }.with_random_pairs(edit rng)
 }
 

@@ -6,8 +6,7 @@ import defeasible
 import defeasible/variables { Argument, Explanation, Rule, RuleCopy, Statement }
 
 import ./by_hand {
-  HandCopy, VariableCase, filled_in, fillings, random_variable_case, renamed, rule_filled_in,
-  variables_in,
+  HandCopy, VariableCase, filled_in, random_variable_case, renamed, rule_filled_in, variables_in,
 }
 import ./explanations { audit_all, audit_in_full }
 
@@ -25,7 +24,7 @@ fn expected_entries(
     copies = in_reach.filter(each => each.name == rule.name and each.filled.conclusion == side)
     if not copies.is_empty() { return copies.map(each => (rule.name, each.words, false)) }
 
-    fits = fillings(variables_in([rule.conclusion]))
+    fits = case.fillings(variables_in([rule.conclusion]))
       .filter(words => filled_in(rule.conclusion, words) == side)
     fits.map(words => {
       has_no_copy = words.size < variables_in(rule.premises).size

@@ -5,8 +5,7 @@ import random
 import defeasible/variables { Found, Status }
 
 import ./by_hand {
-  VariableCase, filled_in, fillings, random_crowded_case, random_pattern, random_variable_case,
-  variables_in,
+  VariableCase, filled_in, random_crowded_case, random_pattern, random_variable_case, variables_in,
 }
 
 // Returns the statuses of the case with every copy written out, in reach or not.
@@ -22,7 +21,7 @@ fn compare(case: VariableCase, edit rng: random.Rng) -> List<Status> {
   expect conclusions.statuses() == case.written_out(case.copies_in_reach()).conclude().statuses()
 
   pattern = random_pattern(edit rng)
-  fitting = fillings(variables_in([pattern])).map(words => {
+  fitting = case.fillings(variables_in([pattern])).map(words => {
     statement = filled_in(pattern, words)
     Found { statement, status: expected.status("{statement}"), words }
   })
