@@ -5,6 +5,8 @@ import tasks
 
 import defeasible { Priority, Rule, Rulebook, Status }
 
+import ./trials { WrongAnswer, generous_limits }
+
 type Shape =
   | strict_chain
   | exceptions
@@ -17,19 +19,17 @@ type Shape =
   | ring
   | tangle
 
-// A case, and the status that it should give to "s{size}", for an even size. The opposite should
-// always be unsupported.
-data Trial {
+// A case of one shape, and the status that it should give to "s{size}", for an even size. The
+// opposite should always be unsupported.
+data Specimen {
   rules: List<Rule> = [],
   priorities: List<Priority> = [],
   facts: List<Text> = ["s0"],
   expected: Status = :presumed,
 }
 
-data WrongAnswer { shape: Shape, status: Status }
-
-fn trial(shape: Shape, size: Int) -> Trial {
-  var made = Trial {}
+fn Specimen.new(shape: Shape, size: Int) -> Specimen {
+  var made = Specimen {}
   for n in reverse 1..=size {
     (before, this) = ("s{n - 1}", "s{n}")
     match shape {
@@ -103,9 +103,9 @@ fn champion(premises: [Text], conclusion: Str) -> Rule {
   Rule.usual("top", premises.map(premise => premise[..]), conclusion)
 }
 
-// Ties all of a trial's statements into one circle, by rules that never apply. The knot has many
+// Ties all of a specimen's statements into one circle, by rules that never apply. The knot has many
 // rules and one wide one, so it's slow to read again whenever something that it needs is found.
-fn Trial.tie(edit self) {
+fn Specimen.tie(edit self) {
   concluded = Set.of(@rules.map(rule => "{rule.conclusion}")).into_list()
   for statement in concluded {
     @rules.push(Rule.usual("into {statement}", [statement, "missing"], "knot"))
@@ -126,9 +126,9 @@ fn size_of(shape: Shape, is_tied: Bool) -> Int {
   }
 }
 
-fn run(shape: Shape, is_tied: Bool) {
+fn time_shape(shape: Shape, is_tied: Bool) {
   size = size_of(shape, is_tied)
-  var made = trial(shape, size)
+  var made = Specimen(shape, size)
   if is_tied { made.tie() }
 
   start = Clock.monotonic()
@@ -157,12 +157,15 @@ fn run(shape: Shape, is_tied: Bool) {
 }
 
 fn expect_status(shape: Shape, status: Status, expected: Status) {
-  if status != expected { fail WrongAnswer { shape, status } }
+  if status != expected {
+    fail WrongAnswer { title: "{shape.name}, which gave {status.name}" }
+  }
 }
 
 fn main() {
-  limits = tasks.Limits { cpu: :total(60s), memory: 4 << 30 }
   for shape in Shape.all {
-    for is_tied in [false, true] { tasks.isolated(limits: limits, () => run(shape, is_tied)) }
+    for is_tied in [false, true] {
+      tasks.isolated(limits: generous_limits, () => time_shape(shape, is_tied))
+    }
   }
 }

@@ -2,11 +2,10 @@
 // every pair would take many minutes, so each is stopped at a limit that's far above what it needs.
 
 import random
-import tasks
 
 import defeasible/variables { MustDiffer, Priority, Rule, TooManyCopies }
 
-import ./trials { Trial, WrongAnswer, numbered, run }
+import ./trials { Trial, WrongAnswer, numbered, run_at_length, run_briefly }
 
 // 10,000 patients are on five drugs each, of which one is always d0, and 1,000 pairs interact.
 fn interactions(drug_count: Int, premises: [Str]) -> Trial {
@@ -150,7 +149,7 @@ fn champion() -> Trial {
 
 fn expect_too_many(title: Str, trial: Trial) {
   start = Clock.monotonic()
-  run(title, trial) catch TooManyCopies { limit: 1_000_000 } {
+  run_at_length(title, trial) catch TooManyCopies { limit: 1_000_000 } {
     Console.print("{title}: refused in {(Clock.monotonic() - start).ms()} ms")
     return
   }
@@ -160,51 +159,31 @@ fn expect_too_many(title: Str, trial: Trial) {
 
 fn main() {
   // The order of the premises mustn't matter, and nor must how many drugs there are to choose from.
-  (takes, also_takes, interacts) = ("?p takes ?a", "?p takes ?b", "?a interacts with ?b")
-  for (one, other) in [(takes, also_takes), (also_takes, takes)] {
-    for premises in [[interacts, one, other], [one, interacts, other], [one, other, interacts]] {
-      for drug_count in [40, 1000] {
-        title = "{drug_count} drugs, {premises.join(", ")}"
-        tasks.isolated(
-          limits: tasks.Limits { cpu: :total(20s) },
-          () => run(title, interactions(drug_count, premises)),
-        )
-      }
+  for premises in orders(["?p takes ?a", "?p takes ?b", "?a interacts with ?b"]) {
+    for drug_count in [40, 1000] {
+      run_briefly("{drug_count} drugs, {premises.join(", ")}", interactions(drug_count, premises))
     }
   }
 
-  in_one_class = [takes, also_takes, "?a is in ?c", "?b is in ?c"]
+  in_one_class = ["?p takes ?a", "?p takes ?b", "?a is in ?c", "?b is in ?c"]
   for premises in orders(in_one_class) {
-    tasks.isolated(
-      limits: tasks.Limits { cpu: :total(20s) },
-      () => run(premises.join(", "), duplicates(1000, 20, premises)),
-    )
+    run_briefly(premises.join(", "), duplicates(1000, 20, premises))
   }
 
   // Nor must it matter much if the patients crowd onto a few drugs, or the drugs into one class.
   for (popular, class_size) in [(5, 20), (220, 220), (1000, 951)] {
     title = "{popular} popular drugs, {class_size} in one class"
-    tasks.isolated(
-      limits: tasks.Limits { cpu: :total(20s) },
-      () => run(title, duplicates(popular, class_size, in_one_class)),
-    )
+    run_briefly(title, duplicates(popular, class_size, in_one_class))
   }
 
-  limits = tasks.Limits { cpu: :total(60s), memory: 4 << 30 }
-  tasks.isolated(limits: limits, () => run("1000 meetings", meetings(1000)))
-  for count in [1001, 100_000] {
-    tasks.isolated(limits: limits, () => expect_too_many("{count} meetings", meetings(count)))
-  }
-
-  tasks.isolated(limits: limits, () => run("counted meetings", counted_meetings()))
-  tasks.isolated(limits: limits, () => {
-    expect_too_many("counted meetings without the pair", Trial { ..counted_meetings(), differ: [] })
-  })
-
-  tasks.isolated(limits: limits, () => run("crowds", crowds()))
-  tasks.isolated(limits: limits, () => run("chain", chain()))
-  tasks.isolated(limits: limits, () => run("exceptions", exceptions()))
-  tasks.isolated(limits: limits, () => run("dead end", dead_end()))
-  tasks.isolated(limits: limits, () => run("dead end with pairs", dead_end_with_pairs()))
-  tasks.isolated(limits: limits, () => run("champion", champion()))
+  run_at_length("1000 meetings", meetings(1000))
+  for count in [1001, 100_000] { expect_too_many("{count} meetings", meetings(count)) }
+  run_at_length("counted meetings", counted_meetings())
+  expect_too_many("counted meetings without the pair", Trial { ..counted_meetings(), differ: [] })
+  run_at_length("crowds", crowds())
+  run_at_length("chain", chain())
+  run_at_length("exceptions", exceptions())
+  run_at_length("dead end", dead_end())
+  run_at_length("dead end with pairs", dead_end_with_pairs())
+  run_at_length("champion", champion())
 }

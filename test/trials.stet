@@ -1,12 +1,12 @@
-// What the scripts share for checking and timing a large case with variables.
+// What the scripts share for checking and timing a large case.
 
 import random
 import tasks
 
 import defeasible/variables { MustDiffer, Priority, Rule, Rulebook }
 
-// A case, and how many statements that fit the pattern should be presumed. No other should be
-// found.
+// A case with variables, and how many statements that fit the pattern should be presumed. No other
+// should be found.
 pub data Trial {
   rules: List<Rule>,
   priorities: List<Priority> = [],
@@ -21,6 +21,11 @@ pub data Trial {
 }
 
 pub data WrongAnswer { title: Text }
+
+// A case is stopped at a limit that's far above what it needs, and far below what it would take if
+// its work grew with the square of its size.
+const brief_limits = tasks.Limits { cpu: :total(20s) }
+pub const generous_limits = tasks.Limits { cpu: :total(60s), memory: 4 << 30 }
 
 // The facts that these words make with each number below `count`, as in "p7 is here".
 pub fn numbered(count: Int, before: Str, after: Str) -> List<Text> {
@@ -47,7 +52,7 @@ pub fn one_at_a_time(take trial: Trial, edit rng: random.Rng) -> Trial {
   Trial { ..trial, facts, most_explained: 1 }
 }
 
-pub fn run(title: Str, trial: Trial) {
+fn run(title: Str, trial: Trial) {
   start = Clock.monotonic()
   conclusions = Rulebook(trial.rules, trial.priorities, trial.differ).conclude(trial.facts)
   found = conclusions.search(trial.pattern)
@@ -87,6 +92,10 @@ pub fn run_shuffled(title: Str, take trial: Trial, edit rng: random.Rng) {
   run_briefly(title, trial)
 }
 
-fn run_briefly(title: Str, trial: Trial) {
-  tasks.isolated(limits: tasks.Limits { cpu: :total(20s) }, () => run(title, trial))
+pub fn run_briefly(title: Str, trial: Trial) {
+  tasks.isolated(limits: brief_limits, () => run(title, trial))
+}
+
+pub fn run_at_length(title: Str, trial: Trial) {
+  tasks.isolated(limits: generous_limits, () => run(title, trial))
 }
