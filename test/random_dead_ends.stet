@@ -1,4 +1,4 @@
-// Draws large cases of the kinds in ordinary_rules.stet, and counts their answers as it does. Each
+// Draws large cases of the kinds in dead_ends.stet, and counts their answers as it does. Each
 // has to give that answer within the time limit.
 
 import random
@@ -161,7 +161,7 @@ pub fn draw_along_a_timeline(seed: Int) {
   }
 }
 
-// slow/more_drawn_rules.stet has other seeds.
+// slow/more_random_dead_ends.stet has other seeds.
 fn main() {
   for seed in 0..5 { draw_each_kind(seed) }
   draw_along_a_timeline(10)

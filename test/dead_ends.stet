@@ -1,9 +1,9 @@
-// Checks and times ordinary rules with few copies, whose premises can be partly met in very many
-// ways.
+// Checks and times rules whose premises can be partly met in very many ways, so that a search
+// without its short cuts would spend minutes on dead ends.
 
 import defeasible/variables { MustDiffer, Rule, Rulebook }
 
-import ./trials { Trial, WrongAnswer, numbered, run_in_three_orders }
+import ./trials { Trial, WrongAnswer, numbered, run_at_length, run_in_three_orders }
 
 // Four premises only say what kind of thing each word is. Just the first `days` days are said to
 // be.
@@ -124,6 +124,24 @@ fn count_arguments_for_mixed_prices() {
   }
 }
 
+// The last two premises are never met, whichever words the first three are given.
+fn never_met() -> Trial {
+  premises = ["?a is here", "?b is here", "?c is here", "?d is red", "?d is blue"]
+  Trial {
+    rules: [Rule.usual("r", premises, "alarm")],
+    facts: numbered(10_000, "p", " is here")
+      + numbered(20_000, "r", " is red")
+      + numbered(20_000, "b", " is blue"),
+    pattern: "alarm",
+    expected: 0,
+  }
+}
+
+fn never_met_with_pairs() -> Trial {
+  pairs = [("?a", "?b"), ("?a", "?c"), ("?b", "?c"), ("?c", "?d")]
+  Trial { ..never_met(), differ: pairs.map(((one, other)) => MustDiffer { rule: "r", one, other }) }
+}
+
 fn main() {
   run_in_three_orders("treatments", treatments(30, 10_000))
   run_in_three_orders("treatments on one day", treatments(1, 1667))
@@ -143,4 +161,6 @@ fn main() {
   run_in_three_orders("mixed prices", prices(true))
   run_in_three_orders("unmixed prices", prices(false))
   count_arguments_for_mixed_prices()
+  run_at_length("never met", never_met())
+  run_at_length("never met with pairs", never_met_with_pairs())
 }

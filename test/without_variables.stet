@@ -1,5 +1,5 @@
-// Checks and times large rulebooks of awkward shapes. Work that grew with the square of their size
-// would take many minutes, so each shape is stopped at a limit that's far above what it needs.
+// Checks and times large rulebooks without variables, in awkward shapes. Each shape is run as it
+// is, and tied into one circle.
 
 import tasks
 
