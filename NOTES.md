@@ -22,10 +22,8 @@ The first six hold with variables and without.
 
 ## Other rules
 The owner has settled these choices of logic.
-- A rule that needs a disputed statement neither supports nor blocks anything ("ambiguity
-  blocking"). So an objection that blocks a statement also clears the way for whatever only that
-  statement stood against. The exception is a dispute that depends on its own outcome: all that hangs
-  on it is disputed too ("well-founded semantics").
+- A dispute doesn't spread ("ambiguity blocking"). So an objection that blocks a statement also
+  clears the way for whatever only that statement stood against.
 - Each argument against a statement may be beaten by a different rule for it ("team defeat").
 
 In any rulebook:
@@ -33,22 +31,32 @@ In any rulebook:
   toward a circle of priorities.
 - An objection that's declared to beat a rule defeats that rule, but doesn't answer it for the other
   side. That takes a rule that isn't an objection.
-- "not not p" is "p". Case and spaces matter, so "Not p" is a statement of its own.
+- "not not p" is "p", and "Not p" is a statement of its own.
 - A fact that no rule mentions is accepted, and is certain.
 - If several arguments could establish a statement, its explanation shows just one of them. Which
   one may depend on the order of the rules.
+- A search lists what it finds in the order of the texts' bytes. Only a denial finds denials.
 
 In a rulebook with variables:
 - Only a space separates words, so a tab or a line break is part of one. Two spaces in a row have no
   word between them for a variable to stand for, and are matched as they're written.
 - A variable's case matters, so "?X" isn't "?x".
-- A word such as "?x," or "?x's" is plain text in a search pattern, though a rule is refused for it.
-- Of several bad pairs, the first is reported.
+- In a fact, or a statement that I ask about, "?x" is plain text. So is a word such as "?x," in a
+  search pattern.
+- A rule's word is mistyped if it starts with "?", has anything after that, and isn't a variable. The
+  first is reported, taking rules in order, and premises before the statement.
+- A refusal for a variable names the rule and the word. Of several bad pairs, the first is reported.
+- A rule of any kind may have any number of pairs. The order within a pair doesn't matter, and nor
+  does a repeated pair. Words are compared exactly, so "Ann" differs from "ann".
 - Two priorities between the same rules both count, so one that lists no variable covers the other.
 - Objections' copies count toward the limit of 1,000,000, and rules without variables don't. A case
   with too many copies fails for that, even if it has a conflict too.
 - An explanation lists rules in the order that they were written, and one rule's copies in the order
   of their words' bytes.
-- `statuses` and `conflicts` take one rule's copies in no particular order.
+- A rule that fits the statement, but has no copy in reach for it, is listed once, filled in as far as
+  the statement allows. If a variable is left, no copy applies. Otherwise it lacks a premise, or
+  failing that, no copy applies because the statement itself breaks a pair, as "p7 meets p7" can.
 - A rule of which no copy applies has no statement to blame, so a full explanation goes no further
   with it.
+- `statuses` has both sides of whatever is mentioned by the facts, the rules without variables and
+  the copies in reach. It and `conflicts` take one rule's copies in no particular order.
