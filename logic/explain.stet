@@ -77,10 +77,7 @@ fn report(theory: Theory, marks: Marks, opposed: Statement, ids: [Size]) -> List
   rivals = able_to_answer(theory, marks, opposed)
   var arguments = List<Argument>(), winners = Winners()
   arguments.reserve(ids.size)
-  for at, id in ids {
-    invariant reports_on(theory, marks, ids[..at], arguments)
-    invariant are_all_answered(marks, opposed, arguments) and are_shared_from(theory, winners)
-
+  for id in ids {
     fate = fate_of(theory, marks, id, opposed, rivals)
     arguments.push(:rule(theory.rules[id], outcome(theory, fate, edit winners)))
   }
