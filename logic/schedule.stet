@@ -13,7 +13,7 @@ pub type Schedule {
   // For each outline of a premise, whether any statement has matched it.
   is_matched: List<Bool>,
   // The rules that are due, by their tiers.
-  due: Map<Int, Set<Size>> = Map(),
+  due: Map<Int, List<Size>> = Map(),
   tolerated: Size,
 }
 
@@ -23,6 +23,7 @@ type Progress {
   // How many statements its searches have covered, and how many tries they've wasted.
   seen: Size = 0,
   wasted: Size = 0,
+  is_due: Bool = false,
 }
 
 // A rule isn't held back until it has wasted more than `tolerated` tries.
@@ -50,7 +51,9 @@ pub fn Schedule.note_matches(edit self, premises: Outlines, matched: Set<Size>) 
 
 // Makes a rule due, unless it's still waiting for a premise.
 fn Schedule.wake(edit self, id: Size) {
-  if @rules[id].unmatched == 0 { @due.get_or_insert(@tier(id), Set()).add(id) }
+  if @rules[id].is_due or @rules[id].unmatched > 0 { return }
+  @rules[id].is_due = true
+  @due.get_or_insert(@tier(id), []).push(id)
 }
 
 // A rule goes up a tier each time that its waste doubles. So rules that waste about as much share a
@@ -60,9 +63,11 @@ fn Schedule.tier(self, id: Size) -> Int { (@rules[id].wasted / (@tolerated + 1))
 pub fn Schedule.is_idle(self) -> Bool { @due.is_empty() }
 
 // The rules that the next round runs, which are then no longer due.
-pub fn Schedule.take_due(edit self) -> Set<Size> {
-  lowest = @due.keys().min() else return Set()
-  @due.swap_remove(lowest) else panic("it's one of the keys")
+pub fn Schedule.take_due(edit self) -> List<Size> {
+  lowest = @due.keys().min() else return []
+  ids = @due.swap_remove(lowest) else panic("it's one of the keys")
+  for id in ids { @rules[id].is_due = false }
+  ids
 }
 
 // The id of the first statement that's new to a rule.

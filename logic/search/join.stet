@@ -182,6 +182,7 @@ fn Join.next_step(
   pending: [Size],
   binding: Binding,
 ) -> Step {
+  if pending.is_empty() { return :all_met }
   var open = List<Open>()
   for premise in pending {
     candidates = @goal.candidates(edit reached, premise, binding, @short_list)
@@ -189,7 +190,7 @@ fn Join.next_step(
     open.push(Open(@goal.template, premise, candidates, binding))
   }
 
-  Open { premise, candidates, .. } = @jumps.pick(open) else return :all_met
+  Open { premise, candidates, .. } = @jumps.pick(open)
   learned = @learner.recall(reached, lessons, premise, binding)
   scan = Scan(premise, @goal.table(reached, premise), candidates, learned)
   :choose(Choice(@goal, scan, pending, binding))

@@ -33,9 +33,9 @@ pub fn Jumps.new(template: Template, reached: Reached, tolerated: Size) -> Jumps
   Jumps { most_wasted: most_saved + tolerated }
 }
 
-// Returns none if no premise is open.
-pub fn Jumps.pick(edit self, open: [Open]) -> Open? {
-  best = try open.min_by(each => (@state == :banned and each.is_unlinked, each.candidates.size))
+pub fn Jumps.pick(edit self, open: [Open]) -> Open {
+  best = open.min_by(each => (@state == :banned and each.is_unlinked, each.candidates.size))
+    else panic("some premise is open")
   if best.is_unlinked and not open.all(each => each.is_unlinked) { @state = :taken }
   best
 }

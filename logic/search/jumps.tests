@@ -16,10 +16,10 @@ test "a jump is taken until it has wasted more than it could save, and never onc
 
   var jumps = Jumps(book.all[0], reached, 1)
   expect not jumps.have_failed(100)
-  expect jumps.pick(open)?.premise == 1
+  expect jumps.pick(open).premise == 1
   expect not jumps.have_failed(6) and jumps.have_failed(7)
 
   jumps.ban()
-  expect jumps.pick(open)?.premise == 0 and jumps.pick(open[1..])?.premise == 1
+  expect jumps.pick(open).premise == 0 and jumps.pick(open[1..]).premise == 1
   expect not jumps.have_failed(100)
 }
